@@ -1,0 +1,35 @@
+// Time as a rent book keeps it: every month has 30 days, and both are counted from opening day.
+
+pub const days_in_month = 30
+pub const opening_year = 2015
+
+pub type Month = Int where it >= 0
+pub type Day = Int where it >= 0
+pub type Season = winter | spring | summer | fall
+
+const month_names: List<Text> = [
+  "Jan", "Feb", "Mar", "Apr", "May", "Jun", "Jul", "Aug", "Sep", "Oct", "Nov", "Dec",
+]
+
+// Month 0 is a January.
+pub fn season_of(month: Month) -> Season {
+  match month % 12 {
+    2..=4 => :spring
+    5..=7 => :summer
+    8..=10 => :fall
+    else => :winter
+  }
+}
+
+pub fn year_of(month: Month) -> Int { opening_year + month / 12 }
+
+pub fn month_name(month: Month) -> Text { "{month_names[month % 12]} {year_of(month)}" }
+
+test "each season has three months, and winter runs over the new year" {
+  seasons = List.filled_by(13, month => Text(season_of(month).name))
+  expect seasons.join(" ")
+    == "winter winter spring spring spring summer summer summer fall fall fall winter winter"
+}
+
+expect month_name(0) == "Jan 2015"
+expect month_name(143) == "Dec 2026"
