@@ -1,0 +1,96 @@
+// Finds each increase a comparison. A Case says nothing of what happened after the review, so the
+// choice can't favor either side.
+import ./calendar { Month, season_of }
+import ./units { Cents, Percent, UnitType }
+
+// The most by which two tenants' lengths of stay may differ, in months.
+pub const stay_tolerance = 2
+
+// A tenancy as it stood at its rent review. `unit` and `tenancy` are its position in the records.
+pub data Case {
+  unit: Size,
+  tenancy: Size,
+  unit_type: UnitType,
+  start: Month,
+  stay: Size,
+  rent: Cents,
+  increase: Percent?,
+}
+
+// Two tenancies of one unit would share its empty months, so they're never compared.
+pub fn are_similar(a: Case, b: Case) -> Bool {
+  a.unit_type == b.unit_type
+    and (a.stay - b.stay).abs() <= stay_tolerance
+    and season_of(a.start) == season_of(b.start)
+    and a.unit != b.unit
+}
+
+// Among similar tenancies, the nearest has the closest stay, then rent, then date.
+fn distance(a: Case, b: Case) -> (Int, Int, Int) {
+  ((a.stay - b.stay).abs(), (a.rent - b.rent).abs(), (a.start - b.start).abs())
+}
+
+fn nearest_free(raised: Case, comparisons: [Case], is_taken: [Bool]) -> Size? {
+  require is_taken.size == comparisons.size
+  claim if result is some(at) {
+    at < comparisons.size and not is_taken[at] and are_similar(raised, comparisons[at])
+  } else {
+    every at, other in comparisons { is_taken[at] or not are_similar(raised, other) }
+  }
+
+  var nearest: Size? = none
+  for at, other in comparisons {
+    if is_taken[at] or not are_similar(raised, other) { continue }
+    if nearest is some(best) and distance(raised, comparisons[best]) <= distance(raised, other) {
+      continue
+    }
+
+    nearest = at
+  }
+
+  nearest
+}
+
+// Returns the position of each increase's comparison, or none if it has no suitable one.
+pub fn find_partners(increases: [Case], comparisons: [Case]) -> List<Size?> {
+  claim result.size == increases.size
+  claim every i, partner in result {
+    if partner is some(at) {
+      at < comparisons.size and are_similar(increases[i], comparisons[at])
+    }
+  }
+
+  // No comparison is used twice.
+  claim every i in 0..result.size {
+    every j in 0..i { result[i] is none or result[i] != result[j] }
+  }
+
+  // An increase only goes without when all that would suit it have been used.
+  claim every i, partner in result {
+    every at, other in comparisons {
+      if partner is none and are_similar(increases[i], other) { result.has(some(at)) }
+    }
+  }
+
+  var is_taken = List.filled(comparisons.size, false)
+  var partners = List<Size?>()
+  for done, raised in increases {
+    invariant partners.size == done
+    invariant every at in 0..comparisons.size { is_taken[at] == partners.has(some(at)) }
+    invariant every i in 0..done {
+      every j in 0..i { partners[i] is none or partners[i] != partners[j] }
+    }
+
+    invariant every i, found in partners {
+      every at, other in comparisons {
+        if found is none and are_similar(increases[i], other) { is_taken[at] }
+      }
+    }
+
+    partner = nearest_free(raised, comparisons, is_taken)
+    if partner is some(at) { is_taken[at] = true }
+    partners.push(partner)
+  }
+
+  partners
+}

@@ -1,0 +1,44 @@
+// A room that was reviewed in July 2016, after a stay of a year.
+const raised = Case {
+  unit: 0,
+  tenancy: 0,
+  unit_type: :room,
+  start: 18,
+  stay: 12,
+  rent: 10_000,
+  increase: 10,
+}
+
+const twin = Case { ..raised, unit: 1, increase: none }
+
+fn partner_among(comparisons: [Case]) -> Size? { find_partners([raised], comparisons)[0] }
+
+test "a stay may differ by two months, and no more" {
+  expect partner_among([Case { ..twin, stay: each(10, 12, 14) }]) == 0
+  expect partner_among([Case { ..twin, stay: each(9, 15) }]) is none
+}
+
+test "the season has to be the same, though the year needn't be" {
+  expect partner_among([Case { ..twin, start: each(17, 19, 30) }]) == 0
+  expect partner_among([Case { ..twin, start: each(16, 20) }]) is none
+}
+
+test "a comparison is another unit of the same type" {
+  expect partner_among([Case { ..twin, unit_type: :closet }]) is none
+  expect partner_among([Case { ..twin, unit: 0, tenancy: 1 }]) is none
+}
+
+test "the closest stay wins, then the closest rent, then the closest date" {
+  expect partner_among([Case { ..twin, stay: 13 }, Case { ..twin, rent: 5_000 }]) == 1
+  expect partner_among([Case { ..twin, rent: 9_900 }, Case { ..twin, start: 90 }]) == 1
+  expect partner_among([Case { ..twin, start: 90 }, Case { ..twin, start: 30 }]) == 1
+}
+
+test "once a comparison is taken, the next increase gets a worse one or none" {
+  increases = [raised, Case { ..raised, unit: 5 }, Case { ..raised, unit: 6 }]
+  partners = find_partners(increases, [Case { ..twin, unit: 2, stay: 14 }, twin])
+  expect partners[0] == 1 and partners[1] == 0 and partners[2] is none
+}
+
+expect partner_among([]) is none
+expect find_partners([], [twin]).is_empty()
