@@ -17,6 +17,20 @@ pub data Case {
   increase: Percent?,
 }
 
+pub spec fn Case.is_same_tenancy(self, other: Case) -> Bool {
+  @unit == other.unit and @tenancy == other.tenancy
+}
+
+pub spec fn Case.is_before(self, unit: Int, tenancy: Int) -> Bool {
+  @unit < unit or (@unit == unit and @tenancy < tenancy)
+}
+
+pub spec fn are_distinct(cases: [Case]) -> Bool {
+  every i in 0..cases.size {
+    every j in 0..i { not cases[i].is_same_tenancy(cases[j]) }
+  }
+}
+
 // Two tenancies of one unit would share its empty months, so they're never compared.
 pub fn are_similar(a: Case, b: Case) -> Bool {
   a.unit_type == b.unit_type

@@ -27,7 +27,13 @@ pub data Tenancy {
   moved_out: Month,
   rent: Cents,
   review: Review? = none,
-} where moved_in < moved_out * days_in_month
+} where moved_in < moved_out * days_in_month and finds_tenant(review, moved_in, moved_out)
+
+// A review finds the tenant in the unit, though they may leave before it takes effect.
+fn finds_tenant(review: Review?, moved_in: Day, moved_out: Month) -> Bool {
+  held = review else return true
+  moved_in < held.month * days_in_month and held.month <= moved_out
+}
 
 pub fn Tenancy.days_in(self, month: Month) -> Int {
   claim 0 <= result <= days_in_month

@@ -1,0 +1,71 @@
+// A facility's records, and the rent reviews that are in them.
+import ./calendar { Month, days_in_month }
+import ./matching { Case, are_distinct }
+import ./units { Review, Unit }
+
+pub type Group = raised | unchanged
+
+// Nothing is known of the month `records_end`, or of any after it.
+pub data Facility { name: Text, units: List<Unit>, records_end: Month }
+
+fn is_in(review: Review?, group: Group) -> Bool {
+  review is some(held) and (held.increase is not none) == (group == :raised)
+}
+
+// Says whether a case tells the truth about the tenancy that it points to.
+pub spec fn Facility.records(self, case: Case) -> Bool {
+  unit = @units.get(case.unit) else return false
+  tenancy = unit.tenancies.get(case.tenancy) else return false
+  case.unit_type == unit.unit_type
+    and case.rent == tenancy.rent
+    and tenancy.review == Review { month: case.start, increase: case.increase }
+    and case.stay == (case.start * days_in_month - tenancy.moved_in) / days_in_month
+}
+
+pub spec fn Facility.has(self, case: Case, group: Group) -> Bool {
+  @records(case) and (case.increase is none) == (group == :unchanged)
+}
+
+pub spec fn Facility.count(self, group: Group) -> Int {
+  @units.sum(unit => unit.tenancies.count(tenancy => is_in(tenancy.review, group)))
+}
+
+// Lists each of a group's tenancies once.
+pub fn Facility.cases(self, group: Group) -> List<Case> {
+  claim result.size == @count(group)
+  claim every case in result { @has(case, group) }
+  claim every case: Case {
+    if @has(case, group) { result.has(case) }
+  }
+
+  claim are_distinct(result)
+
+  var cases = List<Case>()
+  for unit_at, unit in @units {
+    invariant are_distinct(cases) and every case in cases { case.unit < unit_at }
+    invariant every case: Case {
+      if @has(case, group) and case.unit < unit_at { cases.has(case) }
+    }
+
+    for tenancy_at, tenancy in unit.tenancies {
+      invariant are_distinct(cases) and every case in cases { case.is_before(unit_at, tenancy_at) }
+      invariant every case: Case {
+        if @has(case, group) and case.is_before(unit_at, tenancy_at) { cases.has(case) }
+      }
+
+      review = tenancy.review else continue
+      if not is_in(review, group) { continue }
+      cases.push(Case {
+        unit: unit_at,
+        tenancy: tenancy_at,
+        unit_type: unit.unit_type,
+        start: review.month,
+        stay: (review.month * days_in_month - tenancy.moved_in) / days_in_month,
+        rent: tenancy.rent,
+        increase: review.increase,
+      })
+    }
+  }
+
+  cases
+}

@@ -1,0 +1,52 @@
+// A facility that's small enough to work out by hand. Its records end after month 23.
+//
+//   Unit  Type    Tenant  Rent  Review           What happened
+//   1     room    Ana     $100  month 12, +10%   Stayed
+//   2     room    Bea     $100  month 12         Stayed
+//   3     room    Cal     $100  month 18, +20%   Gone in month 19. Dee came halfway through 20, at $90
+//   4     room    Eli     $110  month 18         Gone in month 21, and nobody came
+//   5     locker  Fay     $50   month 12, +4%    Gone in month 12. Gus came in month 13, at $50
+//   6     locker  Hal     $50   month 13         Stayed
+//   7     garage  Ivy     $200  month 12, +10%   Stayed, and has nobody to be compared with
+//   8     room    Jon     $100  month 22, +15%   Stayed, and can be followed for only two months
+import ./calendar { Day, Month }
+import ./facility { Facility }
+import ./units { Percent, Review, Tenancy, Unit, UnitType }
+
+fn tenancy(
+  tenant: Str,
+  dollars: Size,
+  from: Day = 0,
+  to: Month = 99,
+  review: Review? = none,
+) -> Tenancy {
+  Tenancy { tenant, moved_in: from, moved_out: to, rent: dollars * 100, review }
+}
+
+fn review(month: Month, increase: Percent?) -> Review { Review { month, increase } }
+
+fn unit(number: Int, unit_type: UnitType, tenancies: [Tenancy]) -> Unit {
+  var made = Unit(number, unit_type)
+  for next in tenancies { made.let_to(next) }
+  made
+}
+
+pub fn small_facility() -> Facility {
+  units: List<Unit> = [
+    unit(1, :room, [tenancy("Ana", 100, review: review(12, 10))]),
+    unit(2, :room, [tenancy("Bea", 100, review: review(12, none))]),
+    unit(3, :room, [
+      tenancy("Cal", 100, to: 19, review: review(18, 20)),
+      tenancy("Dee", 90, from: 615),
+    ]),
+    unit(4, :room, [tenancy("Eli", 110, to: 21, review: review(18, none))]),
+    unit(5, :locker, [
+      tenancy("Fay", 50, to: 12, review: review(12, 4)),
+      tenancy("Gus", 50, from: 390),
+    ]),
+    unit(6, :locker, [tenancy("Hal", 50, review: review(13, none))]),
+    unit(7, :garage, [tenancy("Ivy", 200, review: review(12, 10))]),
+    unit(8, :room, [tenancy("Jon", 100, review: review(22, 15))]),
+  ]
+  Facility { name: "Small Storage", units, records_end: 24 }
+}

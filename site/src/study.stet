@@ -1,0 +1,173 @@
+// Pairs a facility's increases with unchanged tenancies, and follows both units of each pair.
+import ./calendar { days_in_month }
+import ./facility { Facility, Group }
+import ./matching { Case, are_distinct, are_similar, find_partners }
+import ./units { Cents }
+
+// What became of a unit in one month after a review. `increase_paid` and `has_left` are about the
+// tenant who was reviewed, and the rest is about the unit, whoever is in it.
+pub data Outcome { income: Cents, empty_days: Int, increase_paid: Cents, has_left: Bool }
+
+pub data Side { case: Case, months: List<Outcome> }
+pub data Pair { raised: Side, unchanged: Side }
+
+pub table Reason | label: Str {
+  no_match       | "No suitable match"
+  too_recent     | "Too recent to follow"
+}
+
+pub data LeftOut { case: Case, reason: Reason }
+
+pub type Study {
+  pub readonly months: Size,
+  pub readonly pairs: List<Pair>,
+  pub readonly left_out: List<LeftOut>,
+}
+  // An increase is compared with a similar tenancy that never had one.
+  claim every pair in @pairs {
+    pair.raised.case.increase is not none
+      and pair.unchanged.case.increase is none
+      and are_similar(pair.raised.case, pair.unchanged.case)
+  }
+  // Both sides are followed for the same number of months.
+  claim every pair in @pairs {
+    pair.raised.months.size == @months and pair.unchanged.months.size == @months
+  }
+  // No tenancy is in two pairs.
+  claim are_separate(@pairs)
+
+spec fn are_separate(pairs: [Pair]) -> Bool {
+  every i in 0..pairs.size {
+    every j in 0..i {
+      not pairs[i].unchanged.case.is_same_tenancy(pairs[j].unchanged.case)
+        and not pairs[i].raised.case.is_same_tenancy(pairs[j].raised.case)
+    }
+  }
+}
+
+spec fn is_used(comparison: Case, pairs: [Pair]) -> Bool {
+  any pair in pairs { pair.unchanged.case == comparison }
+}
+
+// Says whether a side has the whole of its unit's takings, for months that are all on record.
+spec fn is_faithful(side: Side, facility: Facility) -> Bool {
+  facility.records(side.case)
+    and side.case.start + side.months.size <= facility.records_end
+    and every after, outcome in side.months {
+      tenancies = facility.units[side.case.unit].tenancies
+      month = side.case.start + after
+      outcome.income == tenancies.sum(tenancy => tenancy.paid_in(month))
+        and outcome.empty_days == days_in_month - tenancies.sum(tenancy => tenancy.days_in(month))
+        and outcome.has_left == (tenancies[side.case.tenancy].moved_out <= month)
+    }
+}
+
+fn can_follow(facility: Facility, case: Case, months: Size) -> Bool {
+  case.start + months <= facility.records_end
+}
+
+// Returns those of a group's cases that can be followed for this long, and then those that can't.
+fn split_by_date(facility: Facility, group: Group, months: Size) -> (List<Case>, List<Case>) {
+  claim result.0.size + result.1.size == facility.count(group)
+  claim every case in result.0 {
+    facility.has(case, group) and can_follow(facility, case, months)
+  }
+
+  claim every case in result.1 {
+    facility.has(case, group) and not can_follow(facility, case, months)
+  }
+
+  claim every case: Case {
+    if facility.has(case, group) and can_follow(facility, case, months) { result.0.has(case) }
+  }
+
+  claim are_distinct(result.0)
+
+  var in_time = List<Case>(), too_recent = List<Case>()
+  for case in facility.cases(group) {
+    if can_follow(facility, case, months) { in_time.push(case) } else { too_recent.push(case) }
+  }
+
+  (in_time, too_recent)
+}
+
+fn follow(facility: Facility, case: Case, months: Size) -> Side {
+  proved require facility.records(case) and can_follow(facility, case, months)
+  claim result.case == case and result.months.size == months
+  claim is_faithful(result, facility)
+
+  unit = facility.units[case.unit]
+  tenancy = unit.tenancies[case.tenancy]
+  var outcomes = List<Outcome>()
+  for month in case.start..case.start + months {
+    takings = unit.takings(month)
+    outcomes.push(Outcome {
+      income: takings.income,
+      empty_days: takings.empty_days,
+      increase_paid: tenancy.increase_in(month),
+      has_left: tenancy.moved_out <= month,
+    })
+  }
+
+  Side { case, months: outcomes }
+}
+
+pub fn Study.new(facility: Facility, months: Size) -> Study {
+  claim result.months == months
+
+  // Every increase is either paired or counted as left out.
+  claim result.pairs.size + result.left_out.size == facility.count(:raised)
+  claim every pair in result.pairs {
+    is_faithful(pair.raised, facility) and is_faithful(pair.unchanged, facility)
+  }
+
+  claim every left in result.left_out {
+    facility.has(left.case, :raised)
+      and (left.reason == :too_recent) == (left.case.start + months > facility.records_end)
+  }
+
+  // "No suitable match" is only said when every tenancy that would suit is in another pair.
+  claim every left in result.left_out {
+    every other: Case {
+      is_candidate = facility.has(other, :unchanged) and can_follow(facility, other, months)
+      if left.reason == :no_match and is_candidate and are_similar(left.case, other) {
+        is_used(other, result.pairs)
+      }
+    }
+  }
+
+  (increases, too_recent) = split_by_date(facility, :raised, months)
+  (comparisons, _) = split_by_date(facility, :unchanged, months)
+  var pairs = List<Pair>()
+  var left_out = too_recent.map(case => LeftOut { case, reason: :too_recent })
+  partners = find_partners(increases, comparisons)
+  for i, partner in partners {
+    invariant are_separate(pairs)
+    invariant every pair in pairs {
+      any j in 0..i {
+        partners[j] is some(at)
+          and pair.raised.case == increases[j]
+          and pair.unchanged.case == comparisons[at]
+      }
+    }
+
+    invariant every at, other in comparisons {
+      if partners[..i].has(some(at)) { is_used(other, pairs) }
+    }
+
+    invariant every left in left_out {
+      every at, other in comparisons {
+        if left.reason == :no_match and are_similar(left.case, other) { partners.has(some(at)) }
+      }
+    }
+
+    if partner is some(at) {
+      raised = follow(facility, increases[i], months)
+      pairs.push(Pair { raised, unchanged: follow(facility, comparisons[at], months) })
+    } else {
+      left_out.push(LeftOut { case: increases[i], reason: :no_match })
+    }
+  }
+
+  Study { months, pairs, left_out }
+}
