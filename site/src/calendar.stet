@@ -1,7 +1,7 @@
 // Time as a rent book keeps it: every month has 30 days, and both are counted from opening day.
 
 pub const days_in_month = 30
-pub const opening_year = 2015
+pub const opening_year = 2012
 
 pub type Month = Int where it >= 0
 pub type Day = Int where it >= 0
@@ -31,5 +31,5 @@ test "each season has three months, and winter runs over the new year" {
     == "winter winter spring spring spring summer summer summer fall fall fall winter winter"
 }
 
-expect month_name(0) == "Jan 2015"
-expect month_name(143) == "Dec 2026"
+expect month_name(0) == "Jan 2012"
+expect month_name(179) == "Dec 2026"

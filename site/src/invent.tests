@@ -1,0 +1,36 @@
+import ./study { Study }
+
+// Returns how many more of the raised tenants left than of their comparisons, per 100 pairs.
+fn extra_move_outs(study: Study) -> F64 {
+  last = study.months - 1
+  raised = study.pairs.count(pair => pair.raised.months[last].has_left)
+  unchanged = study.pairs.count(pair => pair.unchanged.months[last].has_left)
+  100.0 * F64(raised - unchanged) / F64(study.pairs.size)
+}
+
+fn tenancies_of(facility: Facility) -> List<Tenancy> {
+  facility.units.flat_map(unit => unit.tenancies)
+}
+
+test "a seed always gives the same facility, and another seed gives another" {
+  expect tenancies_of(invent(7, :steady)) == tenancies_of(invent(7, :steady))
+  expect tenancies_of(invent(7, :steady)) != tenancies_of(invent(8, :steady))
+}
+
+test "in every market, most increases find a match and some don't" {
+  study = Study(invent(1, each(Market.all)), 12)
+  unmatched = study.left_out.count(left => left.reason == :no_match)
+  expect study.pairs.size > 1500
+  expect 0 < unmatched < study.pairs.size / 5
+}
+
+// With some 2,000 pairs, chance alone moves this figure by about 1.4, and the mean of four by 0.7.
+test "where tenants don't mind increases, the study finds that they don't" {
+  set_time_limit(60s)
+  found = List.filled_by(4, seed => extra_move_outs(Study(invent_with(seed, 1.0, 0.0), 12)))
+  expect (found.sum() / 4.0).abs() < 1.5
+}
+
+test "where tenants do mind, the study finds that too" {
+  expect extra_move_outs(Study(invent(1, :steady), 12)) > 10.0
+}
