@@ -1,0 +1,22 @@
+import ./samples { small_facility }
+
+fn count_of(selection: Selection) -> Count { selection.count(Study(small_facility(), 4)) }
+
+test "at first, every increase is selected" {
+  expect count_of(Selection {}) == Count { paired: 3, no_match: 1, too_recent: 1 }
+}
+
+test "a band includes both of its ends" {
+  expect count_of(Selection { band: Band.between(10, 20) }).all() == 4
+  expect count_of(Selection { band: Band.between(11, 19) })
+    == Count { paired: 0, no_match: 0, too_recent: 1 }
+}
+
+test "a unit type and a band both have to fit" {
+  selection = Selection { unit_type: :room, band: Band.between(1, 10) }
+  expect count_of(selection) == Count { paired: 1, no_match: 0, too_recent: 0 }
+}
+
+expect Band.between(12, 5).label() == "5–12%"
+expect Band.between(-4, 99) == every_increase
+expect Band.between(40, 50).label() == "30%"
