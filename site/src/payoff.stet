@@ -1,0 +1,91 @@
+// Whether some increases paid, how soon, and how much of that could be luck.
+import ./study { Pair }
+import ./totals { Totals, running_totals }
+
+// With fewer pairs than this, even the margin of error can't be trusted.
+pub const fewest_pairs = 20
+
+pub table Verdict | label: Str {
+  paid            | "Paid"
+  lost            | "Lost"
+  unclear         | "Too close to call"
+  too_few         | "Too few pairs"
+}
+
+// Each list has an item for the end of each month. `gains` is how far the raised side's income is
+// ahead, over all the pairs, and `margins` is how far that could be out for the average pair.
+pub type Payoff {
+  pub readonly pairs: Size,
+  pub readonly raised: List<Totals>,
+  pub readonly unchanged: List<Totals>,
+  pub readonly gains: List<Int>,
+  pub readonly margins: List<F64>,
+}
+  claim @gains.size > 0 and @raised.size == @gains.size and @unchanged.size == @gains.size
+  claim every month, gain in @gains { gain == @raised[month].income - @unchanged[month].income }
+
+pub fn Payoff.new(pairs: [Pair], months: Size) -> Payoff {
+  require months > 0
+  claim result.months() == months and result.pairs == pairs.size
+
+  raised = running_totals(pairs, :raised, months)
+  unchanged = running_totals(pairs, :unchanged, months)
+  gains = List.filled_by(months, month => raised[month].income - unchanged[month].income)
+  Payoff { pairs: pairs.size, raised, unchanged, gains, margins: margins_of(pairs, months) }
+}
+
+// These are 95% margins of error, from how much the pairs' own gains differ.
+fn margins_of(pairs: [Pair], months: Size) -> List<F64> {
+  if pairs.size < 2 { return List.filled(months, 0.0) }
+  count = F64(pairs.size)
+  var gains = List.filled(pairs.size, 0.0), margins = List<F64>()
+  for month in 0..months {
+    for i, pair in pairs {
+      gains[i] += F64(pair.raised.months[month].income) - F64(pair.unchanged.months[month].income)
+    }
+
+    mean = gains.sum() / count
+    variance = gains.sum(gain => (gain - mean) * (gain - mean)) / (count - 1.0)
+    margins.push(1.96 * (variance / count).sqrt())
+  }
+
+  margins
+}
+
+pub fn Payoff.months(self) -> Size { @gains.size }
+
+pub fn Payoff.last(self) -> Int { @months() - 1 }
+
+// Turns a total into the figure for the average pair.
+pub fn Payoff.per_pair(self, total: Int) -> F64 {
+  if @pairs == 0 { 0.0 } else { F64(total) / F64(@pairs) }
+}
+
+pub fn Payoff.gain(self) -> F64 { @per_pair(@gains[@last()]) }
+
+pub fn Payoff.margin(self) -> F64 { @margins[@last()] }
+
+// Returns the month, counting from 1, since which the raised side has been ahead without a break.
+pub fn Payoff.ahead_from(self) -> Int? {
+  claim (result is none) == (@gains[@last()] <= 0)
+  claim if result is some(month) {
+    1 <= month <= @months()
+      and (month == 1 or @gains[month - 2] <= 0)
+      and every later in month - 1..@months() { @gains[later] > 0 }
+  }
+
+  last_behind = @gains.find_last_where(gain => gain <= 0) else return 1
+  if last_behind == @last() { none } else { last_behind + 2 }
+}
+
+pub fn Payoff.verdict(self) -> Verdict {
+  // Nobody is told that increases paid when they brought in less, or the other way round.
+  claim if result == :paid { @raised[@last()].income > @unchanged[@last()].income }
+  claim if result == :lost { @raised[@last()].income < @unchanged[@last()].income }
+  claim (result == :too_few) == (@pairs < fewest_pairs)
+
+  if @pairs < fewest_pairs { return :too_few }
+  total = @gains[@last()]
+  if total == 0 or @gain().abs() <= @margin() { return :unclear }
+  if total > 0 { :paid } else { :lost }
+}

@@ -1,0 +1,60 @@
+import ./matching { Case }
+import ./samples { small_facility }
+import ./study { Outcome, Side, Study }
+
+fn side_earning(incomes: [Int]) -> Side {
+  case = Case { unit: 0, tenancy: 0, unit_type: :room, start: 12, stay: 12, rent: 100, increase: 5 }
+  months =
+    incomes.map(income => Outcome { income, empty_days: 0, increase_paid: 0, has_left: false })
+  Side { case, months }
+}
+
+// In each month, the raised side earns this much more than the other.
+fn pair_gaining(gains: [Int]) -> Pair {
+  Pair {
+    raised: side_earning(gains.map(gain => 1000 + gain)),
+    unchanged: side_earning(gains.map(_ => 1000)),
+  }
+}
+
+fn ahead_from(gains: [Int]) -> Int? { Payoff([pair_gaining(gains)], gains.size).ahead_from() }
+
+// Half of the pairs gain one amount, and half the other.
+fn verdict_on(count: Size, one: Int, other: Int) -> Verdict {
+  Payoff(List.filled_by(count, i => pair_gaining([if i % 2 == 0 { one } else { other }])), 1)
+    .verdict()
+}
+
+// The three pairs gain $40, -$75 and -$50, whose standard deviation is $60.48.
+test "the gain and its margin are for the average pair" {
+  payoff = Payoff(Study(small_facility(), 4).pairs, 4)
+  expect payoff.gains == [-3_000, -13_000, -18_500, -8_500]
+  expect payoff.gain().is_near(-2833.33, 0.01)
+  expect payoff.margin().is_near(6844.4, 0.5)
+}
+
+test "increases have paid off once they're ahead and stay ahead" {
+  expect ahead_from([5, 5, 5]) == 1
+  expect ahead_from([-8, 5, 5]) == 3
+  expect ahead_from([5, -9, 2, 3]) == 4
+  expect ahead_from([5, 5, -11]) is none
+}
+
+test "breaking even isn't being ahead" {
+  expect ahead_from([-5, 5, 5]) == 3
+  expect ahead_from([-5, 5]) is none
+}
+
+// Twenty pairs that are 100 either side of their mean have a margin of 44.97.
+test "a verdict needs a gain that's larger than its margin" {
+  expect verdict_on(20, 145, -55) == :paid
+  expect verdict_on(20, 144, -56) == :unclear
+  expect verdict_on(20, -144, 56) == :unclear
+  expect verdict_on(20, -145, 55) == :lost
+  expect verdict_on(20, 0, 0) == :unclear
+}
+
+test "a verdict needs enough pairs" {
+  expect verdict_on(each(0, 1, 19), 50, 50) == :too_few
+  expect Payoff([], 6).gain() == 0.0
+}
