@@ -1,21 +1,5 @@
-import ./matching { Case }
-import ./samples { small_facility }
-import ./study { Outcome, Side, Study }
-
-fn side_earning(incomes: [Int]) -> Side {
-  case = Case { unit: 0, tenancy: 0, unit_type: :room, start: 12, stay: 12, rent: 100, increase: 5 }
-  months =
-    incomes.map(income => Outcome { income, empty_days: 0, increase_paid: 0, has_left: false })
-  Side { case, months }
-}
-
-// In each month, the raised side earns this much more than the other.
-fn pair_gaining(gains: [Int]) -> Pair {
-  Pair {
-    raised: side_earning(gains.map(gain => 1000 + gain)),
-    unchanged: side_earning(gains.map(_ => 1000)),
-  }
-}
+import ./samples { pair_gaining, small_facility }
+import ./study { Study }
 
 fn ahead_from(gains: [Int]) -> Int? { Payoff([pair_gaining(gains)], gains.size).ahead_from() }
 

@@ -11,6 +11,8 @@
 //   8     room    Jon     $100  month 22, +15%   Stayed, and can be followed for only two months
 import ./calendar { Day, Month }
 import ./facility { Facility }
+import ./matching { Case }
+import ./study { Outcome, Pair, Side }
 import ./units { Percent, Review, Tenancy, Unit, UnitType }
 
 fn tenancy(
@@ -49,4 +51,19 @@ pub fn small_facility() -> Facility {
     unit(8, :room, [tenancy("Jon", 100, review: review(22, 15))]),
   ]
   Facility { name: "Small Storage", units, records_end: 24 }
+}
+
+fn side_earning(incomes: [Int]) -> Side {
+  case = Case { unit: 0, tenancy: 0, unit_type: :room, start: 12, stay: 12, rent: 100, increase: 5 }
+  months =
+    incomes.map(income => Outcome { income, empty_days: 0, increase_paid: 0, has_left: false })
+  Side { case, months }
+}
+
+// In each month, the raised side earns this much more than the other.
+pub fn pair_gaining(gains: [Int]) -> Pair {
+  Pair {
+    raised: side_earning(gains.map(gain => 1000 + gain)),
+    unchanged: side_earning(gains.map(_ => 1000)),
+  }
 }

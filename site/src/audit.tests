@@ -1,0 +1,74 @@
+// A slow, plain reckoning of what the page should show. It takes only who is paired with whom from
+// the study, and works out the rest from the facility's records, one day at a time.
+import ./facility { Facility }
+import ./invent { Market, invent }
+import ./matching { Case }
+import ./study { Study }
+import ./units { UnitType }
+
+// Money is in dollars.
+pub data Account {
+  moved_out: F64 = 0.0,
+  empty_weeks: F64 = 0.0,
+  empty_cost: F64 = 0.0,
+  increase_paid: F64 = 0.0,
+  income: F64 = 0.0,
+}
+
+// The accounts are for the average pair.
+pub data Audit { pairs: Int, raised: Account, unchanged: Account }
+
+pub fn Audit.gain(self) -> F64 { @raised.income - @unchanged.income }
+
+pub fn account(facility: Facility, cases: [Case], months: Int) -> Account {
+  var total = Account {}
+  share = 1.0 / F64(cases.size)
+  for case in cases {
+    tenancies = facility.units[case.unit].tenancies
+    if tenancies[case.tenancy].moved_out < case.start + months { total.moved_out += share }
+    for day in case.start * 30..(case.start + months) * 30 {
+      at = tenancies.find_where(tenancy => tenancy.moved_in <= day < tenancy.moved_out * 30) else {
+        total.empty_weeks += share / 7.0
+        total.empty_cost += share * F64(case.rent) / 3000.0
+        continue
+      }
+
+      day_rent = F64(tenancies[at].rent) / 3000.0
+      var percent = 0
+      if tenancies[at].review is some(review) and day >= review.month * 30 {
+        percent = review.increase else 0
+      }
+
+      day_increase = day_rent * F64(percent) / 100.0
+      total.income += share * (day_rent + day_increase)
+      if at == case.tenancy { total.increase_paid += share * day_increase }
+    }
+  }
+
+  total
+}
+
+// The defaults are those that the page opens with. `through` stops short of the last month.
+pub fn audit(
+  seed: Int = 2,
+  market: Market = :steady,
+  months: Size = 12,
+  unit_type: UnitType? = none,
+  low: Int = 1,
+  high: Int = 30,
+  through: Int? = none,
+) -> Audit {
+  facility = invent(seed, market)
+  pairs = Study(facility, months).pairs.filter(pair => {
+    case = pair.raised.case
+    (unit_type else case.unit_type) == case.unit_type and low <= (case.increase else 0) <= high
+  })
+
+  Audit {
+    pairs: pairs.size,
+    raised: account(facility, pairs.map(pair => pair.raised.case), through else months),
+    unchanged: account(facility, pairs.map(pair => pair.unchanged.case), through else months),
+  }
+}
+
+pub fn money(dollars: F64) -> Text { "${dollars.abs().round().to_int_clamped().with_commas()}" }

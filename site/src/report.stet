@@ -1,0 +1,51 @@
+// Puts a payoff into words.
+import ./figures { dollars, whole }
+import ./payoff { Payoff, fewest_pairs }
+import ./selection { Selection, every_increase }
+
+pub fn subject(selection: Selection) -> Text {
+  band = selection.band
+  increases = if band == every_increase { "All increases" } else { "Increases of {band.label()}" }
+  chosen = selection.unit_type else return "{increases}, on every type of unit"
+  "{increases}, on {chosen.label} units"
+}
+
+pub fn headline(payoff: Payoff) -> Text {
+  match payoff.verdict() {
+    :paid => {
+      month = payoff.ahead_from() else panic("increases that paid end up ahead")
+      if month == 1 { "Yes, from the first month." } else { "Yes, from month {month}." }
+    }
+    :lost => "No, not within {payoff.months()} months."
+    :unclear => "Too close to call."
+    :too_few => if payoff.pairs == 0 { "Nothing to compare." } else { "Too few pairs to say." }
+  }
+}
+
+pub fn explanation(payoff: Payoff) -> Text {
+  if payoff.verdict() == :too_few {
+    found = payoff.pairs.with_noun("pair")
+    return "This leaves {found}, and a verdict takes {fewest_pairs}. Try a wider range of increases."
+  }
+
+  "{income_sentence(payoff)} {move_out_sentence(payoff)}"
+}
+
+fn income_sentence(payoff: Payoff) -> Text {
+  gap = "{dollars(payoff.gain().abs())} {if payoff.gain() < 0.0 { "less" } else { "more" }}"
+  "Over {payoff.months()} months, the average unit whose rent went up brought in {gap} than its "
+    + "comparison, give or take {dollars(payoff.margin())}."
+}
+
+fn move_out_sentence(payoff: Payoff) -> Text {
+  last = payoff.last()
+  extra = payoff.raised[last].moved_out - payoff.unchanged[last].moved_out
+  per_hundred = whole(100.0 * payoff.per_pair(extra))
+  if per_hundred == 0 {
+    return "As many tenants moved out on one side as on the other."
+  }
+
+  tenants = if per_hundred.abs() == 1 { "tenant" } else { "tenants" }
+  direction = if per_hundred > 0 { "more" } else { "fewer" }
+  "For every 100 increases, {per_hundred.abs()} {direction} {tenants} moved out."
+}

@@ -1,0 +1,37 @@
+import ./samples { pair_gaining }
+import ./selection { Band }
+
+fn payoff_of(count: Size, gains: [Int]) -> Payoff {
+  Payoff(List.filled(count, pair_gaining(gains)), gains.size)
+}
+
+test "the headline gives the verdict, and how soon" {
+  expect headline(payoff_of(20, [100, 100])) == "Yes, from the first month."
+  expect headline(payoff_of(20, [-300, 200, 200])) == "Yes, from month 3."
+  expect headline(payoff_of(20, [100, -300])) == "No, not within 2 months."
+  expect headline(payoff_of(20, [100, -100])) == "Too close to call."
+  expect headline(payoff_of(19, [100])) == "Too few pairs to say."
+  expect headline(payoff_of(0, [100])) == "Nothing to compare."
+}
+
+test "a loss is explained as one" {
+  expect explanation(payoff_of(20, [100, -300]))
+    == "Over 2 months, the average unit whose rent went up brought in $2 less than its comparison, "
+      + "give or take $0. As many tenants moved out on one side as on the other."
+}
+
+test "move-outs can go either way" {
+  var pairs = List.filled(100, pair_gaining([100]))
+  pairs[0].unchanged.months[0].has_left = true
+  expect explanation(Payoff(pairs, 1))
+    .ends_with("For every 100 increases, 1 fewer tenant moved out.")
+  for i in 0..3 { pairs[i].raised.months[0].has_left = true }
+  expect explanation(Payoff(pairs, 1))
+    .ends_with("For every 100 increases, 2 more tenants moved out.")
+}
+
+expect explanation(payoff_of(1, [100])).starts_with("This leaves 1 pair, and a verdict takes 20.")
+expect subject(Selection {}) == "All increases, on every type of unit"
+
+expect subject(Selection { unit_type: :room, band: Band.between(5, 9) })
+  == "Increases of 5–9%, on 10×10 units"

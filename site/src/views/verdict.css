@@ -1,0 +1,6 @@
+.answer { display: grid; gap: .4rem; align-content: start }
+.subject { color: var(--muted-foreground); font-weight: 600 }
+h2 { font-size: clamp(1.8rem, 3.2vw, 2.7rem); font-weight: 800; line-height: 1.1; letter-spacing: -.025em; color: var(--tone) }
+
+/* Room for three lines stops the charts from jumping while the brush moves. */
+.explanation { font-size: 1.05rem; line-height: 1.45; min-height: 3lh; max-width: 38rem }
