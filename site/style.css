@@ -21,7 +21,8 @@
 .verdict-lost { --tone: var(--lost) }
 .verdict-unclear, .verdict-too_few { --tone: light-dark(#5d564e, #b9b0a5) }
 
-body { background: var(--paper); font-variant-numeric: tabular-nums }
+html, body { background: var(--paper) }
+body { font-variant-numeric: tabular-nums }
 h1, h2, h3, p, figure, dl, dd { margin: 0 }
 
 .masthead, .dashboard { max-width: 90rem; margin-inline: auto; padding-inline: clamp(.75rem, 2vw, 1.75rem) }
@@ -34,6 +35,15 @@ h1, h2, h3, p, figure, dl, dd { margin: 0 }
 .dashboard > main { display: grid; grid-template-columns: minmax(0, 1fr); gap: 1rem }
 
 .panel { background: var(--panel); border: 1px solid var(--rule); border-radius: 14px; padding: 1.1rem 1.25rem }
+
+.picker { display: grid; gap: .5rem }
+.picker-title { display: flex; align-items: baseline; justify-content: space-between }
+.picker-title h2 { font-size: 1rem }
+.picker-title button { font-size: .85rem }
+.picker-title button:disabled { opacity: .35; text-decoration: none }
+
+.key { display: flex; flex-wrap: wrap; gap: .2rem .9rem; font-size: .8rem; color: var(--muted-foreground) }
+.key i { display: inline-block; width: .7rem; height: .7rem; margin-right: .35rem; border-radius: 2px; vertical-align: -.05rem }
 
 /* The controls stay beside whatever they change, as long as they all fit in the window. */
 @media (min-width: 60rem) and (min-height: 42rem) {

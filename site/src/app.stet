@@ -2,9 +2,13 @@ import icons { Icon }
 import ./calendar { opening_year }
 import ./invent { Market, invent, years_on_record }
 import ./payoff { Payoff }
-import ./selection { Selection }
+import ./selection { Band, Selection, count_by_size }
 import ./study { Study }
+import ./units { UnitType, least_increase, most_increase }
 import ./views/choice { Choice }
+import ./views/doors { Doors }
+import ./views/histogram { Histogram }
+import ./views/tally { Tally }
 import ./views/verdict { Answer }
 
 type Months = Int where it is 6 | 12 | 18 | 24
@@ -12,12 +16,22 @@ type Months = Int where it is 6 | 12 | 18 | 24
 const follow_ups: List<Months> = [6, 12, 18, 24]
 
 // All that's been chosen is in the address, so a reload or a shared link shows the same thing.
-view Page(edit seed: Int = 2, edit market: Market = :steady, edit months: Months = 12) at "/" {
+view Page(
+  edit seed: Int = 2,
+  edit market: Market = :steady,
+  edit months: Months = 12,
+  edit unit: UnitType? = none,
+  edit low: Int = least_increase,
+  edit high: Int = most_increase,
+) at "/" {
   live facility = invent(@seed, @market)
   live study = Study(@facility, @months)
-  live selection = Selection {}
+  live selection = Selection { unit_type: @unit, band: Band.between(@low, @high) }
   live pairs = @selection.pairs(@study)
   live payoff = Payoff(@pairs, @months)
+  live counts_by_size = count_by_size(@study, @unit)
+
+  fn choose_band(band: Band) { (@low, @high) = (band.low, band.high) }
 
   <header class="masthead">
     <hgroup>
@@ -34,6 +48,11 @@ view Page(edit seed: Int = 2, edit market: Market = :steady, edit months: Months
   </header>
   <div class="dashboard">
     <aside aria-label="What to compare">
+      <div class="panel stack">
+        <Doors chosen={edit @unit}/>
+        <Histogram counts={@counts_by_size} band={@selection.band} on.choose={choose_band(value)}/>
+        <Tally count={@selection.count(@study)}/>
+      </div>
       <Choice title="Months to follow both units" options={follow_ups} chosen={edit @months}>
         view label(option) { "{option}" }
       </Choice>

@@ -1,5 +1,5 @@
-import test_tabs { BrowserTab, css, open_tab }
-import ./audit { Audit, audit, money }
+import test_tabs { BrowserTab, css, open_tab, wait }
+import ./audit { Audit, audit, increases, money }
 
 with test_tabs
 
@@ -35,4 +35,90 @@ test "another facility has other figures, and an address of its own" {
   tab.click("Invent another facility")
   expect tab.screen() != first
   expect open_tab(tab.address()).screen() == tab.screen()
+}
+
+// Moves the pointer to the middle of one size's bar.
+fn point_at_size(tab: BrowserTab, percent: Int) {
+  width = tab.bounding_box(css(".bars")).width
+  tab.point_at(css(".bars"), width * (F64(percent) - 0.5) / 30.0, 40.0)
+}
+
+fn brush(tab: BrowserTab, from: Int, to: Int) {
+  point_at_size(tab, from)
+  tab.pointer_down()
+  point_at_size(tab, to)
+  tab.pointer_up()
+}
+
+fn band_shown(tab: BrowserTab) -> Text { tab.texts(css("output"))[0] }
+
+test "a door chooses its unit type, and a second click lets go of it" {
+  tab = open_tab("/")
+  tab.click("10×20 Garage")
+  expect tab.is_visible("All increases, on 10×20 units")
+  expect_answer(tab, audit(unit_type: :garage), 12)
+  tab.click("5×5 Locker")
+  expect_answer(tab, audit(unit_type: :locker), 12)
+  tab.click(each("5×5 Locker", "All types"))
+  expect_answer(tab, audit(), 12)
+}
+
+test "brushing chooses a range, which can then be slid or cleared" {
+  tab = open_tab("/")
+  brush(tab, 14, 8)
+  expect_answer(tab, audit(low: 8, high: 14), 12)
+  expect tab.value("Smallest increase") == "8" and tab.value("Largest increase") == "14"
+  expect tab.count(css(".bar.chosen")) == 7
+
+  // The pointer is up, so this does nothing.
+  point_at_size(tab, 25)
+  expect band_shown(tab) == "8–14%"
+
+  brush(tab, 10, 35)
+  expect band_shown(tab) == "24–30%"
+  tab.click("All sizes")
+  expect band_shown(tab) == "1–30%"
+}
+
+test "a touch that's taken over for scrolling leaves the range as it was" {
+  tab = open_tab("/?low=20&high=25")
+  tab.finger_down(css(".bars"), 2.0, 40.0)
+  expect band_shown(tab) == "1%"
+  tab.cancel_touch()
+  expect band_shown(tab) == "20–25%"
+}
+
+test "the slider sets the range too" {
+  tab = open_tab("/")
+  tab.type("Smallest increase", "21")
+  tab.press_in("Largest increase", "left")
+  expect tab.is_visible("Increases of 21–29%, on every type of unit")
+  expect_answer(tab, audit(low: 21, high: 29), 12)
+}
+
+test "an address that was written by hand is made sense of" {
+  tab = open_tab("/?low=99&high=12&months=7&unit=shed&seed=-4")
+  expect tab.is_visible("Increases of 12–30%, on every type of unit")
+  expect_answer(tab, audit(seed: -4, low: 12), 12)
+}
+
+test "increases that are left out are counted" {
+  tab = open_tab("/?unit=room&low=5&high=12")
+  all = increases(:room, 5, 12)
+  too_recent = increases(:room, 5, 12, from_month: 169)
+  paired = audit(unit_type: :room, low: 5, high: 12).pairs
+  expect tab.texts(css(".tally dd"))
+    == ["{all}", "−{all - too_recent - paired}", "−{too_recent}", "{paired}"]
+}
+
+test "each bar is as tall as its share of the unit type's increases" {
+  tab = open_tab("/?unit=room")
+  wait(1s)
+  heights = tab.bounding_boxes(css(".bar .paired")).map(box => box.height)
+  left_out = tab.bounding_boxes(css(".bar .left-out")).map(box => box.height)
+  pixels_each = heights[9] / F64(audit(unit_type: :room, low: 10, high: 10).pairs)
+  for percent in [5, 10, 25] {
+    height = heights[percent - 1] + left_out[percent - 1]
+    expect height.is_near(pixels_each * F64(increases(:room, percent, percent)), 0.5)
+  }
 }

@@ -72,3 +72,10 @@ pub fn audit(
 }
 
 pub fn money(dollars: F64) -> Text { "${dollars.abs().round().to_int_clamped().with_commas()}" }
+
+// Counts increases straight from the records, whether or not they were paired.
+pub fn increases(unit_type: UnitType?, low: Int, high: Int, from_month: Int = 0) -> Int {
+  units = invent(2, :steady).units.filter(unit => (unit_type else unit.unit_type) == unit.unit_type)
+  reviews = units.flat_map(unit => unit.tenancies.filter_map(tenancy => tenancy.review))
+  reviews.count(review => review.month >= from_month and low <= (review.increase else 0) <= high)
+}

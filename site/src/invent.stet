@@ -23,7 +23,7 @@ const usual_wings: List<Wing> = [
   Wing { unit_type: :locker, units: 260, dollars: 55.0, days_to_let: 35.0, touchiness: 0.6 },
   Wing { unit_type: :closet, units: 320, dollars: 85.0, days_to_let: 55.0, touchiness: 0.85 },
   Wing { unit_type: :room, units: 420, dollars: 135.0, days_to_let: 80.0, touchiness: 1.0 },
-  Wing { unit_type: :apartment, units: 400, dollars: 175.0, days_to_let: 110.0, touchiness: 1.15 },
+  Wing { unit_type: :studio, units: 400, dollars: 175.0, days_to_let: 110.0, touchiness: 1.15 },
   Wing { unit_type: :garage, units: 400, dollars: 225.0, days_to_let: 145.0, touchiness: 1.3 },
 ]
 

@@ -55,3 +55,11 @@ pub fn Selection.count(self, study: Study) -> Count {
     too_recent: study.left_out.count(left => @has(left.case) and left.reason == :too_recent),
   }
 }
+
+// Counts the increases of each size, from the least to the most.
+pub fn count_by_size(study: Study, unit_type: UnitType?) -> List<Count> {
+  List.filled_by(most_increase - least_increase + 1, i => {
+    percent = least_increase + i
+    Selection { unit_type, band: Band.between(percent, percent) }.count(study)
+  })
+}

@@ -11,7 +11,7 @@ pub table UnitType | label: Str | nickname: Str {
   locker           | "5×5"      | "Locker"
   closet           | "5×10"     | "Closet"
   room             | "10×10"    | "Room"
-  apartment        | "10×15"    | "Flat"
+  studio           | "10×15"    | "Studio"
   garage           | "10×20"    | "Garage"
 }
 

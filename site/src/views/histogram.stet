@@ -1,0 +1,91 @@
+// How many increases there were of each size, with a brush for choosing among them.
+import widgets/range_slider
+import ../brush { Drag, can_slide, percent_at }
+import ../selection { Band, Count, every_increase }
+import ../units { least_increase, most_increase }
+
+pub view Histogram(counts: [Count], band: Band, on.choose: Band) {
+  <div class="picker" role="group" aria-label="Size of increase">
+    <div class="picker-title">
+      <h2>"Size of increase " <output>{band.label()}</output></h2>
+      <button class="link" disabled={band == every_increase} on.click={on.choose(every_increase)}>
+        "All sizes"
+      </button>
+    </div>
+    <div class="plot">
+      <Bars counts={counts} band={band} on.choose={on.choose(value)}/>
+      <div class="ticks" aria-hidden="true">
+        for percent in 5..=most_increase by 5 {
+          <span style.grid-column="{percent - least_increase + 1}">"{percent}%"</span>
+        }
+      </div>
+    </div>
+    <Thumbs band={band} on.choose={on.choose(value)}/>
+    <p class="key">
+      <span><i class="paired"></i>"Paired"</span>
+      <span><i class="left-out"></i>"Left out"</span>
+      <span class="hint">"Drag across the bars"</span>
+    </p>
+  </div>
+}
+
+view Bars(counts: [Count], band: Band, on.choose: Band) {
+  var drag: Drag? = none
+  live tallest = F64(max(1, counts.map(count => count.all()).max() else 0))
+
+  fn drag_to(fraction: F64) {
+    held = @drag else return
+    on.choose(held.band_at(percent_at(fraction)))
+  }
+
+  // A finger that turns out to be scrolling the page shouldn't have changed anything.
+  fn cancel_drag() {
+    held = @drag else return
+    on.choose(held.before)
+    @drag = none
+  }
+
+  <div
+    class="bars"
+    class.slides={can_slide(band)}
+    role="img"
+    aria-label="Increases by size"
+    on.pointerdown={
+      if event.button != 0 or @drag is not none { return }
+      @drag = Drag { from: percent_at(event.x / event.width), before: band }
+      drag_to(event.x / event.width)
+    }
+    on.pointermove={drag_to(event.x / event.width)}
+    on.pointerup={@drag = none}
+    on.pointercancel={cancel_drag()}
+  >
+    for i, count in counts key i {
+      <div class="bar" class.chosen={band.has(least_increase + i)}>
+        <i class="left-out" style.height="{100.0 * F64(count.left_out()) / @tallest}%"></i>
+        <i class="paired" style.height="{100.0 * F64(count.paired) / @tallest}%"></i>
+      </div>
+    }
+  </div>
+}
+
+// The slider has to be tied to a var, so it keeps a copy of the band.
+view Thumbs(band: Band, on.choose: Band) {
+  var range = range_slider.Range { low: band.low, high: band.high }
+
+  task follow_band {
+    restart on band
+
+    @range = range_slider.Range { low: band.low, high: band.high }
+  }
+
+  <range_slider.Slider
+    class="thumbs"
+    aria-label="Range of increases"
+    low_label="Smallest increase"
+    high_label="Largest increase"
+    min={least_increase}
+    max={most_increase}
+    value={edit @range}
+    on.input={on.choose(Band.between(@range.low, @range.high))}
+  />
+}

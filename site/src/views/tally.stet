@@ -1,0 +1,16 @@
+// What became of the selected increases, including those that no figure counts.
+import ../selection { Count }
+import ../study { Reason }
+
+pub view Tally(count: Count) {
+  <dl class="tally">
+    <Line label="Increases selected" number={count.all()}/>
+    <Line label={Reason.no_match.label} number={count.no_match} sign="−"/>
+    <Line label={Reason.too_recent.label} number={count.too_recent} sign="−"/>
+    <Line label="Pairs compared" number={count.paired}/>
+  </dl>
+}
+
+view Line(label: Str, number: Int, sign: Str = "") {
+  <div><dt>{label}</dt><dd>"{if number == 0 { "" } else { sign }}{number.with_commas()}"</dd></div>
+}
