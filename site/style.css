@@ -36,6 +36,11 @@ h1, h2, h3, p, figure, dl, dd { margin: 0 }
 
 .panel { background: var(--panel); border: 1px solid var(--rule); border-radius: 14px; padding: 1.1rem 1.25rem }
 
+.figure { display: grid; gap: .6rem; min-width: 0 }
+.figure hgroup h2 { font-size: 1.05rem }
+.figure hgroup p { margin: 0; font-size: .85rem; color: var(--muted-foreground) }
+.measures { display: grid; grid-template-columns: repeat(auto-fit, minmax(14rem, 1fr)); gap: 1rem }
+
 .picker { display: grid; gap: .5rem }
 .picker-title { display: flex; align-items: baseline; justify-content: space-between }
 .picker-title h2 { font-size: 1rem }

@@ -1,6 +1,7 @@
 import icons { Icon }
 import ./calendar { opening_year }
 import ./invent { Market, invent, years_on_record }
+import ./measures { Measure }
 import ./payoff { Payoff }
 import ./selection { Band, Selection, count_by_size }
 import ./study { Study }
@@ -8,6 +9,7 @@ import ./units { UnitType, least_increase, most_increase }
 import ./views/choice { Choice }
 import ./views/doors { Doors }
 import ./views/histogram { Histogram }
+import ./views/measure { MeasurePanel }
 import ./views/tally { Tally }
 import ./views/verdict { Answer }
 
@@ -62,6 +64,11 @@ view Page(
     </aside>
     <main>
       <section class="panel"><Answer selection={@selection} payoff={@payoff}/></section>
+      if @payoff.pairs > 0 {
+        <div class="measures">
+          for measure in Measure.all { <MeasurePanel measure={measure} payoff={@payoff}/> }
+        </div>
+      }
     </main>
   </div>
 }

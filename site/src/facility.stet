@@ -3,7 +3,10 @@ import ./calendar { Month, days_in_month }
 import ./matching { Case, are_distinct }
 import ./units { Review, Unit }
 
-pub type Group = raised | unchanged
+pub table Group | label: Str {
+  raised        | "Rent raised"
+  unchanged     | "Unchanged"
+}
 
 // Nothing is known of the month `records_end`, or of any after it.
 pub data Facility { name: Text, units: List<Unit>, records_end: Month }

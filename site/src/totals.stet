@@ -3,10 +3,12 @@ import ./calendar { days_in_month }
 import ./facility { Group }
 import ./study { Pair, Side }
 
-// All of these run from the review to the end of some month. `empty_cost` is what the empty days
-// would have earned at the rent before the review, and money is in cents.
+// All of these run from the review to the end of some month, and money is in cents. `old_rent` is
+// what the units would have earned if nothing had changed, and `empty_cost` is the part of that
+// which fell on empty days.
 pub data Totals {
   moved_out: Int = 0,
+  old_rent: Int = 0,
   empty_days: Int = 0,
   empty_cost: Int = 0,
   increase_paid: Int = 0,
@@ -42,6 +44,7 @@ pub fn running_totals(pairs: [Pair], group: Group, months: Size) -> List<Totals>
       side = side_of(pair, group)
       outcome = side.months[month]
       if outcome.has_left { so_far.moved_out += 1 }
+      so_far.old_rent += side.case.rent
       so_far.empty_days += outcome.empty_days
       so_far.empty_cost += side.case.rent * outcome.empty_days / days_in_month
       so_far.increase_paid += outcome.increase_paid

@@ -18,7 +18,13 @@ test "the raised side's totals count empty months and next tenants" {
 test "the unchanged side's do too" {
   totals = sample_totals(:unchanged)
   expect totals.map(month => month.income / 100) == [260, 520, 780, 930]
-  expect totals[3] == Totals { moved_out: 1, empty_days: 30, empty_cost: 11_000, income: 93_000 }
+  expect totals[3] == Totals {
+    moved_out: 1,
+    old_rent: 104_000,
+    empty_days: 30,
+    empty_cost: 11_000,
+    income: 93_000,
+  }
 }
 
 expect running_totals([], :raised, 2) == [Totals {}, Totals {}]

@@ -1,0 +1,61 @@
+import test_tabs { css, open_tab }
+import ../audit { audit, money }
+import ./drawings { values_drawn }
+
+with test_tabs
+
+test "each measure is read off for both groups, at the month that the keys choose" {
+  tab = open_tab("/?unit=studio&low=15&months=18")
+  presses = each(0, 3)
+  for _ in 0..presses { tab.press_in("Income: month to read", "left") }
+  month = 18 - presses
+  expected = audit(months: 18, unit_type: :studio, low: 15, through: month)
+  sides = [expected.raised, expected.unchanged]
+
+  expect tab.is_visible("Tenants gone by month {month}")
+  expect tab.texts(css(".move_outs .reading"))
+    == sides.map(side => "{(100.0 * side.moved_out).to_fixed(0)}%")
+  expect tab.texts(css(".empty_weeks .reading")) == sides.map(side => side.empty_weeks.to_fixed(1))
+  expect tab.texts(css(".income .reading")) == sides.map(side => money(side.income))
+
+  pairs = F64(expected.pairs)
+  gone = (pairs * expected.raised.moved_out).to_fixed(0)
+  weeks = (pairs * expected.raised.empty_weeks).round().to_int_clamped()
+  before = audit(months: 18, unit_type: :studio, low: 15, through: month - 1)
+  expect tab.texts(css(".raised .note")) == [
+    "{gone} of {expected.pairs}",
+    "{weeks.with_commas()} in all",
+    "{money(expected.raised.income - before.raised.income)} that month",
+  ]
+}
+
+test "each line is drawn from its own group's figures" {
+  tab = open_tab("/?low=20")
+  (second, third) = (audit(low: 20, through: 2), audit(low: 20, through: 3))
+  for (line, before, after) in [
+    (".line.raised", second.raised, third.raised),
+    (".line.unchanged", second.unchanged, third.unchanged),
+  ] {
+    expect values_drawn(tab, ".move_outs", line).size == 13
+    expect values_drawn(tab, ".move_outs", line)[3].is_near(100.0 * after.moved_out, 0.02)
+    expect values_drawn(tab, ".empty_weeks", line)[3].is_near(after.empty_weeks, 0.02)
+    expect values_drawn(tab, ".income", line)[3].is_near(after.income - before.income, 0.02)
+  }
+}
+
+test "pointing at one chart reads that month in the others, until the pointer leaves" {
+  tab = open_tab("/")
+  box = tab.bounding_box(css(".income .area"))
+  tab.point_at(css(".income .area"), box.width / 4.0, 20.0)
+  expect tab.is_visible("Tenants gone by month 3")
+  tab.hover(css("h1"))
+  expect tab.is_visible("Tenants gone by month 12")
+}
+
+test "the cursor stays inside the months that are followed" {
+  tab = open_tab("/?months=6")
+  tab.press_in("Income: month to read", "right")
+  expect tab.is_visible("Tenants gone by month 6")
+  for _ in 0..7 { tab.press("left") }
+  expect tab.is_visible("Tenants gone by month 1")
+}
