@@ -39,6 +39,7 @@ h1, h2, h3, p, figure, dl, dd { margin: 0 }
 .figure { display: grid; gap: .6rem; min-width: 0 }
 .figure hgroup h2 { font-size: 1.05rem }
 .figure hgroup p { margin: 0; font-size: .85rem; color: var(--muted-foreground) }
+.findings { display: grid; grid-template-columns: repeat(auto-fit, minmax(min(25rem, 100%), 1fr)); gap: 1rem }
 .measures { display: grid; grid-template-columns: repeat(auto-fit, minmax(14rem, 1fr)); gap: 1rem }
 
 .picker { display: grid; gap: .5rem }

@@ -10,6 +10,7 @@ import ./views/choice { Choice }
 import ./views/doors { Doors }
 import ./views/histogram { Histogram }
 import ./views/measure { MeasurePanel }
+import ./views/payback { Payback }
 import ./views/tally { Tally }
 import ./views/verdict { Answer }
 
@@ -68,6 +69,7 @@ view Page(
         <div class="measures">
           for measure in Measure.all { <MeasurePanel measure={measure} payoff={@payoff}/> }
         </div>
+        <div class="findings"><Payback payoff={@payoff}/></div>
       }
     </main>
   </div>
