@@ -36,6 +36,7 @@ h1, h2, h3, p, figure, dl, dd { margin: 0 }
 
 .panel { background: var(--panel); border: 1px solid var(--rule); border-radius: 14px; padding: 1.1rem 1.25rem }
 
+.lead { display: flex; flex-wrap: wrap; gap: .5rem 2rem; align-items: center }
 .figure { display: grid; gap: .6rem; min-width: 0 }
 .figure hgroup h2 { font-size: 1.05rem }
 .figure hgroup p { margin: 0; font-size: .85rem; color: var(--muted-foreground) }

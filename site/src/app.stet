@@ -11,8 +11,10 @@ import ./views/doors { Doors }
 import ./views/histogram { Histogram }
 import ./views/measure { MeasurePanel }
 import ./views/payback { Payback }
+import ./views/scales { Scales }
 import ./views/tally { Tally }
 import ./views/verdict { Answer }
+import ./weighing { weigh }
 
 type Months = Int where it is 6 | 12 | 18 | 24
 
@@ -64,7 +66,10 @@ view Page(
       </Choice>
     </aside>
     <main>
-      <section class="panel"><Answer selection={@selection} payoff={@payoff}/></section>
+      <section class="panel lead">
+        <Answer selection={@selection} payoff={@payoff}/>
+        if @payoff.pairs > 0 { <Scales weighing={weigh(@payoff)}/> }
+      </section>
       if @payoff.pairs > 0 {
         <div class="measures">
           for measure in Measure.all { <MeasurePanel measure={measure} payoff={@payoff}/> }

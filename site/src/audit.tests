@@ -11,7 +11,6 @@ pub data Account {
   moved_out: F64 = 0.0,
   empty_weeks: F64 = 0.0,
   empty_cost: F64 = 0.0,
-  increase_paid: F64 = 0.0,
   income: F64 = 0.0,
 }
 
@@ -41,7 +40,6 @@ pub fn account(facility: Facility, cases: [Case], months: Int) -> Account {
 
       day_increase = day_rent * F64(percent) / 100.0
       total.income += share * (day_rent + day_increase)
-      if at == case.tenancy { total.increase_paid += share * day_increase }
     }
   }
 

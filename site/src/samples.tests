@@ -55,8 +55,7 @@ pub fn small_facility() -> Facility {
 
 fn side_earning(incomes: [Int]) -> Side {
   case = Case { unit: 0, tenancy: 0, unit_type: :room, start: 12, stay: 12, rent: 100, increase: 5 }
-  months =
-    incomes.map(income => Outcome { income, empty_days: 0, increase_paid: 0, has_left: false })
+  months = incomes.map(income => Outcome { income, empty_days: 0, has_left: false })
   Side { case, months }
 }
 

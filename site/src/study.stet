@@ -4,9 +4,9 @@ import ./facility { Facility, Group }
 import ./matching { Case, are_distinct, are_similar, find_partners }
 import ./units { Cents }
 
-// What became of a unit in one month after a review. `increase_paid` and `has_left` are about the
-// tenant who was reviewed, and the rest is about the unit, whoever is in it.
-pub data Outcome { income: Cents, empty_days: Int, increase_paid: Cents, has_left: Bool }
+// What became of a unit in one month after a review. `has_left` is about the tenant who
+// was reviewed, and the rest is about the unit, whoever is in it.
+pub data Outcome { income: Cents, empty_days: Int, has_left: Bool }
 
 pub data Side { case: Case, months: List<Outcome> }
 pub data Pair { raised: Side, unchanged: Side }
@@ -104,7 +104,6 @@ fn follow(facility: Facility, case: Case, months: Size) -> Side {
     outcomes.push(Outcome {
       income: takings.income,
       empty_days: takings.empty_days,
-      increase_paid: tenancy.increase_in(month),
       has_left: tenancy.moved_out <= month,
     })
   }

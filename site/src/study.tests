@@ -17,7 +17,6 @@ test "each increase is paired, or left out for a reason" {
 test "a unit is followed through its empty weeks to the next tenant" {
   months = Study(small_facility(), 4).pairs[1].raised.months
   expect months.map(month => Int(month.income)) == [12_000, 0, 4_500, 9_000]
-  expect months.map(month => Int(month.increase_paid)) == [2_000, 0, 0, 0]
   expect months.map(month => month.empty_days) == [0, 30, 15, 0]
   expect months.map(month => month.has_left) == [false, true, true, true]
 }

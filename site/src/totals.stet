@@ -11,7 +11,6 @@ pub data Totals {
   old_rent: Int = 0,
   empty_days: Int = 0,
   empty_cost: Int = 0,
-  increase_paid: Int = 0,
   income: Int = 0,
 }
 
@@ -47,7 +46,6 @@ pub fn running_totals(pairs: [Pair], group: Group, months: Size) -> List<Totals>
       so_far.old_rent += side.case.rent
       so_far.empty_days += outcome.empty_days
       so_far.empty_cost += side.case.rent * outcome.empty_days / days_in_month
-      so_far.increase_paid += outcome.increase_paid
       so_far.income += outcome.income
     }
 

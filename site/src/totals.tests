@@ -11,7 +11,7 @@ test "the raised side's totals count empty months and next tenants" {
   expect totals.map(month => month.income / 100) == [230, 390, 595, 845]
   expect totals.map(month => month.moved_out) == [1, 2, 2, 2]
   expect totals.map(month => month.empty_days) == [30, 60, 75, 75]
-  expect totals[3].empty_cost == 20_000 and totals[3].increase_paid == 6_000
+  expect totals[3].empty_cost == 20_000
 }
 
 // Bea, Eli and Hal pay 260 a month between them, until Eli goes.

@@ -1,4 +1,4 @@
-.answer { display: grid; gap: .4rem; align-content: start }
+.answer { flex: 1 1 22rem; display: grid; gap: .4rem; align-content: start }
 .subject { color: var(--muted-foreground); font-weight: 600 }
 h2 { font-size: clamp(1.8rem, 3.2vw, 2.7rem); font-weight: 800; line-height: 1.1; letter-spacing: -.025em; color: var(--tone) }
 

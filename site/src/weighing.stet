@@ -1,0 +1,26 @@
+// Splits the gain into the extra rent and the extra vacancy that it's weighed against.
+import ./figures { whole_dollars }
+import ./payoff { Payoff }
+
+// Both are whole dollars for the average pair, and either may be negative.
+pub data Weighing { extra_rent: Int, extra_vacancy: Int }
+
+pub fn weigh(payoff: Payoff) -> Weighing {
+  // Rounding never leaves the two pans disagreeing with the answer beside them.
+  claim result.extra_rent - result.extra_vacancy == whole_dollars(payoff.gain())
+
+  last = payoff.last()
+  extra_cost = payoff.raised[last].empty_cost - payoff.unchanged[last].empty_cost
+  extra_vacancy = whole_dollars(payoff.per_pair(extra_cost))
+  Weighing { extra_rent: whole_dollars(payoff.gain()) + extra_vacancy, extra_vacancy }
+}
+
+// Returns 1 if all the weight is on the side of the rent, and -1 if it's all on the other.
+pub fn Weighing.lean(self) -> F64 {
+  F64(@extra_rent - @extra_vacancy) / F64(max(1, @extra_rent.abs() + @extra_vacancy.abs()))
+}
+
+// Returns how many blocks, of at most `most`, stand for one of the two amounts.
+pub fn Weighing.blocks(self, amount: Int, most: Int) -> Int {
+  if amount <= 0 { 0 } else { (amount * most).ceil_div(max(@extra_rent, @extra_vacancy)) }
+}
