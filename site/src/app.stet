@@ -5,6 +5,7 @@ import ./measures { Measure }
 import ./payoff { Payoff }
 import ./selection { Band, Selection, count_by_size }
 import ./study { Study }
+import ./survey { survey }
 import ./units { UnitType, least_increase, most_increase }
 import ./views/choice { Choice }
 import ./views/doors { Doors }
@@ -14,6 +15,7 @@ import ./views/payback { Payback }
 import ./views/scales { Scales }
 import ./views/tally { Tally }
 import ./views/verdict { Answer }
+import ./views/where { Where }
 import ./weighing { weigh }
 
 type Months = Int where it is 6 | 12 | 18 | 24
@@ -31,12 +33,18 @@ view Page(
 ) at "/" {
   live facility = invent(@seed, @market)
   live study = Study(@facility, @months)
+  live findings = survey(@study)
   live selection = Selection { unit_type: @unit, band: Band.between(@low, @high) }
   live pairs = @selection.pairs(@study)
   live payoff = Payoff(@pairs, @months)
   live counts_by_size = count_by_size(@study, @unit)
 
   fn choose_band(band: Band) { (@low, @high) = (band.low, band.high) }
+
+  fn choose(next: Selection) {
+    @unit = next.unit_type
+    choose_band(next.band)
+  }
 
   <header class="masthead">
     <hgroup>
@@ -74,8 +82,11 @@ view Page(
         <div class="measures">
           for measure in Measure.all { <MeasurePanel measure={measure} payoff={@payoff}/> }
         </div>
-        <div class="findings"><Payback payoff={@payoff}/></div>
       }
+      <div class="findings">
+        if @payoff.pairs > 0 { <Payback payoff={@payoff}/> }
+        <Where findings={@findings} selection={@selection} on.choose={choose(value)}/>
+      </div>
     </main>
   </div>
 }

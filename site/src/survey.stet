@@ -1,0 +1,60 @@
+// The payoff for every unit type and band of increases, to show where increases paid.
+import ./figures { dollars, whole }
+import ./payoff { Payoff, Verdict }
+import ./selection { Band, Selection }
+import ./study { Study }
+import ./units { UnitType, least_increase, most_increase }
+
+pub const bands: List<Band> = [
+  Band { low: least_increase, high: 7 },
+  Band { low: 8, high: 14 },
+  Band { low: 15, high: 22 },
+  Band { low: 23, high: most_increase },
+]
+
+// Every increase is in just one column.
+claim every percent in least_increase..=most_increase {
+  bands.count(band => band.has(percent)) == 1
+}
+
+pub data Finding { unit_type: UnitType, band: Band, payoff: Payoff }
+
+pub fn survey(study: Study) -> List<Finding> {
+  UnitType.all.flat_map(unit_type => bands.map(band => {
+    pairs = Selection { unit_type, band }.pairs(study)
+    Finding { unit_type, band, payoff: Payoff(pairs, study.months) }
+  }))
+}
+
+pub fn Finding.selection(self) -> Selection { Selection { unit_type: @unit_type, band: @band } }
+
+pub fn Finding.name(self) -> Text { "{@band.label()} on {@unit_type.label} units" }
+
+pub fn Finding.outcome(self) -> Text {
+  match @payoff.verdict() {
+    :paid => "from month {@payoff.ahead_from() else panic("increases that paid end up ahead")}"
+    :lost => "lost"
+    :unclear => "too close"
+    :too_few => "too few"
+  }
+}
+
+// Names the best and the worst, but only among those that are clear of their margins.
+pub fn summary(findings: [Finding]) -> Text {
+  best = match clearest(findings, :paid) {
+    some(found) => "Best was {found.name()}, at {dollars(found.payoff.gain())} more each."
+    none => "None clearly paid."
+  }
+
+  worst = match clearest(findings, :lost) {
+    some(found) => "Worst was {found.name()}, at {dollars(-found.payoff.gain())} less each."
+    none => "None clearly lost."
+  }
+
+  "{best} {worst}"
+}
+
+fn clearest(findings: [Finding], verdict: Verdict) -> Finding? {
+  judged = findings.filter(finding => finding.payoff.verdict() == verdict)
+  judged.max_by(finding => whole(finding.payoff.gain().abs()))
+}

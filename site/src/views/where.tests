@@ -1,0 +1,33 @@
+import test_tabs { css, open_tab }
+import ../audit { audit, money }
+
+with test_tabs
+
+test "each cell has the gain for its own row and column" {
+  tab = open_tab("/?unit=locker&high=5&months=24")
+  var expected = List<Text>()
+  for unit_type in UnitType.all {
+    for (low, high) in [(1, 7), (8, 14), (15, 22), (23, 30)] {
+      gain = audit(months: 24, unit_type: unit_type, low: low, high: high).gain()
+      expected.push(
+        "{if gain >= 0.5 { "+" } else if gain <= -0.5 { "−" } else { "" }}{money(gain)}"
+      )
+    }
+  }
+
+  expect tab.texts(css(".cell strong")) == expected
+}
+
+test "a cell selects its increases, and a second click goes back to all of them" {
+  tab = open_tab("/")
+  cell = css(".cell[aria-label^='15–22% on 5×10']")
+  tab.click(cell)
+  expect tab.is_visible("Increases of 15–22%, on 5×10 units")
+  expect tab.attribute("5×10 Closet", "aria-pressed") == "true"
+  expect tab.value("Smallest increase") == "15"
+  outcome = tab.texts(css(".cell[aria-pressed=true] small"))[0]
+  expect tab.texts(css(".answer h2")) == ["Yes, {outcome}."]
+
+  tab.click(cell)
+  expect tab.is_visible("All increases, on every type of unit")
+}
