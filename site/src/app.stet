@@ -1,4 +1,5 @@
 import icons { Icon }
+import widgets/tooltips
 import ./calendar { opening_year }
 import ./invent { Market, invent, years_on_record }
 import ./measures { Measure }
@@ -12,6 +13,7 @@ import ./views/doors { Doors }
 import ./views/histogram { Histogram }
 import ./views/measure { MeasurePanel }
 import ./views/payback { Payback }
+import ./views/records { Records }
 import ./views/scales { Scales }
 import ./views/tally { Tally }
 import ./views/verdict { Answer }
@@ -87,6 +89,8 @@ view Page(
         if @payoff.pairs > 0 { <Payback payoff={@payoff}/> }
         <Where findings={@findings} selection={@selection} on.choose={choose(value)}/>
       </div>
+      <Records facility={@facility} pairs={@pairs} left_out={@selection.left_out(@study)}/>
     </main>
   </div>
+  <tooltips.Tooltips/>
 }

@@ -1,0 +1,51 @@
+import test_tabs { BrowserTab, css, open_tab }
+import ../audit { account, audit, increases, money }
+import ../invent { invent }
+import ../study { Study }
+
+with test_tabs
+
+fn first_row(tab: BrowserTab, part: Str) -> List<Text> {
+  tab.texts(css("tbody tr:first-child {part}"))
+}
+
+test "sorting by gain puts the worst pair first, with both of its units' own months" {
+  facility = invent(2, :steady)
+  rooms = Study(facility, 12).pairs.filter(pair => pair.raised.case.unit_type == :room)
+  worst =
+    rooms.min_by(pair => income_of(pair.raised) - income_of(pair.unchanged)) else panic("no pairs")
+  cases = [worst.raised.case, worst.unchanged.case]
+  accounts = cases.map(case => account(facility, [case], 12))
+
+  tab = open_tab("/?unit=room")
+  tab.click("Gain")
+  expect first_row(tab, ".tenant span") == cases.map(case => who(facility, case))
+  expect first_row(tab, ".earned") == accounts.map(side => money(side.income))
+  expect first_row(tab, ".gain") == ["−{money(accounts[0].income - accounts[1].income)}"]
+  expect tab.count(css("tbody tr:first-child .strip.raised .vacant")) == 12
+  expect tab.count(css("tbody tr:first-child .strip.unchanged .vacant")) == 12
+
+  empty_months = worst.raised.months.count(month => month.empty_days == 30)
+  expect empty_months > 0
+  expect tab.count(css("tbody tr:first-child .strip.raised i[style='width: 0%;']")) == empty_months
+}
+
+test "the increases that were left out can be listed" {
+  tab = open_tab("/?unit=locker&low=27")
+  paired = audit(unit_type: :locker, low: 27).pairs
+  left_out = increases(:locker, 27, 30) - paired
+  expect tab.is_visible("Pairs ({paired})")
+  tab.click("Left out ({left_out})")
+  expect tab.count(css("tbody tr")) == left_out
+  expect tab.count(css("td", text: "Too recent to follow"))
+    == increases(:locker, 27, 30, from_month: 169)
+}
+
+test "narrowing the selection from a later page still shows pairs" {
+  tab = open_tab("/")
+  for _ in 0..4 { tab.click("Next page") }
+  tab.click("5×5 Locker")
+  tab.type("Smallest increase", "30")
+  expect tab.count(css(".gain")) > 0
+  expect tab.texts(css(".tenant span")).all(name => name.contains("5×5"))
+}
