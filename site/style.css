@@ -34,7 +34,7 @@ h1, h2, h3, p, figure, dl, dd { margin: 0 }
 .dashboard > aside { display: grid; gap: 1rem }
 .dashboard > main { display: grid; grid-template-columns: minmax(0, 1fr); gap: 1rem }
 
-.panel { background: var(--panel); border: 1px solid var(--rule); border-radius: 14px; padding: 1.1rem 1.25rem }
+.panel { --background: var(--panel); background: var(--panel); border: 1px solid var(--rule); border-radius: 14px; padding: 1.1rem 1.25rem }
 
 .lead { display: flex; flex-wrap: wrap; gap: .5rem 2rem; align-items: center }
 .figure { display: grid; gap: .6rem; min-width: 0 }

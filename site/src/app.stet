@@ -12,6 +12,7 @@ import ./views/choice { Choice }
 import ./views/doors { Doors }
 import ./views/histogram { Histogram }
 import ./views/measure { MeasurePanel }
+import ./views/method { Method }
 import ./views/payback { Payback }
 import ./views/records { Records }
 import ./views/scales { Scales }
@@ -26,7 +27,7 @@ const follow_ups: List<Months> = [6, 12, 18, 24]
 
 // All that's been chosen is in the address, so a reload or a shared link shows the same thing.
 view Page(
-  edit seed: Int = 2,
+  edit seed: Int = 10,
   edit market: Market = :steady,
   edit months: Months = 12,
   edit unit: UnitType? = none,
@@ -90,6 +91,7 @@ view Page(
         <Where findings={@findings} selection={@selection} on.choose={choose(value)}/>
       </div>
       <Records facility={@facility} pairs={@pairs} left_out={@selection.left_out(@study)}/>
+      <Method months={@months}/>
     </main>
   </div>
   <tooltips.Tooltips/>

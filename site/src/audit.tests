@@ -48,7 +48,7 @@ pub fn account(facility: Facility, cases: [Case], months: Int) -> Account {
 
 // The defaults are those that the page opens with. `through` stops short of the last month.
 pub fn audit(
-  seed: Int = 2,
+  seed: Int = 10,
   market: Market = :steady,
   months: Size = 12,
   unit_type: UnitType? = none,
@@ -73,7 +73,8 @@ pub fn money(dollars: F64) -> Text { "${dollars.abs().round().to_int_clamped().w
 
 // Counts increases straight from the records, whether or not they were paired.
 pub fn increases(unit_type: UnitType?, low: Int, high: Int, from_month: Int = 0) -> Int {
-  units = invent(2, :steady).units.filter(unit => (unit_type else unit.unit_type) == unit.unit_type)
+  units =
+    invent(10, :steady).units.filter(unit => (unit_type else unit.unit_type) == unit.unit_type)
   reviews = units.flat_map(unit => unit.tenancies.filter_map(tenancy => tenancy.review))
   reviews.count(review => review.month >= from_month and low <= (review.increase else 0) <= high)
 }

@@ -25,6 +25,9 @@ pub fn year_of(month: Month) -> Int { opening_year + month / 12 }
 
 pub fn month_name(month: Month) -> Text { "{month_names[month % 12]} {year_of(month)}" }
 
+// This is written so that its alphabetical order is the order of time.
+pub fn month_code(month: Month) -> Text { "{year_of(month)}-{(month % 12 + 1).zero_pad(2)}" }
+
 test "each season has three months, and winter runs over the new year" {
   seasons = List.filled_by(13, month => Text(season_of(month).name))
   expect seasons.join(" ")
@@ -33,3 +36,4 @@ test "each season has three months, and winter runs over the new year" {
 
 expect month_name(0) == "Jan 2012"
 expect month_name(179) == "Dec 2026"
+expect month_code(8) == "2012-09"

@@ -1,23 +1,22 @@
 // The pairs and the increases that were left out, as rows for a table.
 import fields
-import ./calendar { days_in_month, month_name }
+import ./calendar { days_in_month, month_code, month_name }
 import ./facility { Facility }
 import ./figures { dollars }
 import ./matching { Case }
 import ./study { LeftOut, Pair, Side }
 
 // `position` is the pair's place in the list that the rows were made from.
-pub data PairRow { position: Int, start: Int, tenant: Text, percent: Int, gain: Int }
+pub data PairRow { position: Int, date: Text, percent: Int, gain: Int }
 pub PairRow is fields.Fields
 
-pub fn pair_rows(facility: Facility, pairs: [Pair]) -> List<PairRow> {
+pub fn pair_rows(pairs: [Pair]) -> List<PairRow> {
   List.filled_by(pairs.size, position => {
     pair = pairs[position]
     case = pair.raised.case
     PairRow {
       position,
-      start: case.start,
-      tenant: who(facility, case),
+      date: month_code(case.start),
       percent: case.increase else 0,
       gain: income_of(pair.raised) - income_of(pair.unchanged),
     }

@@ -2,10 +2,9 @@ import ./samples { small_facility }
 import ./study { Study }
 
 test "a pair's row has its own gain" {
-  rows = pair_rows(small_facility(), Study(small_facility(), 4).pairs)
+  rows = pair_rows(Study(small_facility(), 4).pairs)
   expect rows.map(row => row.gain) == [4_000, -7_500, -5_000]
-  expect rows[1]
-    == PairRow { position: 1, start: 18, tenant: "Cal, 10×10 #3", percent: 20, gain: -7_500 }
+  expect rows[1] == PairRow { position: 1, date: "2013-07", percent: 20, gain: -7_500 }
 }
 
 test "an increase that's left out says why" {

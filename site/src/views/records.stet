@@ -17,7 +17,7 @@ pub view Records(facility: Facility, pairs: [Pair], left_out: [LeftOut]) {
   <section class="panel figure records">
     <hgroup>
       <h2>"The records"</h2>
-      <p>"Each increase above the unchanged tenancy that it's compared with"</p>
+      <p>"Every selected increase, with its comparison beneath it"</p>
     </hgroup>
     <tabs.Tabs
       id="records"
@@ -43,7 +43,7 @@ pub view Records(facility: Facility, pairs: [Pair], left_out: [LeftOut]) {
 }
 
 const pair_columns = [
-  column("start", "Pair, by date"),
+  column("date", "Pair, by date"),
   column("percent", "Increase", numeric: true),
   column("months", "Month by month, and income", sortable: false, has_data: false),
   column("gain", "Gain", numeric: true),
@@ -51,13 +51,13 @@ const pair_columns = [
 
 view PairTable(facility: Facility, pairs: [Pair]) {
   var query = first_page
-  live rows = pair_rows(facility, pairs)
+  live rows = pair_rows(pairs)
   live table = data_table.table(
     @rows,
     row => "{row.position}",
     pair_columns,
     @query,
-    default_sort: "-start",
+    default_sort: "-date",
     on.query: @query = value,
   )
 
@@ -70,7 +70,7 @@ view PairTable(facility: Facility, pairs: [Pair]) {
     view cell(row, field) {
       pair = pairs.get(row.position) else return
       match field {
-        "start" => <div class="sides">
+        "date" => <div class="sides">
           <Tenant facility={facility} side={pair.raised} group={:raised}/>
           <Tenant facility={facility} side={pair.unchanged} group={:unchanged}/>
         </div>

@@ -10,7 +10,7 @@ fn first_row(tab: BrowserTab, part: Str) -> List<Text> {
 }
 
 test "sorting by gain puts the worst pair first, with both of its units' own months" {
-  facility = invent(2, :steady)
+  facility = invent(10, :steady)
   rooms = Study(facility, 12).pairs.filter(pair => pair.raised.case.unit_type == :room)
   worst =
     rooms.min_by(pair => income_of(pair.raised) - income_of(pair.unchanged)) else panic("no pairs")

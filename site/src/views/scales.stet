@@ -25,7 +25,11 @@ pub view Scales(weighing: Weighing) {
       <Pan x={arm} y={-@drop} blocks={weighing.blocks(weighing.extra_vacancy, pyramid.size)}/>
     </svg>
     <dl>
-      <Amount dollars={weighing.extra_rent} more="Extra rent while let" less="Less rent while let"/>
+      <Amount
+        dollars={weighing.extra_rent}
+        more="Extra rent while occupied"
+        less="Less rent while occupied"
+      />
       <Amount
         dollars={-weighing.extra_vacancy}
         more="Saved on empty weeks"

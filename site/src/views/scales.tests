@@ -16,7 +16,7 @@ test "the scales weigh extra rent against extra vacancy" {
   vacancy = (expected.raised.empty_cost - expected.unchanged.empty_cost).round()
   rent = expected.gain().round() + vacancy
   expect tab.texts(css(".scales dd")) == ["+{money(rent)}", "−{money(vacancy)}"]
-  expect tab.texts(css(".scales dt")) == ["Extra rent while let", "Lost to empty weeks"]
+  expect tab.texts(css(".scales dt")) == ["Extra rent while occupied", "Lost to empty weeks"]
   expect tips_toward_rent(tab) == pays
   expect (tab.count(css(".coin")) > tab.count(css(".vacancy"))) == pays
 }

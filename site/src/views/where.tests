@@ -20,11 +20,11 @@ test "each cell has the gain for its own row and column" {
 
 test "a cell selects its increases, and a second click goes back to all of them" {
   tab = open_tab("/")
-  cell = css(".cell[aria-label^='15–22% on 5×10']")
+  cell = css(".cell[aria-label^='23–30% on 5×10']")
   tab.click(cell)
-  expect tab.is_visible("Increases of 15–22%, on 5×10 units")
+  expect tab.is_visible("Increases of 23–30%, on 5×10 units")
   expect tab.attribute("5×10 Closet", "aria-pressed") == "true"
-  expect tab.value("Smallest increase") == "15"
+  expect tab.value("Smallest increase") == "23"
   outcome = tab.texts(css(".cell[aria-pressed=true] small"))[0]
   expect tab.texts(css(".answer h2")) == ["Yes, {outcome}."]
 
