@@ -12,6 +12,7 @@
   --panel: light-dark(#fff, #211e1b);
   --rule: light-dark(#e6dfd5, #38332e);
   --faint: light-dark(#c9c0b3, #5c554d);
+  --background: var(--panel);
   --radius: 10px;
 }
 
@@ -34,14 +35,18 @@ h1, h2, h3, p, figure, dl, dd { margin: 0 }
 .dashboard > aside { display: grid; gap: 1rem }
 .dashboard > main { display: grid; grid-template-columns: minmax(0, 1fr); gap: 1rem }
 
-.panel { --background: var(--panel); background: var(--panel); border: 1px solid var(--rule); border-radius: 14px; padding: 1.1rem 1.25rem }
+.panel { background: var(--panel); border: 1px solid var(--rule); border-radius: 14px; padding: 1.1rem 1.25rem }
 
 .lead { display: flex; flex-wrap: wrap; gap: .5rem 2rem; align-items: center }
 .figure { display: grid; gap: .6rem; min-width: 0 }
 .figure hgroup h2 { font-size: 1.05rem }
 .figure hgroup p { margin: 0; font-size: .85rem; color: var(--muted-foreground) }
 .findings { display: grid; grid-template-columns: repeat(auto-fit, minmax(min(25rem, 100%), 1fr)); gap: 1rem }
-.measures { display: grid; grid-template-columns: repeat(auto-fit, minmax(14rem, 1fr)); gap: 1rem }
+.measures { display: flex; flex-wrap: wrap; gap: 1rem }
+.measures > * { flex: 1 1 15rem }
+
+/* When a pair becomes a card, its months get a line to themselves. */
+.records td:has(.strip) { grid-column: 1 / -1; flex-basis: 100% }
 
 .picker { display: grid; gap: .5rem }
 .picker-title { display: flex; align-items: baseline; justify-content: space-between }
@@ -53,12 +58,15 @@ h1, h2, h3, p, figure, dl, dd { margin: 0 }
 .key i { display: inline-block; width: .7rem; height: .7rem; margin-right: .35rem; border-radius: 2px; vertical-align: -.05rem }
 
 /* The controls stay beside whatever they change, as long as they all fit in the window. */
-@media (min-width: 60rem) and (min-height: 42rem) {
+@media (min-width: 60rem) and (min-height: 43rem) {
   .dashboard > aside { position: sticky; top: 1rem }
 }
 
+/* In one column, the answer comes first, where it can still be seen while brushing. */
 @media (max-width: 59.99rem) {
-  .dashboard { grid-template-columns: minmax(0, 1fr) }
+  .dashboard { grid-template-columns: minmax(0, 1fr); gap: 1rem }
+  .dashboard > main { display: contents }
+  .lead { order: -1 }
   .panel { padding-inline: .9rem }
 }
 

@@ -1,4 +1,5 @@
 import icons { Icon }
+import widgets/floating
 import widgets/tooltips
 import ./calendar { opening_year }
 import ./invent { Market, invent, years_on_record }
@@ -79,7 +80,7 @@ view Page(
     <main>
       <section class="panel lead">
         <Answer selection={@selection} payoff={@payoff}/>
-        if @payoff.pairs > 0 { <Scales weighing={weigh(@payoff)}/> }
+        <Scales weighing={weigh(@payoff)}/>
       </section>
       if @payoff.pairs > 0 {
         <div class="measures">
@@ -94,5 +95,12 @@ view Page(
       <Method months={@months}/>
     </main>
   </div>
-  <tooltips.Tooltips/>
+  <tooltips.Tooltips placement={floating.Placement { side: :top, align: :center }}/>
+}
+
+view NotFound() at else {
+  <main class="flow narrow">
+    <h1>"This unit is empty."</h1>
+    <p><a href="/">"Go to the dashboard"</a></p>
+  </main>
 }

@@ -122,3 +122,42 @@ test "each bar is as tall as its share of the unit type's increases" {
     expect height.is_near(pixels_each * F64(increases(:room, percent, percent)), 0.5)
   }
 }
+
+test "a second finger doesn't disturb a drag" {
+  tab = open_tab("/")
+  tab.finger_down(css(".bars"), 2.0, 40.0)
+  tab.finger_down(css(".bars"), 150.0, 40.0, finger: 2)
+  tab.finger_move(css(".bars"), 200.0, 40.0, finger: 2)
+  expect band_shown(tab) == "1%"
+}
+
+test "a selection with no pairs says so, and draws no charts" {
+  tab = open_tab("/?seed=25&unit=locker&high=1")
+  expect tab.is_visible("Nothing to compare.") and tab.is_visible("No pairs are selected.")
+  expect tab.count(css(".chart")) == 0
+  tab.click("All sizes")
+  expect tab.count(css(".chart")) == 4
+}
+
+test "a selection with a few pairs gets no verdict" {
+  tab = open_tab("/?unit=room&high=1")
+  expect tab.is_visible("Too few pairs to say.")
+  expect tab.has_text(css(".explanation"), "leaves {audit(unit_type: :room, high: 1).pairs} pairs")
+}
+
+test "a wrong address leads back to the dashboard" {
+  tab = open_tab("/nowhere")
+  tab.click("Go to the dashboard")
+  expect tab.is_visible("Did the rent rise pay?")
+}
+
+test "the page fits a phone, a tablet and a laptop" {
+  tab = open_tab("/?months=24")
+  tab.resize(each(340, 768, 1024), 800)
+  expect not tab.overflows_horizontally(css("html"))
+}
+
+test "clicking about at random breaks nothing" {
+  set_time_limit(120s)
+  open_tab("/").run_random_steps(40)
+}

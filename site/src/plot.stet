@@ -3,11 +3,11 @@
 // A vertical scale, whose ends and ticks are round numbers.
 pub data Axis { low: F64, high: F64, step: F64 }
 
-// `least_step` keeps the ticks from being finer than their labels.
-pub fn Axis.around(values: [F64], least_step: F64) -> Axis {
+// It has about `steps` steps, and `least_step` keeps the ticks from being finer than their labels.
+pub fn Axis.around(values: [F64], least_step: F64, steps: F64 = 4.0) -> Axis {
   var least = values.first() else 0.0, most = least
   for value in values { (least, most) = (min(least, value), max(most, value)) }
-  step = round_step(max((most - least) / 4.0, least_step))
+  step = round_step(max((most - least) / steps, least_step))
   low = (least / step).floor() * step
   Axis { low, high: max((most / step).ceil() * step, low + step), step }
 }

@@ -32,7 +32,7 @@ pub fn Finding.name(self) -> Text { "{@band.label()} on {@unit_type.label} units
 
 pub fn Finding.outcome(self) -> Text {
   match @payoff.verdict() {
-    :paid => "from month {@payoff.ahead_from() else panic("increases that paid end up ahead")}"
+    :paid => "month {@payoff.ahead_from() else panic("increases that paid end up ahead")}"
     :lost => "lost"
     :unclear => "too close"
     :too_few => "too few"

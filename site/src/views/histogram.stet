@@ -31,6 +31,9 @@ pub view Histogram(counts: [Count], band: Band, on.choose: Band) {
 
 view Bars(counts: [Count], band: Band, on.choose: Band) {
   var drag: Drag? = none
+
+  // Only the pointer that began a drag can move or end it.
+  var pointer = 0
   live tallest = F64(max(1, counts.map(count => count.all()).max() else 0))
 
   fn drag_to(fraction: F64) {
@@ -53,10 +56,11 @@ view Bars(counts: [Count], band: Band, on.choose: Band) {
     on.pointerdown={
       if event.button != 0 or @drag is not none { return }
       @drag = Drag { from: percent_at(event.x / event.width), before: band }
+      @pointer = event.id
       drag_to(event.x / event.width)
     }
-    on.pointermove={drag_to(event.x / event.width)}
-    on.pointerup={@drag = none}
+    on.pointermove={if event.id == @pointer { drag_to(event.x / event.width) }}
+    on.pointerup={if event.id == @pointer { @drag = none }}
     on.pointercancel={cancel_drag()}
   >
     for i, count in counts key i {

@@ -10,13 +10,13 @@ pub view Payback(payoff: Payoff) {
   live margins = [0.0] + payoff.margins
   live highs = List.filled_by(@gains.size, i => @gains[i] + @margins[i])
   live lows = List.filled_by(@gains.size, i => @gains[i] - @margins[i])
-  live axis = Axis.around(@highs + @lows, 100.0)
+  live axis = Axis.around(@highs + @lows, 100.0, steps: 6.0)
   live month = month_to_read(@months)
 
   <section class="panel figure payback">
     <hgroup>
       <h2>"How soon"</h2>
-      <p>"Running gain per unit, over the months since the increase"</p>
+      <p>"Running gain per unit, by months since the increase"</p>
     </hgroup>
     <p class="running">
       <strong class={tone_of(@gains[@month])}>{signed_dollars(@gains[@month])}</strong>

@@ -2,7 +2,7 @@
 .sides { display: grid; gap: .3rem; width: 100% }
 
 .tenant { display: flex; flex-wrap: wrap; gap: 0 .6rem; align-items: baseline; padding-left: .5rem; border-left: 3px solid var(--tone); text-align: left }
-.tenant small { color: var(--muted-foreground) }
+.tenant small { font-weight: 400; color: var(--muted-foreground) }
 
 .strip { display: flex; gap: 2px; align-items: center; min-width: 14rem }
 .strip .vacant { display: flex; flex: 1; justify-content: end; height: 1rem; overflow: hidden; border-radius: 2px }

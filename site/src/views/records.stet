@@ -44,8 +44,8 @@ pub view Records(facility: Facility, pairs: [Pair], left_out: [LeftOut]) {
 
 const pair_columns = [
   column("date", "Pair, by date"),
-  column("percent", "Increase", numeric: true),
   column("months", "Month by month, and income", sortable: false, has_data: false),
+  column("percent", "Increase", numeric: true),
   column("gain", "Gain", numeric: true),
 ]
 

@@ -9,7 +9,7 @@ svg { display: block; width: 100%; overflow: visible }
 .coin { fill: var(--paid) }
 .vacancy { fill: color-mix(in srgb, var(--lost) 14%, transparent); stroke: var(--lost); stroke-width: 1.2 }
 
-dl { display: grid; grid-template-columns: 1fr 1fr; gap: .5rem; margin: -.5rem -.8rem 0; text-align: center }
+dl { display: grid; grid-template-columns: 1fr 1fr; gap: .5rem; margin: -.2rem -.8rem 0; text-align: center }
 dl > div { display: flex; flex-direction: column-reverse; line-height: 1.25 }
 dd { font-size: 1.25rem; font-weight: 750; color: var(--tone) }
 dt { font-size: .8rem; font-weight: 400; color: var(--muted-foreground) }

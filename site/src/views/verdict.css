@@ -4,3 +4,4 @@ h2 { font-size: clamp(1.8rem, 3.2vw, 2.7rem); font-weight: 800; line-height: 1.1
 
 /* Room for three lines stops the charts from jumping while the brush moves. */
 .explanation { font-size: 1.05rem; line-height: 1.45; min-height: 3lh; max-width: 38rem }
+@media (max-width: 30rem) { .explanation { min-height: 5lh } }

@@ -8,7 +8,7 @@ pub view Where(findings: [Finding], selection: Selection, on.choose: Selection) 
   <section class="panel figure where">
     <hgroup>
       <h2>"Where it paid"</h2>
-      <p>"Gain per unit, by type and size of increase. Click one to look closer."</p>
+      <p>"Gain per unit and payback month. Click to look closer."</p>
     </hgroup>
     <div class="cells">
       <span></span>

@@ -26,7 +26,7 @@ test "a cell selects its increases, and a second click goes back to all of them"
   expect tab.attribute("5×10 Closet", "aria-pressed") == "true"
   expect tab.value("Smallest increase") == "23"
   outcome = tab.texts(css(".cell[aria-pressed=true] small"))[0]
-  expect tab.texts(css(".answer h2")) == ["Yes, {outcome}."]
+  expect tab.texts(css(".answer h2")) == ["Yes, from {outcome}."]
 
   tab.click(cell)
   expect tab.is_visible("All increases, on every type of unit")
