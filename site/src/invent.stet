@@ -74,6 +74,8 @@ fn invent_unit(edit rng: Rng, wing: Wing, number: Int) -> Unit {
 
 // A tenant who's still there when the records end is shown as leaving just after.
 fn invent_tenancy(edit rng: Rng, wing: Wing, moved_in: Day) -> Tenancy {
+  claim result.moved_in == moved_in
+
   first_month = moved_in / days_in_month
   review_month = first_month + 6 + min(rng.below(26), rng.below(26))
   var review: Review? = none

@@ -1,16 +1,11 @@
 // Whether some increases paid, how soon, and how much of that could be luck.
 import ./study { Pair }
-import ./totals { Totals, running_totals }
+import ./totals { Totals, income_in, running_totals }
 
 // With fewer pairs than this, even the margin of error can't be trusted.
 pub const fewest_pairs = 20
 
-pub table Verdict | label: Str {
-  paid            | "Paid"
-  lost            | "Lost"
-  unclear         | "Too close to call"
-  too_few         | "Too few pairs"
-}
+pub type Verdict = paid | lost | unclear | too_few
 
 // Each list has an item for the end of each month. `gains` is how far the raised side's income is
 // ahead, over all the pairs, and `margins` is how far that could be out for the average pair.
@@ -27,6 +22,12 @@ pub type Payoff {
 pub fn Payoff.new(pairs: [Pair], months: Size) -> Payoff {
   require months > 0
   claim result.months() == months and result.pairs == pairs.size
+
+  // Each month adds all that the raised units earned, less all that their comparisons did.
+  claim every month, gain in result.gains {
+    before = if month == 0 { 0 } else { result.gains[month - 1] }
+    gain == before + income_in(pairs, :raised, month) - income_in(pairs, :unchanged, month)
+  }
 
   raised = running_totals(pairs, :raised, months)
   unchanged = running_totals(pairs, :unchanged, months)

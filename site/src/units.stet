@@ -37,13 +37,15 @@ fn finds_tenant(review: Review?, moved_in: Day, moved_out: Month) -> Bool {
 
 pub fn Tenancy.days_in(self, month: Month) -> Int {
   claim 0 <= result <= days_in_month
+  claim (result > 0) == (@moved_in / days_in_month <= month < @moved_out)
+  claim (result == days_in_month) == (@moved_in <= month * days_in_month and month < @moved_out)
 
   if month >= @moved_out { return 0 }
   ((month + 1) * days_in_month - @moved_in).clamp(0, days_in_month)
 }
 
 // Returns how much of this month's payment is due to an increase.
-pub fn Tenancy.increase_in(self, month: Month) -> Cents {
+fn Tenancy.increase_in(self, month: Month) -> Cents {
   review = @review else return 0
   percent = review.increase else return 0
   if review.month <= month < @moved_out { @rent * percent / 100 } else { 0 }
@@ -51,6 +53,15 @@ pub fn Tenancy.increase_in(self, month: Month) -> Cents {
 
 // The first month is charged by the day.
 pub fn Tenancy.paid_in(self, month: Month) -> Cents {
+  // Nobody pays for a month when they weren't there, or pays less than their rent for a whole one.
+  claim if @days_in(month) == 0 { result == 0 }
+  claim if @days_in(month) == days_in_month { result >= @rent }
+
+  // Only a tenant who got an increase ever pays more, and only once it has begun.
+  claim if result > @rent {
+    @review is some(review) and review.increase is not none and review.month <= month
+  }
+
   if @days_in(month) == 0 { return 0 }
   @rent * @days_in(month) / days_in_month + @increase_in(month)
 }
