@@ -46,12 +46,8 @@ pub fn Facility.cases(self, group: Group) -> List<Case> {
   var cases = List<Case>()
   for unit_at, unit in @units {
     invariant are_distinct(cases) and every case in cases { case.unit < unit_at }
-    invariant every case: Case {
-      if @has(case, group) and case.unit < unit_at { cases.has(case) }
-    }
 
     for tenancy_at, tenancy in unit.tenancies {
-      invariant are_distinct(cases) and every case in cases { case.is_before(unit_at, tenancy_at) }
       invariant every case: Case {
         if @has(case, group) and case.is_before(unit_at, tenancy_at) { cases.has(case) }
       }

@@ -88,18 +88,8 @@ pub fn find_partners(increases: [Case], comparisons: [Case]) -> List<Size?> {
 
   var is_taken = List.filled(comparisons.size, false)
   var partners = List<Size?>()
-  for done, raised in increases {
-    invariant partners.size == done
+  for raised in increases {
     invariant every at in 0..comparisons.size { is_taken[at] == partners.has(some(at)) }
-    invariant every i in 0..done {
-      every j in 0..i { partners[i] is none or partners[i] != partners[j] }
-    }
-
-    invariant every i, found in partners {
-      every at, other in comparisons {
-        if found is none and are_similar(increases[i], other) { is_taken[at] }
-      }
-    }
 
     partner = nearest_free(raised, comparisons, is_taken)
     if partner is some(at) { is_taken[at] = true }

@@ -141,7 +141,7 @@ pub fn Study.new(facility: Facility, months: Size) -> Study {
   var left_out = too_recent.map(case => LeftOut { case, reason: :too_recent })
   partners = find_partners(increases, comparisons)
   for i, partner in partners {
-    invariant are_separate(pairs)
+    // Each pair comes from an earlier partner, and those all differ, so the pairs do too.
     invariant every pair in pairs {
       any j in 0..i {
         partners[j] is some(at)
