@@ -4,8 +4,8 @@ import ./facility { Facility, Group }
 import ./matching { Case, are_distinct, are_similar, find_partners }
 import ./units { Cents }
 
-// What became of a unit in one month after a review. `has_left` is about the tenant who was reviewed,
-// and the rest is about the unit, whoever is in it.
+// What became of a unit in one month after a review. `has_left` is about the tenant who was
+// reviewed, and the rest is about the unit, whoever is in it.
 pub data Outcome { income: Cents, empty_days: Int, has_left: Bool }
 
 pub data Side { case: Case, months: List<Outcome> }

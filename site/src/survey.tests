@@ -23,3 +23,10 @@ test "the summary passes over a large gain that rests on a few pairs" {
 }
 
 expect summary([finding(:room, 20, 0)]) == "None clearly paid. None clearly lost."
+
+test "a cell says how soon it paid, or why it has no month" {
+  findings = [
+    finding(:room, 20, 5), finding(:room, 20, -5), finding(:room, 20, 0), finding(:room, 3, 5),
+  ]
+  expect findings.map(found => found.outcome()).join(", ") == "month 1, lost, too close, too few"
+}

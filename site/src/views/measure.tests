@@ -1,6 +1,8 @@
 import test_tabs { css, open_tab }
 import ../audit { audit, money }
-import ./drawings { values_drawn }
+import ../invent { invent }
+import ../study { Study }
+import ./drawings { value_marked, values_drawn }
 
 with test_tabs
 
@@ -58,4 +60,23 @@ test "the cursor stays inside the months that are followed" {
   expect tab.is_visible("Tenants gone by month 6")
   for _ in 0..7 { tab.press("left") }
   expect tab.is_visible("Tenants gone by month 1")
+}
+
+test "the income lines start from the rent before the review" {
+  tab = open_tab("/?low=20")
+  pairs =
+    Study(invent(10, :steady), 12).pairs.filter(pair => (pair.raised.case.increase else 0) >= 20)
+  rent = pairs.sum(pair => F64(pair.raised.case.rent)) / F64(pairs.size) / 100.0
+  expect values_drawn(tab, ".income", ".line.raised")[0].is_near(rent, 0.02)
+}
+
+test "each dot is on its own line, at the month that's being read" {
+  tab = open_tab("/")
+  tab.press_in("Move-outs: month to read", "left")
+  expected = audit(through: 11)
+  expect value_marked(tab, ".empty_weeks", ".dot.raised").is_near(expected.raised.empty_weeks, 0.01)
+  expect value_marked(tab, ".empty_weeks", ".dot.unchanged")
+    .is_near(expected.unchanged.empty_weeks, 0.01)
+  expect value_marked(tab, ".payback", ".dot").is_near(expected.gain(), 0.05)
+  expect tab.texts(css(".running strong")) == ["+{money(expected.gain())}"]
 }

@@ -20,3 +20,9 @@ test "the scales weigh extra rent against extra vacancy" {
   expect tips_toward_rent(tab) == pays
   expect (tab.count(css(".coin")) > tab.count(css(".vacancy"))) == pays
 }
+
+test "the heavier pan hangs lower" {
+  tab = open_tab("/?unit=locker")
+  [rent, vacancy] = tab.bounding_boxes(css(".pan path")) else panic("there are two pans")
+  expect rent.x < vacancy.x and rent.y > vacancy.y
+}
