@@ -38,7 +38,7 @@ These are **only tested**:
 
 The brief is loose, so these are this page's own choices.
 
-- Every tenancy that lasts long enough gets one rent review, which raises the rent or leaves it for good. Both clocks start at the review. Starting a comparison at just any month would favor tenants who left before an increase could reach them.
+- Every tenancy that lasts long enough gets one rent review, which raises the rent or leaves it for good. Both clocks start at the review. Comparing with any tenancy that was never raised would pack that side with tenants who left before an increase could reach them.
 - A comparison may come from another year, since list prices are held level. Among suitable ones, the closest stay wins, then rent, then date. Increases choose in order of unit number, which needn't give the most pairs possible.
 - Following units for longer leaves more increases too recent, and pairs the rest afresh. Brushing never changes who is paired with whom.
 - A later tenant's own increase counts as their rent, on either side. A unit can be in several pairs through different tenancies, though the margins treat pairs as independent.
