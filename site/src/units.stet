@@ -40,6 +40,9 @@ pub fn Tenancy.days_in(self, month: Month) -> Int {
   claim (result > 0) == (@moved_in / days_in_month <= month < @moved_out)
   claim (result == days_in_month) == (@moved_in <= month * days_in_month and month < @moved_out)
 
+  // The first month runs from the day that they move in to the 30th.
+  claim if month == @moved_in / 30 { result == 30 - @moved_in % 30 }
+
   if month >= @moved_out { return 0 }
   ((month + 1) * days_in_month - @moved_in).clamp(0, days_in_month)
 }
@@ -49,6 +52,11 @@ fn Tenancy.increase_in(self, month: Month) -> Cents {
   review = @review else return 0
   percent = review.increase else return 0
   if review.month <= month < @moved_out { @rent * percent / 100 } else { 0 }
+}
+
+// The percentage by which the rent has gone up by this month, which is 0 if it hasn't.
+spec fn Tenancy.raised_by(self, month: Month) -> Int {
+  if @review is some(review) and review.month <= month { review.increase else 0 } else { 0 }
 }
 
 // The first month is charged by the day.
@@ -61,6 +69,11 @@ pub fn Tenancy.paid_in(self, month: Month) -> Cents {
   claim if result > @rent {
     @review is some(review) and review.increase is not none and review.month <= month
   }
+
+  // A whole month costs the rent with any increase, and a part month costs its share of the rent.
+  // Both are rounded down to the cent.
+  claim if @days_in(month) == 30 { result == @rent * (100 + @raised_by(month)) / 100 }
+  claim if @days_in(month) < 30 { result == @rent * @days_in(month) / 30 }
 
   if @days_in(month) == 0 { return 0 }
   @rent * @days_in(month) / days_in_month + @increase_in(month)
@@ -86,6 +99,7 @@ pub fn Unit.free_from(self) -> Day {
 
 pub fn Unit.let_to(edit self, take tenancy: Tenancy) {
   require tenancy.moved_in >= @free_from()
+  claim @tenancies == old @tenancies + [tenancy]
 
   @tenancies.push(tenancy)
 }
@@ -98,6 +112,9 @@ pub fn Unit.takings(self, month: Month) -> Takings {
   claim result.empty_days == days_in_month - @tenancies.sum(tenancy => tenancy.days_in(month))
   claim 0 <= result.empty_days <= days_in_month
   claim if result.empty_days == days_in_month { result.income == 0 }
+
+  // No tenant's payment goes missing, whether they're the first or a later one.
+  claim every tenancy in @tenancies { result.income >= tenancy.paid_in(month) }
 
   var income = 0, days_let = 0
   for tenancy in @tenancies {

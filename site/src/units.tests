@@ -27,3 +27,11 @@ test "a tenant who leaves on getting notice never pays the increase" {
   tenancy = Tenancy { tenant: "Cy", moved_in: 0, moved_out: 6, rent: 10_000, review }
   expect tenancy.increase_in(6) == 0 and tenancy.paid_in(6) == 0
 }
+
+// 7% of $99.99 is $6.9993, and a day of it is $3.333.
+test "an increase and a part month are rounded down to the cent" {
+  review = Review { month: 6, increase: 7 }
+  tenancy = Tenancy { tenant: "Di", moved_in: 28, moved_out: 9, rent: 9_999, review }
+  expect tenancy.paid_in(0) == 666
+  expect tenancy.paid_in(6) == 10_698
+}
