@@ -1,6 +1,6 @@
 // Whether some increases paid, how soon, and how much of that could be luck.
 import ./study { Pair }
-import ./totals { Totals, income_in, running_totals }
+import ./totals { Totals, add_up, income_in, running_totals }
 
 // With fewer pairs than this, even the margin of error can't be trusted.
 pub const fewest_pairs = 20
@@ -22,6 +22,7 @@ pub type Payoff {
 pub fn Payoff.new(pairs: [Pair], months: Size) -> Payoff {
   require months > 0
   claim result.months() == months and result.pairs == pairs.size
+  claim add_up(result.raised, pairs, :raised) and add_up(result.unchanged, pairs, :unchanged)
 
   // Each month adds all that the raised units earned, less all that their comparisons did.
   claim every month, gain in result.gains {
