@@ -36,6 +36,11 @@ pub type Study {
   // No tenancy is in two pairs.
   claim are_separate(@pairs)
 
+// Says how many times an increase appears, whether in a pair or among those left out.
+pub spec fn times_listed(case: Case, pairs: [Pair], left_out: [LeftOut]) -> Int {
+  pairs.count(pair => pair.raised.case == case) + left_out.count(left => left.case == case)
+}
+
 spec fn are_separate(pairs: [Pair]) -> Bool {
   every i in 0..pairs.size {
     every j in 0..i {
@@ -82,6 +87,9 @@ fn split_by_date(facility: Facility, group: Group, months: Size) -> (List<Case>,
   }
 
   claim are_distinct(result.0)
+  claim every case: Case {
+    result.0.count_of(case) + result.1.count_of(case) == Int(facility.has(case, group))
+  }
 
   var in_time = List<Case>(), too_recent = List<Case>()
   for case in facility.cases(group) {
@@ -114,8 +122,12 @@ fn follow(facility: Facility, case: Case, months: Size) -> Side {
 pub fn Study.new(facility: Facility, months: Size) -> Study {
   claim result.months == months
 
-  // Every increase is either paired or counted as left out.
+  // Every increase is listed just once, in a pair or as left out, and nothing else is listed.
   claim result.pairs.size + result.left_out.size == facility.count(:raised)
+  claim every case: Case {
+    times_listed(case, result.pairs, result.left_out) == Int(facility.has(case, :raised))
+  }
+
   claim every pair in result.pairs {
     is_faithful(pair.raised, facility) and is_faithful(pair.unchanged, facility)
   }
@@ -141,6 +153,11 @@ pub fn Study.new(facility: Facility, months: Size) -> Study {
   var left_out = too_recent.map(case => LeftOut { case, reason: :too_recent })
   partners = find_partners(increases, comparisons)
   for i, partner in partners {
+    invariant every case: Case {
+      times_listed(case, pairs, left_out)
+        == too_recent.count_of(case) + increases[..i].count_of(case)
+    }
+
     // Each pair comes from an earlier partner, and those all differ, so the pairs do too.
     invariant every pair in pairs {
       any j in 0..i {
