@@ -13,6 +13,9 @@ const month_names: List<Text> = [
 
 // Month 0 is a January.
 pub fn season_of(month: Month) -> Season {
+  // Each season has three months, and winter begins in December.
+  claim Int(result) == (month + 1) % 12 / 3
+
   match month % 12 {
     2..=4 => :spring
     5..=7 => :summer

@@ -31,8 +31,27 @@ pub spec fn are_distinct(cases: [Case]) -> Bool {
   }
 }
 
+// What README.md means by "similar". This and `is_nearer` share no helper or limit with the code
+// that they judge, so that one slip can't change both.
+pub spec fn suits(other: Case, raised: Case) -> Bool {
+  other.unit != raised.unit
+    and other.unit_type == raised.unit_type
+    and raised.stay - 2 <= other.stay <= raised.stay + 2
+    and (other.start + 1) % 12 / 3 == (raised.start + 1) % 12 / 3
+}
+
+// The closer stay wins, then the closer rent, then the closer date.
+pub spec fn is_nearer(one: Case, other: Case, raised: Case) -> Bool {
+  by_stay = (one.stay - raised.stay).abs() - (other.stay - raised.stay).abs()
+  by_rent = (one.rent - raised.rent).abs() - (other.rent - raised.rent).abs()
+  by_date = (one.start - raised.start).abs() - (other.start - raised.start).abs()
+  by_stay < 0 or (by_stay == 0 and (by_rent < 0 or (by_rent == 0 and by_date < 0)))
+}
+
 // Two tenancies of one unit would share its empty months, so they're never compared.
-pub fn are_similar(a: Case, b: Case) -> Bool {
+fn are_similar(a: Case, b: Case) -> Bool {
+  claim result == suits(b, a)
+
   a.unit_type == b.unit_type
     and (a.stay - b.stay).abs() <= stay_tolerance
     and season_of(a.start) == season_of(b.start)
@@ -47,9 +66,15 @@ fn distance(a: Case, b: Case) -> (Int, Int, Int) {
 fn nearest_free(raised: Case, comparisons: [Case], is_taken: [Bool]) -> Size? {
   require is_taken.size == comparisons.size
   claim if result is some(at) {
-    at < comparisons.size and not is_taken[at] and are_similar(raised, comparisons[at])
+    at < comparisons.size and not is_taken[at] and suits(comparisons[at], raised)
   } else {
-    every at, other in comparisons { is_taken[at] or not are_similar(raised, other) }
+    every at, other in comparisons { is_taken[at] or not suits(other, raised) }
+  }
+
+  claim every at, other in comparisons {
+    if result is some(best) and not is_taken[at] and suits(other, raised) {
+      not is_nearer(other, comparisons[best], raised)
+    }
   }
 
   var nearest: Size? = none
@@ -70,7 +95,7 @@ pub fn find_partners(increases: [Case], comparisons: [Case]) -> List<Size?> {
   claim result.size == increases.size
   claim every i, partner in result {
     if partner is some(at) {
-      at < comparisons.size and are_similar(increases[i], comparisons[at])
+      at < comparisons.size and suits(comparisons[at], increases[i])
     }
   }
 
@@ -82,7 +107,18 @@ pub fn find_partners(increases: [Case], comparisons: [Case]) -> List<Size?> {
   // An increase only goes without when all that would suit it have been used.
   claim every i, partner in result {
     every at, other in comparisons {
-      if partner is none and are_similar(increases[i], other) { result.has(some(at)) }
+      if partner is none and suits(other, increases[i]) { result.has(some(at)) }
+    }
+  }
+
+  // It only passes over a nearer one that an earlier increase has taken.
+  claim every i, partner in result {
+    every at, other in comparisons {
+      if partner is some(best)
+          and suits(other, increases[i])
+          and is_nearer(other, comparisons[best], increases[i]) {
+        result[..i].has(some(at))
+      }
     }
   }
 

@@ -1,7 +1,7 @@
 // Pairs a facility's increases with unchanged tenancies, and follows both units of each pair.
 import ./calendar { days_in_month }
 import ./facility { Facility, Group }
-import ./matching { Case, are_distinct, are_similar, find_partners }
+import ./matching { Case, are_distinct, find_partners, is_nearer, suits }
 import ./units { Cents }
 
 // What became of a unit in one month after a review. `has_left` is about the tenant who was
@@ -27,7 +27,7 @@ pub type Study {
   claim every pair in @pairs {
     pair.raised.case.increase is not none
       and pair.unchanged.case.increase is none
-      and are_similar(pair.raised.case, pair.unchanged.case)
+      and suits(pair.unchanged.case, pair.raised.case)
   }
   // Both sides are followed for the same number of months.
   claim every pair in @pairs {
@@ -52,6 +52,12 @@ spec fn are_separate(pairs: [Pair]) -> Bool {
 
 spec fn is_used(comparison: Case, pairs: [Pair]) -> Bool {
   any pair in pairs { pair.unchanged.case == comparison }
+}
+
+spec fn could_serve(other: Case, raised: Case, facility: Facility, months: Int) -> Bool {
+  facility.has(other, :unchanged)
+    and other.start + months <= facility.records_end
+    and suits(other, raised)
 }
 
 // Says whether a side has the whole of its unit's takings, for months that are all on record.
@@ -140,8 +146,17 @@ pub fn Study.new(facility: Facility, months: Size) -> Study {
   // "No suitable match" is only said when every tenancy that would suit is in another pair.
   claim every left in result.left_out {
     every other: Case {
-      is_candidate = facility.has(other, :unchanged) and can_follow(facility, other, months)
-      if left.reason == :no_match and is_candidate and are_similar(left.case, other) {
+      if left.reason == :no_match and could_serve(other, left.case, facility, months) {
+        is_used(other, result.pairs)
+      }
+    }
+  }
+
+  // A nearer comparison is only passed over when it's in another pair.
+  claim every pair in result.pairs {
+    every other: Case {
+      if could_serve(other, pair.raised.case, facility, months)
+          and is_nearer(other, pair.unchanged.case, pair.raised.case) {
         is_used(other, result.pairs)
       }
     }
@@ -173,7 +188,16 @@ pub fn Study.new(facility: Facility, months: Size) -> Study {
 
     invariant every left in left_out {
       every at, other in comparisons {
-        if left.reason == :no_match and are_similar(left.case, other) { partners.has(some(at)) }
+        if left.reason == :no_match and suits(other, left.case) { partners.has(some(at)) }
+      }
+    }
+
+    invariant every pair in pairs {
+      every at, other in comparisons {
+        if suits(other, pair.raised.case)
+            and is_nearer(other, pair.unchanged.case, pair.raised.case) {
+          partners.has(some(at))
+        }
       }
     }
 
