@@ -19,10 +19,13 @@ pub type Payoff {
   claim @gains.size > 0 and @raised.size == @gains.size and @unchanged.size == @gains.size
   claim every month, gain in @gains { gain == @raised[month].income - @unchanged[month].income }
 
+pub spec fn Payoff.is_of(self, pairs: [Pair]) -> Bool {
+  @pairs == pairs.size and add_up(@raised, pairs, :raised) and add_up(@unchanged, pairs, :unchanged)
+}
+
 pub fn Payoff.new(pairs: [Pair], months: Size) -> Payoff {
   require months > 0
-  claim result.months() == months and result.pairs == pairs.size
-  claim add_up(result.raised, pairs, :raised) and add_up(result.unchanged, pairs, :unchanged)
+  claim result.months() == months and result.is_of(pairs)
 
   // Each month adds all that the raised units earned, less all that their comparisons did.
   claim every month, gain in result.gains {

@@ -41,7 +41,7 @@ pub spec fn times_listed(case: Case, pairs: [Pair], left_out: [LeftOut]) -> Int 
   pairs.count(pair => pair.raised.case == case) + left_out.count(left => left.case == case)
 }
 
-spec fn are_separate(pairs: [Pair]) -> Bool {
+pub spec fn are_separate(pairs: [Pair]) -> Bool {
   every i in 0..pairs.size {
     every j in 0..i {
       not pairs[i].unchanged.case.is_same_tenancy(pairs[j].unchanged.case)

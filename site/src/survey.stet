@@ -19,11 +19,24 @@ claim every percent in least_increase..=most_increase {
 
 pub data Finding { unit_type: UnitType, band: Band, payoff: Payoff }
 
+// Says whether a cell adds up just the pairs of its own unit type and band.
+spec fn Finding.is_from(self, study: Study) -> Bool {
+  cell = Selection { unit_type: @unit_type, band: @band }
+  @payoff.raised.size == study.months
+    and @payoff.is_of(study.pairs.filter(pair => cell.covers(pair.raised.case)))
+}
+
+fn find(study: Study, unit_type: UnitType, band: Band) -> Finding {
+  claim result.unit_type == unit_type and result.band == band and result.is_from(study)
+
+  pairs = Selection { unit_type, band }.pairs(study)
+  Finding { unit_type, band, payoff: Payoff(pairs, study.months) }
+}
+
 pub fn survey(study: Study) -> List<Finding> {
-  UnitType.all.flat_map(unit_type => bands.map(band => {
-    pairs = Selection { unit_type, band }.pairs(study)
-    Finding { unit_type, band, payoff: Payoff(pairs, study.months) }
-  }))
+  claim every finding in result { finding.is_from(study) }
+
+  UnitType.all.flat_map(unit_type => bands.map(band => find(study, unit_type, band)))
 }
 
 pub fn Finding.selection(self) -> Selection { Selection { unit_type: @unit_type, band: @band } }
