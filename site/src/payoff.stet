@@ -17,6 +17,7 @@ pub type Payoff {
   pub readonly margins: List<F64>,
 }
   claim @gains.size > 0 and @raised.size == @gains.size and @unchanged.size == @gains.size
+  claim @margins.size == @gains.size
   claim every month, gain in @gains { gain == @raised[month].income - @unchanged[month].income }
 
 pub spec fn Payoff.is_of(self, pairs: [Pair]) -> Bool {
@@ -87,10 +88,17 @@ pub fn Payoff.verdict(self) -> Verdict {
   // Nobody is told that increases paid when they brought in less, or the other way round.
   claim if result == :paid { @raised[@last()].income > @unchanged[@last()].income }
   claim if result == :lost { @raised[@last()].income < @unchanged[@last()].income }
-  claim (result == :too_few) == (@pairs < fewest_pairs)
+
+  // With 20 pairs, there's a verdict just when the average gain is outside its margin.
+  spec ahead_by = @gains[@gains.size - 1]
+  spec is_clear = @pairs >= 20 and (F64(ahead_by) / F64(@pairs)).abs() > @margins[@gains.size - 1]
+  claim (result == :too_few) == (@pairs < 20)
+  claim (result == :paid) == (is_clear and ahead_by > 0)
+  claim (result == :lost) == (is_clear and ahead_by < 0)
 
   if @pairs < fewest_pairs { return :too_few }
   total = @gains[@last()]
-  if total == 0 or @gain().abs() <= @margin() { return :unclear }
+  is_outside_margin = @gain().abs() > @margin()
+  if total == 0 or not is_outside_margin { return :unclear }
   if total > 0 { :paid } else { :lost }
 }

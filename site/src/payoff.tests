@@ -17,6 +17,23 @@ test "the gain and its margin are for the average pair" {
   expect payoff.margin().is_near(6844.4, 0.5)
 }
 
+type Gain = Int where -1000 <= it <= 1000
+
+// This takes the variance from the gaps between pairs, in whole numbers, so it needs no mean.
+fn plain_margin(gains: [Int]) -> F64 {
+  if gains.size < 2 { return 0.0 }
+  squares = gains.sum(one => gains.sum(other => (one - other).pow(2)))
+  1.96 * (F64(squares) / F64(2 * gains.size.pow(2) * (gains.size - 1))).sqrt()
+}
+
+test "each month's margin is that of the pairs' gains so far" (gains: List<(Gain, Gain, Gain)>) {
+  rows = gains.map(((first, second, third)) => [Int(first), second, third])
+  payoff = Payoff(rows.map(row => pair_gaining(row)), 3)
+  for month in 0..3 {
+    expect payoff.margins[month].is_near(plain_margin(rows.map(row => row[..=month].sum())), 1e-6)
+  }
+}
+
 test "increases have paid off once they're ahead and stay ahead" {
   expect ahead_from([5, 5, 5]) == 1
   expect ahead_from([-8, 5, 5]) == 3
@@ -36,6 +53,12 @@ test "a verdict needs a gain that's larger than its margin" {
   expect verdict_on(20, -144, 56) == :unclear
   expect verdict_on(20, -145, 55) == :lost
   expect verdict_on(20, 0, 0) == :unclear
+}
+
+test "a gain that only equals its margin, or whose margin isn't a number, is too close to call" {
+  var payoff = Payoff(List.filled(20, pair_gaining([each(50, -50)])), 1)
+  payoff.margins[0] = each(50.0, F64.nan())
+  expect payoff.verdict() == :unclear
 }
 
 test "a verdict needs enough pairs" {
