@@ -1,9 +1,9 @@
-// A slow, plain reckoning of what the page should show. It takes only who is paired with whom from
-// the study, and works out the rest from the facility's records, one day at a time.
+// A slow, plain reckoning of what the page should show. It takes nothing from the study, but pairs
+// the facility's records for itself and goes through them one day at a time.
 import ./facility { Facility }
 import ./invent { Market, invent }
 import ./matching { Case }
-import ./study { Study }
+import ./pairing { pair_plainly }
 import ./units { UnitType }
 
 // Money is in dollars.
@@ -57,15 +57,14 @@ pub fn audit(
   through: Int? = none,
 ) -> Audit {
   facility = invent(seed, market)
-  pairs = Study(facility, months).pairs.filter(pair => {
-    case = pair.raised.case
+  pairs = pair_plainly(facility, months).pairs.filter(((case, _)) => {
     (unit_type else case.unit_type) == case.unit_type and low <= (case.increase else 0) <= high
   })
 
   Audit {
     pairs: pairs.size,
-    raised: account(facility, pairs.map(pair => pair.raised.case), through else months),
-    unchanged: account(facility, pairs.map(pair => pair.unchanged.case), through else months),
+    raised: account(facility, pairs.map(pair => pair.0), through else months),
+    unchanged: account(facility, pairs.map(pair => pair.1), through else months),
   }
 }
 

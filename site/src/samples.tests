@@ -53,6 +53,43 @@ pub fn small_facility() -> Facility {
   Facility { name: "Small Storage", units, records_end: 24 }
 }
 
+// Both tenants are reviewed in month 12, and the first gets an increase.
+pub fn two_rooms(first_moved_in: Day, second_moved_in: Day) -> Facility {
+  units: List<Unit> = [
+    unit(1, :room, [tenancy("Ana", 100, from: first_moved_in, review: review(12, 10))]),
+    unit(2, :room, [tenancy("Bea", 100, from: second_moved_in, review: review(12, none))]),
+  ]
+  Facility { name: "Two Rooms", units, records_end: 24 }
+}
+
+// The makings of a generated facility. Each part has few values, so that tenancies are often alike.
+pub type Few = Int where 0 <= it <= 3
+pub type Decision = no_review | unchanged | raised(Percent)
+pub data Stay { wait: Few, before: Few, after: Few, price: Few, decision: Decision }
+pub data Sketch { units: List<(Bool, List<Stay>)> }
+
+pub fn sketched_facility(sketch: Sketch) -> Facility {
+  var units = List<Unit>()
+  for (is_room, stays) in sketch.units {
+    var made = Unit(units.size + 1, if is_room { :room } else { :locker })
+    for stay in stays {
+      from = made.free_from() + [0, 1, 29, 75][stay.wait]
+      month = from / 30 + 1 + stay.before
+      held: Review? = match stay.decision {
+        :no_review => none
+        :unchanged => review(month, none)
+        :raised(percent) => review(month, percent)
+      }
+
+      made.let_to(tenancy("Ana", 99 + stay.price, from: from, to: month + stay.after, review: held))
+    }
+
+    units.push(made)
+  }
+
+  Facility { name: "Sketched Storage", units, records_end: 30 }
+}
+
 fn side_earning(incomes: [Int]) -> Side {
   case = Case { unit: 0, tenancy: 0, unit_type: :room, start: 12, stay: 12, rent: 100, increase: 5 }
   months = incomes.map(income => Outcome { income, empty_days: 0, has_left: false })

@@ -1,4 +1,6 @@
-import ./samples { small_facility }
+import ./invent { Market, invent }
+import ./pairing { Pairing, pair_plainly }
+import ./samples { Sketch, sketched_facility, small_facility, two_rooms }
 
 fn paired_units(study: Study) -> Text {
   study.pairs.map(pair => "{pair.raised.case.unit + 1}&{pair.unchanged.case.unit + 1}").join(" ")
@@ -35,4 +37,32 @@ test "a comparison that's too recent to follow is no match" {
 test "a facility with no units has nothing to compare" {
   study = Study(Facility { name: "Empty", units: [], records_end: 24 }, 6)
   expect study.pairs.is_empty() and study.left_out.is_empty()
+}
+
+fn pairing_of(study: Study) -> Pairing {
+  Pairing {
+    pairs: study.pairs.map(pair => (pair.raised.case, pair.unchanged.case)),
+    no_match: study.left_out.filter(left => left.reason == :no_match).map(left => left.case),
+    too_recent: study.left_out.filter(left => left.reason == :too_recent).map(left => left.case),
+  }
+}
+
+test "an invented facility is paired as README.md says" {
+  (seed, market) = each((10, Market.steady), (1, Market.tight), (-4, Market.slack))
+  months = each(6, 12, 18, 24)
+  facility = invent(seed, market)
+  expected = pair_plainly(facility, months)
+  expect pairing_of(Study(facility, months)) == expected
+  expect expected.pairs.size > 0 and expected.no_match.size > 0 and expected.too_recent.size > 0
+}
+
+test "so is a small one, where ties and near misses are common" (sketch: Sketch) {
+  facility = sketched_facility(sketch)
+  months = each(1, 6, 24)
+  expect pairing_of(Study(facility, months)) == pair_plainly(facility, months)
+}
+
+test "a stay is counted in whole months, so two that match can be 89 days apart and no more" {
+  (later_day, expected) = each((90, "1&2"), (91, ""))
+  expect paired_units(Study(two_rooms(1, later_day), 6)) == expected
 }

@@ -1,0 +1,71 @@
+// A plain pairing of a facility's records, written from the words of README.md. It calls none of
+// the study's code, and mustn't, or one slip would change both.
+import ./facility { Facility }
+import ./matching { Case }
+
+pub data Pairing {
+  pairs: List<(Case, Case)> = [],
+  no_match: List<Case> = [],
+  too_recent: List<Case> = [],
+}
+
+// From January to December.
+const seasons = "WWPPPSSSFFFW"
+
+// Lists every review in order of unit number, and then of date.
+fn reviews(facility: Facility) -> List<Case> {
+  var found = List<Case>()
+  for unit_at, unit in facility.units {
+    for tenancy_at, tenancy in unit.tenancies {
+      review = tenancy.review else continue
+
+      // Only whole months count, so the first one does if they came on its first day.
+      stay = review.month - tenancy.moved_in.ceil_div(30)
+      found.push(Case {
+        unit: unit_at,
+        tenancy: tenancy_at,
+        unit_type: unit.unit_type,
+        start: review.month,
+        stay,
+        rent: tenancy.rent,
+        increase: review.increase,
+      })
+    }
+  }
+
+  found.sorted_by(case => (facility.units[case.unit].number, case.start))
+}
+
+fn gaps(one: Case, other: Case) -> (Int, Int, Int) {
+  ((one.stay - other.stay).abs(), (one.rent - other.rent).abs(), (one.start - other.start).abs())
+}
+
+pub fn pair_plainly(facility: Facility, months: Int) -> Pairing {
+  all = reviews(facility)
+  last_start = facility.records_end - months
+
+  // These are the comparisons that are still free, by unit type and season.
+  var shelves = Map<(Int, u8), List<Case>>()
+  for case in all.filter(case => case.increase is none and case.start <= last_start) {
+    shelves.get_or_insert((Int(case.unit_type), seasons[case.start % 12]), []).push(case)
+  }
+
+  var pairing = Pairing {}
+  for raised in all.filter(case => case.increase is not none) {
+    if raised.start > last_start {
+      pairing.too_recent.push(raised)
+      continue
+    }
+
+    edit free = shelves.get_or_insert((Int(raised.unit_type), seasons[raised.start % 12]), [])
+    suitable = free.filter(case => case.unit != raised.unit and (case.stay - raised.stay) is -2..=2)
+    if suitable.min_by(case => gaps(case, raised)) is some(nearest) {
+      pairing.pairs.push((raised, nearest))
+      free.retain(case => case != nearest)
+    } else {
+      pairing.no_match.push(raised)
+    }
+  }
+
+  pairing
+}
