@@ -9,6 +9,7 @@ fn expect_answer(tab: BrowserTab, expected: Audit, months: Int) {
   expect answer.starts_with(
     "Over {months} months, the average unit whose rent went up brought in {gap} "
   )
+  expect answer.contains(", give or take {money(expected.margin)}. ")
   extra = 100.0 * (expected.raised.moved_out - expected.unchanged.moved_out)
   expect answer.ends_with("For every 100 increases, {extra.to_fixed(0)} more tenants moved out.")
 }
@@ -100,6 +101,13 @@ test "an address that was written by hand is made sense of" {
   tab = open_tab("/?low=99&high=12&months=7&unit=shed&seed=-4")
   expect tab.is_visible("Increases of 12–30%, on every type of unit")
   expect_answer(tab, audit(seed: -4, low: 12), 12)
+}
+
+test "the largest numbers in an address are made sense of too" {
+  seed = each(9_007_199_254_740_991, -9_007_199_254_740_991, Int.max_value(), Int.min_value())
+  tab = open_tab("/?seed={seed}&low={seed}&high={-1 - seed}")
+  expect tab.is_visible("All increases, on every type of unit")
+  expect_answer(tab, audit(seed: seed), 12)
 }
 
 test "increases that are left out are counted" {

@@ -14,8 +14,8 @@ pub data Account {
   income: F64 = 0.0,
 }
 
-// The accounts are for the average pair.
-pub data Audit { pairs: Int, raised: Account, unchanged: Account }
+// The accounts and the margin of error are for the average pair.
+pub data Audit { pairs: Int, raised: Account, unchanged: Account, margin: F64 }
 
 pub fn Audit.gain(self) -> F64 { @raised.income - @unchanged.income }
 
@@ -46,6 +46,17 @@ pub fn account(facility: Facility, cases: [Case], months: Int) -> Account {
   total
 }
 
+fn margin(facility: Facility, pairs: [(Case, Case)], months: Int) -> F64 {
+  if pairs.size < 2 { return 0.0 }
+  gains = pairs.map(((raised, unchanged)) => {
+    account(facility, [raised], months).income - account(facility, [unchanged], months).income
+  })
+
+  count = F64(pairs.size)
+  variance = (gains.sum(gain => gain * gain) - gains.sum().powi(2) / count) / (count - 1.0)
+  1.96 * (variance / count).sqrt()
+}
+
 // The defaults are those that the page opens with. `through` stops short of the last month.
 pub fn audit(
   seed: Int = 10,
@@ -65,6 +76,7 @@ pub fn audit(
     pairs: pairs.size,
     raised: account(facility, pairs.map(pair => pair.0), through else months),
     unchanged: account(facility, pairs.map(pair => pair.1), through else months),
+    margin: margin(facility, pairs, through else months),
   }
 }
 

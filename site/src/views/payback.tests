@@ -25,6 +25,15 @@ test "the band is as wide as the margin that the answer gives" {
   expect tab.has_text(css(".explanation"), "give or take {margin}.")
 }
 
+test "an earlier month is read with its own margin" {
+  tab = open_tab("/?unit=closet&low=15")
+  for _ in 0..8 { tab.press_in("Running gain: month to read", "left") }
+  margin = audit(unit_type: :closet, low: 15, through: 4).margin
+  expect tab.has_text(css(".running"), "by month 4, give or take {money(margin)}")
+  band = values_drawn(tab, ".payback", ".margin")
+  expect ((band[4] - band[21]) / 2.0).is_near(margin, 0.05)
+}
+
 test "increases that lost have no flag" {
   tab = open_tab("/?unit=garage&low=23")
   expect tab.is_visible("No, not within 12 months.")

@@ -18,6 +18,32 @@ test "each cell has the gain for its own row and column" {
   expect tab.texts(css(".cell strong")) == expected
 }
 
+test "each cell's verdict is the one that its pairs and its margin call for" {
+  tab = open_tab("/")
+  var expected = List<Text>()
+  for unit_type in UnitType.all {
+    for (low, high) in [(1, 7), (8, 14), (15, 22), (23, 30)] {
+      cell = audit(unit_type: unit_type, low: low, high: high)
+      expected.push(
+        if cell.pairs < 20 {
+          "too few"
+        } else if cell.gain() > cell.margin {
+          "month"
+        } else if cell.gain() < -cell.margin {
+          "lost"
+        } else {
+          "too close"
+        }
+      )
+    }
+  }
+
+  shown = tab.texts(css(".cell small"))
+  expect shown.map(text => if text.starts_with("month ") { Text("month") } else { text })
+    == expected
+  expect expected.has("month") and expected.has("lost") and expected.has("too close")
+}
+
 test "a cell selects its increases, and a second click goes back to all of them" {
   tab = open_tab("/")
   cell = css(".cell[aria-label^='23–30% on 5×10']")
