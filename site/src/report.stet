@@ -42,7 +42,8 @@ fn move_out_sentence(payoff: Payoff) -> Text {
   extra = payoff.raised[last].moved_out - payoff.unchanged[last].moved_out
   per_hundred = whole(100.0 * payoff.per_pair(extra))
   if per_hundred == 0 {
-    return "As many tenants moved out on one side as on the other."
+    as_many = if extra == 0 { "As many" } else { "About as many" }
+    return "{as_many} tenants moved out on one side as on the other."
   }
 
   tenants = if per_hundred.abs() == 1 { "tenant" } else { "tenants" }

@@ -30,6 +30,13 @@ test "move-outs can go either way" {
     .ends_with("For every 100 increases, 2 more tenants moved out.")
 }
 
+test "a gap in move-outs that rounds to nothing isn't called a tie" {
+  var pairs = List.filled(201, pair_gaining([100]))
+  pairs[0].raised.months[0].has_left = true
+  expect explanation(Payoff(pairs, 1))
+    .ends_with(". About as many tenants moved out on one side as on the other.")
+}
+
 expect explanation(payoff_of(1, [100])).starts_with("This leaves 1 pair, and a verdict takes 20.")
 expect subject(Selection {}) == "All increases, on every type of unit"
 
