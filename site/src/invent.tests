@@ -12,9 +12,35 @@ fn tenancies_of(facility: Facility) -> List<Tenancy> {
   facility.units.flat_map(unit => unit.tenancies)
 }
 
+fn mean_rent(tenancies: [Tenancy]) -> F64 {
+  tenancies.sum(tenancy => F64(tenancy.rent)) / F64(tenancies.size)
+}
+
 test "a seed always gives the same facility, and another seed gives another" {
   expect tenancies_of(invent(7, :steady)) == tenancies_of(invent(7, :steady))
   expect tenancies_of(invent(7, :steady)) != tenancies_of(invent(8, :steady))
+}
+
+test "a tenancy is reviewed after 6 to 31 months, unless it or the records end first" {
+  for tenancy in tenancies_of(invent(each(10, -4), each(Market.all))) {
+    first_month = tenancy.moved_in / 30
+    expect first_month < tenancy.moved_out <= 180
+    if tenancy.review is some(review) {
+      expect 6 <= review.month - first_month <= 31 and review.month < 180
+    } else {
+      expect min(tenancy.moved_out, 179) - first_month < 31
+    }
+  }
+}
+
+// A comparison may come from any year, which would be unfair if rents drifted.
+test "list prices are the same in the last five years as in the first five" {
+  unit_type = each(UnitType.all)
+  units = invent(10, :steady).units.filter(unit => unit.unit_type == unit_type)
+  tenancies = units.flat_map(unit => unit.tenancies)
+  early = mean_rent(tenancies.filter(tenancy => tenancy.moved_in < 5 * 360))
+  late = mean_rent(tenancies.filter(tenancy => tenancy.moved_in >= 10 * 360))
+  expect (late / early).is_near(1.0, 0.005)
 }
 
 test "in every market, most increases find a match and some don't" {
