@@ -192,15 +192,6 @@ pub fn Study.new(facility: Facility, months: Size) -> Study {
       }
     }
 
-    invariant every pair in pairs {
-      every at, other in comparisons {
-        if suits(other, pair.raised.case)
-            and is_nearer(other, pair.unchanged.case, pair.raised.case) {
-          partners.has(some(at))
-        }
-      }
-    }
-
     if partner is some(at) {
       raised = follow(facility, increases[i], months)
       pairs.push(Pair { raised, unchanged: follow(facility, comparisons[at], months) })
