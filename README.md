@@ -18,28 +18,35 @@ It's written in Stet, whose pages are experimental, and has only been tried in C
 
 These are **proved**, for any records and any number of months:
 
-- No comparison tenancy is used twice, and no increase is in two pairs.
-- A pair is an increase and a tenancy that never had one, in two units of the same type, reviewed in the same season, with stays at most two months apart.
-- Both sides are followed for the same number of months, and all of those are on record.
-- The pairs and those left out add up to the number of increases. One is only left out if it's too recent to follow, or if every tenancy that would suit it is too recent or in another pair.
-- A side's income for a month is what all of its unit's tenants paid. So the next tenant counts, and an empty month counts as nothing.
-- The running gain adds up every month of every pair that it's given.
-- The payback month is the one since which the raised side has been ahead without a break. The verdict is never "paid" unless that side earned more, or "lost" unless it earned less.
+- No comparison tenancy is used twice, in the study or in a selection.
+- A pair is an increase and a tenancy that never had one, in two units of the same type, reviewed in the same season, with stays at most two whole months apart. A nearer tenancy is only passed over if it's too recent to follow, or in another pair.
+- Both sides are followed from their reviews for the same number of months, and all of those are on record.
+- Every increase is listed exactly once, in a pair or as left out. It's left out as too recent just when its months aren't all on record, and as having no match only if every tenancy that would suit it is too recent or in another pair.
+- A selection lists each increase of its sizes and unit type once, and nothing else. The counts for the tally and the bars give the pairs, and each reason for being left out, their own numbers.
+- A tenant pays their rent for a whole month, with any increase from the month of its review, and pays by the day for a part month. Both are rounded down to the cent.
+- A side's income for a month is what all of its unit's tenants paid. So the next tenant counts, and an empty month counts as nothing. Its empty days are those that no tenant had.
+- Each group's income, empty days and their cost add up every month of every pair that they're given, and its move-outs count each reviewed tenant who has gone once. The running gain is the difference in income. Each cell of "Where it paid" is given just its own pairs.
+- The payback month is the one since which the raised side has been ahead without a break.
+- With fewer than 20 pairs there's no verdict. Otherwise it's "paid" just when the raised side earned more, and "lost" just when it earned less, by more than the margin for the average pair. Anything else is too close to call. Working out that margin is only tested.
+
+The proofs begin at a facility's records, and stop at those lists, counts, totals and verdicts. They say nothing of a call that panics, as one would on a sum too large for 64 bits. The claims spell out "similar", the seasons and their limits for themselves, so don't merge them with the code that they judge.
 
 These are **only tested**:
 
-- The definitions that the proofs share with the code: what counts as similar, which season a month is in, and the exact cents of an increase or a part month.
-- That the nearest of the suitable tenancies is the one chosen, and which pairs a selection takes in.
-- The totals of move-outs and empty weeks, the cost of vacancy, and the margins of error.
-- The invented records. One test has tenants ignore increases, and checks that the study then finds no extra move-outs.
-- All that's drawn. Page tests read back figures, lines, bars and rows. They compare them with a slow reckoning in `audit.tests`, which takes the study's pairs and goes through their records day by day.
+- The order in which increases choose, and who wins a tie. `pairing.tests` pairs the records again from the words in this file, with none of the study's code, and invented and generated facilities have to come out the same.
+- The margins of error, which are compared with another formula on generated pairs.
+- The invented records: when reviews come, and that list prices stay level. One test has tenants ignore increases, and checks that the study then finds no extra move-outs.
+- That the page hands each part the right selection, turns totals into averages, weeks, dollars and sentences, and draws them. Page tests read back figures, margins, lines, bars and rows. They compare them with a slow reckoning in `audit.tests`, which takes that second pairing and goes through its records day by day.
+
+These are **checked at run time**, where they aren't proved: that a unit is only let once it's free, that a review finds its tenant in the unit, and that pairs are added up for as many months as they were followed.
 
 ## What was decided
 
 The brief is loose, so these are this page's own choices.
 
 - Every tenancy that lasts long enough gets one rent review, which raises the rent or leaves it for good. Both clocks start at the review. Comparing with any tenancy that was never raised would pack that side with tenants who left before an increase could reach them.
-- A comparison may come from another year, since list prices are held level. Among suitable ones, the closest stay wins, then rent, then date. Increases choose in order of unit number, which needn't give the most pairs possible.
+- A comparison may come from another year, since list prices are held level. Among suitable ones, the closest stay wins, then rent, then date, and a tie goes to the lowest unit number and then the earliest review. Increases choose in order of unit number and then of date, which needn't give the most pairs possible.
+- A stay is the whole months before the review, as the records show it. So two that are two months apart can differ by up to 89 days.
 - Following units for longer leaves more increases too recent, and pairs the rest afresh. Brushing never changes who is paired with whom.
 - A later tenant's own increase counts as their rent, on either side. A unit can be in several pairs through different tenancies, though the margins treat pairs as independent.
 - Months have 30 days. Tenants leave as a month ends, and pay by the day for their first.
