@@ -19,7 +19,7 @@ It's written in Stet, whose pages are experimental, and has only been tried in C
 These are **proved**, for any records and any number of months:
 
 - No comparison tenancy is used twice, in the study or in a selection.
-- A pair is an increase and a tenancy that never had one, in two units of the same type, reviewed in the same season, with stays at most two whole months apart. A nearer tenancy is only passed over if it's too recent to follow, or in another pair.
+- A pair is an increase and a tenancy that never had one, in two units of the same type, reviewed in the same season, with stays at most two whole months apart. A nearer one that would also suit is only passed over if it's too recent to follow, or in another pair.
 - Both sides are followed from their reviews for the same number of months, and all of those are on record.
 - Every increase is listed exactly once, in a pair or as left out. It's left out as too recent just when its months aren't all on record, and as having no match only if every tenancy that would suit it is too recent or in another pair.
 - A selection lists each increase of its sizes and unit type once, and nothing else. The counts for the tally and the bars give the pairs, and each reason for being left out, their own numbers.
