@@ -41,3 +41,14 @@ test "increases that lost have no flag" {
   expect tab.texts(css(".running strong"))
     == ["−{money(audit(unit_type: :garage, low: 23).gain())}"]
 }
+
+test "a selection that's too small for a verdict is drawn without a margin of error" {
+  tab = open_tab("/?unit=garage&high=2")
+  expect tab.is_visible("Too few pairs to say.")
+  expect tab.count(css(".payback .margin")) == 0 and not tab.is_visible("Margin of error (95%)")
+  drawn = values_drawn(tab, ".payback", ".verdict-paid .line")
+  expect drawn[12].is_near(audit(unit_type: :garage, high: 2).gain(), 0.05)
+
+  tab.click("All sizes")
+  expect tab.count(css(".payback .margin")) == 1 and tab.is_visible("Margin of error (95%)")
+}
