@@ -14,10 +14,12 @@ pub type Payoff {
   pub readonly raised: List<Totals>,
   pub readonly unchanged: List<Totals>,
   pub readonly gains: List<Int>,
-  pub readonly margins: List<F64>,
+  pub readonly margins: List<F64>?,
 }
   claim @gains.size > 0 and @raised.size == @gains.size and @unchanged.size == @gains.size
-  claim @margins.size == @gains.size
+  claim if @margins is some(margins) { margins.size == @gains.size }
+  // Too few pairs have no margin, so nothing can show one.
+  claim (@margins is none) == (@pairs < 20)
   claim every month, gain in @gains { gain == @raised[month].income - @unchanged[month].income }
 
 pub spec fn Payoff.is_of(self, pairs: [Pair]) -> Bool {
@@ -69,7 +71,7 @@ pub fn Payoff.per_pair(self, total: Int) -> F64 {
 
 pub fn Payoff.gain(self) -> F64 { @per_pair(@gains[@last()]) }
 
-pub fn Payoff.margin(self) -> F64 { @margins[@last()] }
+pub fn Payoff.margin(self) -> F64? { @margins.map(margins => margins[@last()]) }
 
 // Returns the month, counting from 1, since which the raised side has been ahead without a break.
 pub fn Payoff.ahead_from(self) -> Int? {
@@ -91,14 +93,16 @@ pub fn Payoff.verdict(self) -> Verdict {
 
   // With 20 pairs, there's a verdict just when the average gain is outside its margin.
   spec ahead_by = @gains[@gains.size - 1]
-  spec is_clear = @pairs >= 20 and (F64(ahead_by) / F64(@pairs)).abs() > @margins[@gains.size - 1]
+  spec is_clear =
+    @margins is some(margins) and (F64(ahead_by) / F64(@pairs)).abs() > margins[@gains.size - 1]
   claim (result == :too_few) == (@pairs < 20)
   claim (result == :paid) == (is_clear and ahead_by > 0)
   claim (result == :lost) == (is_clear and ahead_by < 0)
 
   if @pairs < fewest_pairs { return :too_few }
+  margin = @margin() else return :too_few
   total = @gains[@last()]
-  is_outside_margin = @gain().abs() > @margin()
+  is_outside_margin = @gain().abs() > margin
   if total == 0 or not is_outside_margin { return :unclear }
   if total > 0 { :paid } else { :lost }
 }

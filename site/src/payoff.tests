@@ -11,10 +11,11 @@ fn verdict_on(count: Size, one: Int, other: Int) -> Verdict {
 
 // The three pairs gain $40, -$75 and -$50, whose standard deviation is $60.48.
 test "the gain and its margin are for the average pair" {
-  payoff = Payoff(Study(small_facility(), 4).pairs, 4)
+  pairs = Study(small_facility(), 4).pairs
+  payoff = Payoff(pairs, 4)
   expect payoff.gains == [-3_000, -13_000, -18_500, -8_500]
   expect payoff.gain().is_near(-2833.33, 0.01)
-  expect payoff.margin().is_near(6844.4, 0.5)
+  expect margins_of(pairs, 4)[3].is_near(6844.4, 0.5)
 }
 
 type Gain = Int where -1000 <= it <= 1000
@@ -28,9 +29,9 @@ fn plain_margin(gains: [Int]) -> F64 {
 
 test "each month's margin is that of the pairs' gains so far" (gains: List<(Gain, Gain, Gain)>) {
   rows = gains.map(((first, second, third)) => [Int(first), second, third])
-  payoff = Payoff(rows.map(row => pair_gaining(row)), 3)
+  margins = margins_of(rows.map(row => pair_gaining(row)), 3)
   for month in 0..3 {
-    expect payoff.margins[month].is_near(plain_margin(rows.map(row => row[..=month].sum())), 1e-6)
+    expect margins[month].is_near(plain_margin(rows.map(row => row[..=month].sum())), 1e-6)
   }
 }
 
@@ -57,7 +58,7 @@ test "a verdict needs a gain that's larger than its margin" {
 
 test "a gain that only equals its margin, or whose margin isn't a number, is too close to call" {
   var payoff = Payoff(List.filled(20, pair_gaining([each(50, -50)])), 1)
-  payoff.margins[0] = each(50.0, F64.nan())
+  payoff.margins = [each(50.0, F64.nan())]
   expect payoff.verdict() == :unclear
 }
 

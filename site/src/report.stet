@@ -28,13 +28,14 @@ pub fn explanation(payoff: Payoff) -> Text {
     return "This leaves {found}, and a verdict takes {fewest_pairs}. Try a wider range of increases."
   }
 
-  "{income_sentence(payoff)} {move_out_sentence(payoff)}"
+  margin = payoff.margin() else panic("enough pairs have a margin")
+  "{income_sentence(payoff, margin)} {move_out_sentence(payoff)}"
 }
 
-fn income_sentence(payoff: Payoff) -> Text {
+fn income_sentence(payoff: Payoff, margin: F64) -> Text {
   gap = "{dollars(payoff.gain().abs())} {if payoff.gain() < 0.0 { "less" } else { "more" }}"
   "Over {payoff.months()} months, the average unit whose rent went up brought in {gap} than its "
-    + "comparison, give or take {dollars(payoff.margin())}."
+    + "comparison, give or take {dollars(margin)}."
 }
 
 fn move_out_sentence(payoff: Payoff) -> Text {

@@ -7,10 +7,10 @@ import ./chart { Chart, Dot, month_to_read }
 pub view Payback(payoff: Payoff) {
   live months = payoff.months()
   live gains = [0.0] + payoff.gains.map(gain => payoff.per_pair(gain))
-  live margins = [0.0] + payoff.margins
-  live highs = List.filled_by(@gains.size, i => @gains[i] + @margins[i])
-  live lows = List.filled_by(@gains.size, i => @gains[i] - @margins[i])
-  live axis = Axis.around(@highs + @lows, 100.0, steps: 6.0)
+  live margins = payoff.margins.map(margins => [0.0] + margins)
+  live edges = @margins.map(margins => edges_around(@gains, margins))
+  live axis =
+    Axis.around(@edges.map(((highs, lows)) => highs + lows) else @gains, 100.0, steps: 6.0)
   live month = month_to_read(@months)
 
   <section class="panel figure payback">
@@ -21,7 +21,7 @@ pub view Payback(payoff: Payoff) {
     <p class="running">
       <strong class={tone_of(@gains[@month])}>{signed_dollars(@gains[@month])}</strong>
       " by month {@month}"
-      if payoff.verdict() != :too_few { ", give or take {dollars(@margins[@month])}" }
+      if @margins is some(margins) { ", give or take {dollars(margins[@month])}" }
     </p>
     <Chart label="Running gain" axis={@axis} months={@months}>
       view tick_label(value) { {signed_dollars(value)} }
@@ -33,15 +33,24 @@ pub view Payback(payoff: Payoff) {
         }
         <Dot class={tone_of(@gains[@month])} x={x_of(@month, @months)} y={@axis.y(@gains[@month])}/>
       }
-      <path class="margin" d={@axis.area_between(@highs, @lows)}/>
+      if @edges is some((highs, lows)) {
+        <path class="margin" d={@axis.area_between(highs, lows)}/>
+      }
       <GainLine axis={@axis} gains={@gains}/>
     </Chart>
     <p class="key">
       <span><i class="verdict-paid"></i>"Ahead"</span>
       <span><i class="verdict-lost"></i>"Behind"</span>
-      <span><i class="luck"></i>"Margin of error (95%)"</span>
+      if @margins is not none { <span><i class="luck"></i>"Margin of error (95%)"</span> }
     </p>
   </section>
+}
+
+// Returns the top and the bottom of the margin of error.
+fn edges_around(gains: [F64], margins: [F64]) -> (List<F64>, List<F64>) {
+  highs = List.filled_by(gains.size, i => gains[i] + margins[i])
+  lows = List.filled_by(gains.size, i => gains[i] - margins[i])
+  (highs, lows)
 }
 
 fn tone_of(gain: F64) -> Literal {
