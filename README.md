@@ -27,7 +27,7 @@ These are **proved**, for any records and any number of months:
 - A side's income for a month is what all of its unit's tenants paid. So the next tenant counts, and an empty month counts as nothing. Its empty days are those that no tenant had.
 - Each group's income, empty days and their cost add up every month of every pair that they're given, and its move-outs count each reviewed tenant who has gone once. The running gain is the difference in income. Each cell of "Where it paid" is given just its own pairs.
 - The payback month is the one since which the raised side has been ahead without a break.
-- With fewer than 20 pairs there's no verdict. Otherwise it's "paid" just when the raised side earned more, and "lost" just when it earned less, by more than the margin for the average pair. Anything else is too close to call. Working out that margin is only tested.
+- With fewer than 20 pairs there's no verdict and no margin of error. Otherwise it's "paid" just when the raised side earned more, and "lost" just when it earned less, by more than the margin for the average pair. Anything else is too close to call. Working out that margin is only tested.
 
 The proofs begin at a facility's records, and stop at those lists, counts, totals and verdicts. They say nothing of a call that panics, as one would on a sum too large for 64 bits. The claims spell out "similar", the seasons and their limits for themselves, so don't merge them with the code that they judge.
 

@@ -39,7 +39,8 @@ pub fn Payoff.new(pairs: [Pair], months: Size) -> Payoff {
   raised = running_totals(pairs, :raised, months)
   unchanged = running_totals(pairs, :unchanged, months)
   gains = List.filled_by(months, month => raised[month].income - unchanged[month].income)
-  Payoff { pairs: pairs.size, raised, unchanged, gains, margins: margins_of(pairs, months) }
+  margins = if pairs.size >= fewest_pairs { margins_of(pairs, months) } else { none }
+  Payoff { pairs: pairs.size, raised, unchanged, gains, margins }
 }
 
 // These are 95% margins of error, from how much the pairs' own gains differ.
@@ -99,7 +100,6 @@ pub fn Payoff.verdict(self) -> Verdict {
   claim (result == :paid) == (is_clear and ahead_by > 0)
   claim (result == :lost) == (is_clear and ahead_by < 0)
 
-  if @pairs < fewest_pairs { return :too_few }
   margin = @margin() else return :too_few
   total = @gains[@last()]
   is_outside_margin = @gain().abs() > margin

@@ -23,12 +23,11 @@ pub fn headline(payoff: Payoff) -> Text {
 }
 
 pub fn explanation(payoff: Payoff) -> Text {
-  if payoff.verdict() == :too_few {
+  margin = payoff.margin() else {
     found = payoff.pairs.with_noun("pair")
     return "This leaves {found}, and a verdict takes {fewest_pairs}. Try a wider range of increases."
   }
 
-  margin = payoff.margin() else panic("enough pairs have a margin")
   "{income_sentence(payoff, margin)} {move_out_sentence(payoff)}"
 }
 
