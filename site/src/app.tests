@@ -153,6 +153,13 @@ test "a selection with a few pairs gets no verdict" {
   expect tab.has_text(css(".explanation"), "leaves {audit(unit_type: :room, high: 1).pairs} pairs")
 }
 
+// These 26 pairs gain $106.60 with a standard error of $53.90, and a t table has 2.060 for 26.
+test "a small selection's margin allows for its being small" {
+  tab = open_tab("/?unit=closet&low=20&high=22")
+  expect tab.has_text(css(".explanation"), "$107 more than its comparison, give or take $111.")
+  expect tab.is_visible("Too close to call.")
+}
+
 test "a wrong address leads back to the dashboard" {
   tab = open_tab("/nowhere")
   tab.click("Go to the dashboard")
