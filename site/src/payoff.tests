@@ -35,6 +35,32 @@ test "each month's margin is that of the pairs' gains so far" (gains: List<(Gain
   }
 }
 
+// Returns the area under the curve of Student's t between 0 and `limit`, but for a constant factor.
+fn area_under_t(count: Int, limit: F64) -> F64 {
+  width = limit / 4000.0
+  heights = List.filled_by(4000, i => {
+    t = (F64(i) + 0.5) * width
+    (1.0 + t * t / F64(count - 1)).pow(-F64(count) / 2.0)
+  })
+
+  width * heights.sum()
+}
+
+type Extra = Int where 0 <= it <= 3000
+
+// Of `count` pairs, one gains `count` cents and the rest nothing, so the standard error is a cent.
+test "luck stays inside the margin 95 times in 100, however many pairs there are" (extra: Extra) {
+  count = 20 + extra
+  pairs = List.filled_by(count, i => {
+    var pair = pair_gaining([0])
+    if i == 0 { pair.raised.months[0].income += count }
+    pair
+  })
+
+  margin = Payoff(pairs, 1).margin() else panic("that's enough pairs")
+  expect (area_under_t(count, margin) / area_under_t(count, 40.0)).is_near(0.95, 1e-5)
+}
+
 test "increases have paid off once they're ahead and stay ahead" {
   expect ahead_from([5, 5, 5]) == 1
   expect ahead_from([-8, 5, 5]) == 3
