@@ -34,7 +34,7 @@ The proofs begin at a facility's records, and stop at those lists, counts, total
 These are **only tested**:
 
 - The order in which increases choose, and who wins a tie. `pairing.tests` pairs the records again from the words in this file, with none of the study's code, and invented and generated facilities have to come out the same.
-- The margins of error, which are compared with another formula on generated pairs.
+- The margins of error. On generated pairs, the standard error is compared with another formula, and the margin with the area under the curve of Student's t.
 - The invented records: when reviews come, and that list prices stay level. One test has tenants ignore increases, and checks that the study then finds no extra move-outs.
 - That the page hands each part the right selection, turns totals into averages, weeks, dollars and sentences, and draws them. Page tests read back figures, margins, lines, bars and rows. They compare them with a slow reckoning in `audit.tests`, which takes that second pairing and goes through its records day by day.
 
@@ -50,7 +50,7 @@ The brief is loose, so these are this page's own choices.
 - Following units for longer leaves more increases too recent, and pairs the rest afresh. Brushing never changes who is paired with whom.
 - A later tenant's own increase counts as their rent, on either side. A unit can be in several pairs through different tenancies, though the margins treat pairs as independent.
 - Months have 30 days. Tenants leave as a month ends, and pay by the day for their first.
-- A verdict takes 20 pairs and a gain that's outside its 95% margin of error. The payback month has no margin of its own.
+- A verdict takes 20 pairs and a gain that's outside its 95% margin of error, by Student's t. The payback month has no margin of its own.
 - "Lost to empty weeks" prices the extra empty days at the rent before the review. "Extra rent" is the rest of the difference, so it includes any gap in starting rents and later tenants' rents.
 
 ## The code

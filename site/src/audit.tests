@@ -2,6 +2,7 @@
 // the facility's records for itself and goes through them one day at a time.
 import ./facility { Facility }
 import ./invent { Market, invent }
+import ./luck { errors_for_95_percent }
 import ./matching { Case }
 import ./pairing { pair_plainly }
 import ./units { UnitType }
@@ -54,7 +55,7 @@ fn margin(facility: Facility, pairs: [(Case, Case)], months: Int) -> F64 {
 
   count = F64(pairs.size)
   variance = (gains.sum(gain => gain * gain) - gains.sum().powi(2) / count) / (count - 1.0)
-  1.96 * (variance / count).sqrt()
+  errors_for_95_percent(pairs.size) * (variance / count).sqrt()
 }
 
 // The defaults are those that the page opens with. `through` stops short of the last month.

@@ -43,11 +43,29 @@ pub fn Payoff.new(pairs: [Pair], months: Size) -> Payoff {
   Payoff { pairs: pairs.size, raised, unchanged, gains, margins }
 }
 
-// These are 95% margins of error, from how much the pairs' own gains differ.
+// These are 95% margins of error.
 fn margins_of(pairs: [Pair], months: Size) -> List<F64> {
+  proved require pairs.size >= fewest_pairs
+
+  multiplier = students_t(pairs.size)
+  standard_errors(pairs, months).map(error => multiplier * error)
+}
+
+// Returns how many standard errors make a 95% margin. That's 1.96 for very many pairs and more for
+// fewer, by a series (Abramowitz and Stegun, 26.7.5) that's good to four places from 20 pairs up.
+fn students_t(pairs: Size) -> F64 {
+  proved require pairs >= fewest_pairs
+
+  freedom = F64(pairs - 1)
+  1.959964 + 2.372271 / freedom + 2.822499 / freedom.powi(2) + 2.555850 / freedom.powi(3)
+}
+
+// Returns the standard error of the average gain by each month, from how much the pairs' gains
+// differ.
+fn standard_errors(pairs: [Pair], months: Size) -> List<F64> {
   if pairs.size < 2 { return List.filled(months, 0.0) }
   count = F64(pairs.size)
-  var gains = List.filled(pairs.size, 0.0), margins = List<F64>()
+  var gains = List.filled(pairs.size, 0.0), errors = List<F64>()
   for month in 0..months {
     for i, pair in pairs {
       gains[i] += F64(pair.raised.months[month].income) - F64(pair.unchanged.months[month].income)
@@ -55,10 +73,10 @@ fn margins_of(pairs: [Pair], months: Size) -> List<F64> {
 
     mean = gains.sum() / count
     variance = gains.sum(gain => (gain - mean) * (gain - mean)) / (count - 1.0)
-    margins.push(1.96 * (variance / count).sqrt())
+    errors.push((variance / count).sqrt())
   }
 
-  margins
+  errors
 }
 
 pub fn Payoff.months(self) -> Size { @gains.size }

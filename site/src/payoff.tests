@@ -1,3 +1,4 @@
+import ./luck { chance_within }
 import ./samples { pair_gaining, small_facility }
 import ./study { Study }
 
@@ -10,40 +11,31 @@ fn verdict_on(count: Size, one: Int, other: Int) -> Verdict {
 }
 
 // The three pairs gain $40, -$75 and -$50, whose standard deviation is $60.48.
-test "the gain and its margin are for the average pair" {
+test "the gain and its standard error are for the average pair" {
   pairs = Study(small_facility(), 4).pairs
   payoff = Payoff(pairs, 4)
   expect payoff.gains == [-3_000, -13_000, -18_500, -8_500]
   expect payoff.gain().is_near(-2833.33, 0.01)
-  expect margins_of(pairs, 4)[3].is_near(6844.4, 0.5)
+  expect standard_errors(pairs, 4)[3].is_near(3492.05, 0.25)
 }
 
 type Gain = Int where -1000 <= it <= 1000
 
 // This takes the variance from the gaps between pairs, in whole numbers, so it needs no mean.
-fn plain_margin(gains: [Int]) -> F64 {
+fn plain_error(gains: [Int]) -> F64 {
   if gains.size < 2 { return 0.0 }
   squares = gains.sum(one => gains.sum(other => (one - other).pow(2)))
-  1.96 * (F64(squares) / F64(2 * gains.size.pow(2) * (gains.size - 1))).sqrt()
+  (F64(squares) / F64(2 * gains.size.pow(2) * (gains.size - 1))).sqrt()
 }
 
-test "each month's margin is that of the pairs' gains so far" (gains: List<(Gain, Gain, Gain)>) {
+test "each month's standard error is that of the pairs' gains so far" (
+  gains: List<(Gain, Gain, Gain)>,
+) {
   rows = gains.map(((first, second, third)) => [Int(first), second, third])
-  margins = margins_of(rows.map(row => pair_gaining(row)), 3)
+  errors = standard_errors(rows.map(row => pair_gaining(row)), 3)
   for month in 0..3 {
-    expect margins[month].is_near(plain_margin(rows.map(row => row[..=month].sum())), 1e-6)
+    expect errors[month].is_near(plain_error(rows.map(row => row[..=month].sum())), 5e-7)
   }
-}
-
-// Returns the area under the curve of Student's t between 0 and `limit`, but for a constant factor.
-fn area_under_t(count: Int, limit: F64) -> F64 {
-  width = limit / 4000.0
-  heights = List.filled_by(4000, i => {
-    t = (F64(i) + 0.5) * width
-    (1.0 + t * t / F64(count - 1)).pow(-F64(count) / 2.0)
-  })
-
-  width * heights.sum()
 }
 
 type Extra = Int where 0 <= it <= 3000
@@ -58,7 +50,7 @@ test "luck stays inside the margin 95 times in 100, however many pairs there are
   })
 
   margin = Payoff(pairs, 1).margin() else panic("that's enough pairs")
-  expect (area_under_t(count, margin) / area_under_t(count, 40.0)).is_near(0.95, 1e-5)
+  expect chance_within(margin, count).is_near(0.95, 1e-5)
 }
 
 test "increases have paid off once they're ahead and stay ahead" {
@@ -73,12 +65,12 @@ test "breaking even isn't being ahead" {
   expect ahead_from([-5, 5]) is none
 }
 
-// Twenty pairs that are 100 either side of their mean have a margin of 44.97.
+// Twenty pairs that are 100 either side of their mean have a margin of 48.02.
 test "a verdict needs a gain that's larger than its margin" {
-  expect verdict_on(20, 145, -55) == :paid
-  expect verdict_on(20, 144, -56) == :unclear
-  expect verdict_on(20, -144, 56) == :unclear
-  expect verdict_on(20, -145, 55) == :lost
+  expect verdict_on(20, 149, -51) == :paid
+  expect verdict_on(20, 148, -52) == :unclear
+  expect verdict_on(20, -148, 52) == :unclear
+  expect verdict_on(20, -149, 51) == :lost
   expect verdict_on(20, 0, 0) == :unclear
 }
 
