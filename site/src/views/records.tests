@@ -1,4 +1,4 @@
-import test_tabs { BrowserTab, css, open_tab }
+import test_tabs { BrowserTab, css, open_tab, role, wait }
 import ../audit { account, audit, increases, money }
 import ../invent { invent }
 import ../study { Study }
@@ -52,4 +52,13 @@ test "narrowing the selection from a later page still shows pairs" {
   tab.type("Smallest increase", "30")
   expect tab.count(css(".gain")) > 0
   expect tab.texts(css(".tenant span")).all(name => name.contains("5×5"))
+}
+
+test "the keyboard can read a month of a pair, as the pointer can" {
+  tab = open_tab("/")
+  tab.focus("Gain")
+  tab.press("tab")
+  tab.press("right")
+  wait(1s)
+  expect tab.texts(role(:tooltip)) == ["Feb 2026: the same tenant, $60"]
 }
