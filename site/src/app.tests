@@ -176,3 +176,27 @@ test "clicking about at random breaks nothing" {
   set_time_limit(120s)
   open_tab("/").run_random_steps(40)
 }
+
+fn focused_tip(tab: BrowserTab) -> Text? {
+  if tab.count(css("[data-tip]:focus")) == 0 { return none }
+  tab.attribute(css(":focus"), "data-tip")
+}
+
+// This goes through the whole page by Tab, and along each row of tips by the right arrow.
+test "every tooltip on the page can be reached by keyboard" {
+  set_time_limit(120s)
+  tab = open_tab("/?unit=locker&high=1&months={each(6, 24)}")
+  var reached = 0
+  for _ in 0..90 {
+    tab.press("tab")
+    if tab.is_focused("Rows per page") { break }
+    var last: Text? = none
+    while focused_tip(tab) != last {
+      last = focused_tip(tab)
+      reached += 1
+      tab.press("right")
+    }
+  }
+
+  expect reached == tab.count(css("[data-tip]")) and reached > 0
+}
