@@ -4,7 +4,7 @@ A self-storage owner raises a few rents each month, and wonders whether it drive
 
 - **Click a door** to choose a type of unit, and **drag across the bars** to choose sizes of increase. The slider under them does the same by keyboard.
 - The answer, the scales and the charts redraw for both groups. Point at a chart, or use the arrow keys in it, to read any month.
-- **Where it paid** maps every type and size, with the month that each paid back. **The records** list every pair month by month, and every increase that was left out.
+- **Where it paid** maps every type and size, with the month that each paid back. **The records** list every pair month by month, and every increase that was left out. Point at a month, or reach it by Tab and the arrow keys, to read what the unit earned.
 - Follow the units for longer, change the local market, or invent another facility. These choices are in the address, so a link shows what you see.
 
 It's written in Stet, whose pages are experimental, and has only been tried in Chromium. It needs no server of its own.
@@ -57,4 +57,4 @@ The brief is loose, so these are this page's own choices.
 
 In `site/src`, the records are in `units` and `facility`, and `invent` makes them up. `matching` and `study` pair and follow them, and `totals`, `payoff` and `survey` add them up. `app` holds the state, and `views/` draws it.
 
-The page uses Stet's look, icons, tabs, tooltips, range slider and data table. "Where it paid" is a grid of buttons and not a data table, since it's a map whose rows and columns mustn't be sorted or turned into cards. Stet has no part for charts here, so those are drawn in SVG.
+The page uses Stet's look, icons, tabs, tooltips, list keys, range slider and data table. "Where it paid" is a grid of buttons and not a data table, since it's a map whose rows and columns mustn't be sorted or turned into cards. Stet has no part for charts here, so those are drawn in SVG.

@@ -1,5 +1,6 @@
 // The records behind the figures: every selected pair, and every increase that was left out.
 import extra/data_table { Query, column }
+import widgets/list_keys
 import widgets/tabs
 import ../calendar { days_in_month, month_name }
 import ../facility { Facility, Group }
@@ -95,12 +96,29 @@ view Tenant(facility: Facility, side: Side, group: Group) {
   </div>
 }
 
-// Each month is a box, which is filled for as much of it as the unit was rented.
+// Each month is a box, which is filled for as much of it as the unit was rented. Tab stops at
+// the first box, and the arrow keys go on from there.
 view Strip(side: Side, group: Group) {
+  fn box_id(after: Size) -> HtmlName { "month-{side.case.unit}-{side.case.tenancy}-{after}" }
+
   <div class="strip {group.name}">
     for after, outcome in side.months key after {
       story = month_story(side, after)
-      <span class="vacant" role="img" aria-label={story} data-tip={story}>
+      <span
+        id={box_id(after)}
+        class="vacant"
+        role="img"
+        tabindex={if after == 0 { 0 } else { -1 }}
+        aria-label={story}
+        data-tip={story}
+        on.keydown={
+          if event.alt or event.meta { return }
+          move = list_keys.move_for(event.key, :row) else return
+          next = list_keys.item_after(move, after, side.months.size, :stop, _ => true) else return
+          event.prevent_default()
+          Window.focus(box_id(next))
+        }
+      >
         <i
           class={if outcome.has_left { "later" } else { "same" }}
           style.width="{100 * (days_in_month - outcome.empty_days) / days_in_month}%"
