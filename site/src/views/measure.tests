@@ -80,3 +80,11 @@ test "each dot is on its own line, at the month that's being read" {
   expect value_marked(tab, ".payback", ".dot").is_near(expected.gain(), 0.05)
   expect tab.texts(css(".running strong")) == ["+{money(expected.gain())}"]
 }
+
+test "clicking one chart and then another still reads the month under the pointer" {
+  tab = open_tab("/")
+  tab.click(css(".income .area"))
+  expect tab.is_visible("Tenants gone by month 6")
+  tab.click(css(".move_outs .area"))
+  expect tab.is_visible("Tenants gone by month 6")
+}
