@@ -1,4 +1,4 @@
-import test_tabs { css, open_tab }
+import test_tabs { BrowserTab, css, open_tab }
 import ../audit { audit, money }
 import ../invent { invent }
 import ../study { Study }
@@ -87,4 +87,44 @@ test "clicking one chart and then another still reads the month under the pointe
   expect tab.is_visible("Tenants gone by month 6")
   tab.click(css(".move_outs .area"))
   expect tab.is_visible("Tenants gone by month 6")
+}
+
+type Move = point(Measure) | click(Measure) | leave | left_key(Measure)
+type Moves = List<Move> where it.size <= 8
+
+// Each chart is pointed at in a month of its own, which this returns.
+fn point_into(tab: BrowserTab, measure: Measure) -> Int {
+  (area, month) = (css(".{measure.name} .area"), 3 * (Int(measure) + 1))
+  tab.point_at(area, tab.bounding_box(area).width * F64(month) / 12.0, 20.0)
+  month
+}
+
+test "the pointer and the keys can be mixed, and neither clears the other's month" (moves: Moves) {
+  set_time_limit(120s)
+  tab = open_tab("/")
+  var under_pointer: Int? = none, by_keys = 12, focused: Measure? = none
+  for move in moves {
+    if move is :click(measure) | :left_key(measure) and focused != measure {
+      (focused, by_keys) = (measure, 12)
+    }
+
+    match move {
+      :point(measure) => under_pointer = point_into(tab, measure)
+      :click(measure) => {
+        under_pointer = point_into(tab, measure)
+        tab.pointer_down()
+        tab.pointer_up()
+      }
+      :leave => {
+        tab.hover(css("h1"))
+        under_pointer = none
+      }
+      :left_key(measure) => {
+        tab.press_in("{measure.title}: month to read", "left")
+        (under_pointer, by_keys) = (none, max(1, (under_pointer else by_keys) - 1))
+      }
+    }
+
+    expect tab.is_visible("Tenants gone by month {under_pointer else by_keys}")
+  }
 }
