@@ -2,9 +2,12 @@
 // pointing at a month in any of them reads it off in each.
 import ../plot { Axis, month_at, x_of }
 
+// The pointer and the keys each have their own month, so that neither clears the other's as it goes.
 var pointed_month: Int? = none
+var keyed_month: Int? = none
+live chosen_month = @pointed_month else @keyed_month
 
-pub fn month_to_read(months: Int) -> Int { min(@pointed_month else months, months) }
+pub fn month_to_read(months: Int) -> Int { min(@chosen_month else months, months) }
 
 // `children` are SVG shapes in a box of 100 by 100, and `marks` are HTML to lay over them.
 pub view Chart(
@@ -17,7 +20,10 @@ pub view Chart(
 ) {
   live month = month_to_read(months)
 
-  fn step(by: Int) { @pointed_month = (@month + by).clamp(1, months) }
+  fn step(by: Int) {
+    @keyed_month = (@month + by).clamp(1, months)
+    @pointed_month = none
+  }
 
   <div class="chart">
     <div
@@ -31,7 +37,7 @@ pub view Chart(
       on.pointerdown={@pointed_month = month_at(event.x / event.width, months)}
       on.pointermove={@pointed_month = month_at(event.x / event.width, months)}
       on.pointerleave={@pointed_month = none}
-      on.blur={@pointed_month = none}
+      on.blur={@keyed_month = none}
       on.keydown.left.prevent={step(-1)}
       on.keydown.right.prevent={step(1)}
     >
@@ -43,7 +49,7 @@ pub view Chart(
       for tick in 0..=months by months / 6 {
         <span class="month" style.left="{x_of(tick, months)}%">"{tick}"</span>
       }
-      if @pointed_month is not none {
+      if @chosen_month is not none {
         <div class="cursor" style.left="{x_of(@month, months)}%"></div>
       }
       <svg viewBox="0 0 100 100" preserveAspectRatio="none" aria-hidden="true">children()</svg>

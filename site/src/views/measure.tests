@@ -1,3 +1,4 @@
+import random
 import test_tabs { BrowserTab, css, open_tab }
 import ../audit { audit, money }
 import ../invent { invent }
@@ -90,7 +91,14 @@ test "clicking one chart and then another still reads the month under the pointe
 }
 
 type Move = point(Measure) | click(Measure) | leave | left_key(Measure)
-type Moves = List<Move> where it.size <= 8
+
+fn random_moves(count: Size) -> List<Move> {
+  var rng = random.new(1)
+  List.filled_by(count, _ => {
+    measure = Measure.all[rng.below(3)]
+    [Move.point(measure), :click(measure), :leave, :left_key(measure)][rng.below(4)]
+  })
+}
 
 // Each chart is pointed at in a month of its own, which this returns.
 fn point_into(tab: BrowserTab, measure: Measure) -> Int {
@@ -99,11 +107,11 @@ fn point_into(tab: BrowserTab, measure: Measure) -> Int {
   month
 }
 
-test "the pointer and the keys can be mixed, and neither clears the other's month" (moves: Moves) {
+test "the pointer and the keys can be mixed, and neither clears the other's month" {
   set_time_limit(120s)
   tab = open_tab("/")
   var under_pointer: Int? = none, by_keys = 12, focused: Measure? = none
-  for move in moves {
+  for move in random_moves(150) {
     if move is :click(measure) | :left_key(measure) and focused != measure {
       (focused, by_keys) = (measure, 12)
     }
