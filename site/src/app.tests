@@ -139,6 +139,16 @@ test "a second finger doesn't disturb a drag" {
   expect band_shown(tab) == "1%"
 }
 
+test "a palm that brushes the bars doesn't undo a drag" {
+  tab = open_tab("/")
+  point_at_size(tab, 5)
+  tab.pointer_down()
+  point_at_size(tab, 10)
+  tab.finger_down(css(".bars"), 200.0, 40.0)
+  tab.cancel_touch()
+  expect band_shown(tab) == "5–10%"
+}
+
 test "a selection with no pairs says so, and draws no charts" {
   tab = open_tab("/?seed=25&unit=locker&high=1")
   expect tab.is_visible("Nothing to compare.") and tab.is_visible("No pairs are selected.")
