@@ -149,6 +149,31 @@ test "a palm that brushes the bars doesn't undo a drag" {
   expect band_shown(tab) == "5–10%"
 }
 
+type Ending = held | lifted | canceled
+
+test "a drag comes out the same whatever another pointer does meanwhile" {
+  set_time_limit(60s)
+  tab = open_tab("/?low=20&high=25")
+  (from, halfway, finished) = each((5, "5–10%", "5–12%"), (21, "9–14%", "11–16%"))
+  point_at_size(tab, from)
+  tab.pointer_down()
+  point_at_size(tab, 10)
+
+  tab.finger_down(css(".bars"), 200.0, 40.0)
+  if each(false, true) { tab.finger_move(css(".bars"), 240.0, 40.0) }
+  match each(Ending.all) {
+    :held => {}
+    :lifted => tab.finger_up()
+    :canceled => tab.cancel_touch()
+  }
+
+  expect band_shown(tab) == halfway
+  point_at_size(tab, 12)
+  tab.pointer_up()
+  point_at_size(tab, 2)
+  expect band_shown(tab) == finished
+}
+
 test "a selection with no pairs says so, and draws no charts" {
   tab = open_tab("/?seed=25&unit=locker&high=1")
   expect tab.is_visible("Nothing to compare.") and tab.is_visible("No pairs are selected.")
