@@ -61,7 +61,7 @@ view Bars(counts: [Count], band: Band, on.choose: Band) {
     }
     on.pointermove={if event.id == @pointer { drag_to(event.x / event.width) }}
     on.pointerup={if event.id == @pointer { @drag = none }}
-    on.pointercancel={cancel_drag()}
+    on.pointercancel={if event.id == @pointer { cancel_drag() }}
   >
     for i, count in counts key i {
       <div class="bar" class.chosen={band.has(least_increase + i)}>
