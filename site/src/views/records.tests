@@ -62,3 +62,12 @@ test "the keyboard can read a month of a pair, as the pointer can" {
   wait(1s)
   expect tab.texts(role(:tooltip)) == ["Feb 2026: the same tenant, $60"]
 }
+
+test "the pairs keep their order after a look at what was left out" {
+  tab = open_tab("/")
+  tab.click("Gain")
+  sorted = tab.texts(css(".gain"))
+  tab.click("Left out (265)")
+  tab.click("Pairs (2,226)")
+  expect tab.texts(css(".gain")) == sorted
+}
