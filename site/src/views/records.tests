@@ -71,3 +71,29 @@ test "the pairs keep their order after a look at what was left out" {
   tab.click("Pairs (2,226)")
   expect tab.texts(css(".gain")) == sorted
 }
+
+type Arrangement = sort | page | page_size
+
+fn arrange(tab: BrowserTab, arrangement: Arrangement) {
+  match arrangement {
+    :sort => tab.click("Increase")
+    :page => tab.click("Next page")
+    :page_size => tab.type("Rows per page", "25")
+  }
+}
+
+test "each list stays as it was arranged, whatever is done to the other" {
+  set_time_limit(60s)
+  (one, other) = each(("Pairs (2,226)", "Left out (265)"), ("Left out (265)", "Pairs (2,226)"))
+  tab = open_tab("/")
+  tab.click(one)
+  at_first = tab.texts(css("tbody tr"))
+  arrange(tab, each(Arrangement.all))
+  arranged = tab.texts(css("tbody tr"))
+  expect arranged != at_first
+
+  tab.click(other)
+  for arrangement in Arrangement.all { arrange(tab, arrangement) }
+  tab.click(one)
+  expect tab.texts(css("tbody tr")) == arranged
+}
