@@ -15,6 +15,10 @@ const first_page = Query { page_size: 10 }
 pub view Records(facility: Facility, pairs: [Pair], left_out: [LeftOut]) {
   var listing = Listing.pairs
 
+  // These are kept here, since a table is removed while the other tab is open.
+  var pair_query = first_page
+  var left_out_query = first_page
+
   <section class="panel figure records">
     <hgroup>
       <h2>"The records"</h2>
@@ -36,8 +40,12 @@ pub view Records(facility: Facility, pairs: [Pair], left_out: [LeftOut]) {
     </tabs.Tabs>
     <tabs.Panel id="records" class="stack">
       match @listing {
-        :pairs => <PairTable facility={facility} pairs={pairs}/>
-        :left_out => <LeftOutTable facility={facility} left_out={left_out}/>
+        :pairs => <PairTable facility={facility} pairs={pairs} query={edit @pair_query}/>
+        :left_out => <LeftOutTable
+          facility={facility}
+          left_out={left_out}
+          query={edit @left_out_query}
+        />
       }
     </tabs.Panel>
   </section>
@@ -50,8 +58,7 @@ const pair_columns = [
   column("gain", "Gain", numeric: true),
 ]
 
-view PairTable(facility: Facility, pairs: [Pair]) {
-  var query = first_page
+view PairTable(facility: Facility, pairs: [Pair], edit query: Query) {
   live rows = pair_rows(pairs)
   live table = data_table.table(
     @rows,
@@ -137,8 +144,7 @@ const left_out_columns = [
   column("reason", "Why it's left out"),
 ]
 
-view LeftOutTable(facility: Facility, left_out: [LeftOut]) {
-  var query = first_page
+view LeftOutTable(facility: Facility, left_out: [LeftOut], edit query: Query) {
   live rows = left_out_rows(facility, left_out)
   live table = data_table.table(
     @rows,
