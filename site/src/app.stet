@@ -26,7 +26,8 @@ type Months = Int where it is 6 | 12 | 18 | 24
 
 const follow_ups: List<Months> = [6, 12, 18, 24]
 
-// All that the figures depend on is in the address, so a reload or a shared link shows the same ones.
+// All that the figures depend on is in the address, so a reload or a shared link shows the same
+// ones.
 view Page(
   edit seed: Int = 10,
   edit market: Market = :steady,

@@ -38,6 +38,24 @@ test "another facility has other figures, and an address of its own" {
   expect open_tab(tab.address()).screen() == tab.screen()
 }
 
+test "Back returns to the facility that another has replaced" {
+  tab = open_tab("/?months=18")
+  tab.click("Invent another facility")
+  tab.click("10×20 Garage")
+  before = tab.screen()
+  tab.click("Invent another facility")
+  after = tab.screen()
+  expect after != before
+  expect tab.is_visible("All increases, on 10×20 units")
+  expect tab.texts(css(".choice [aria-pressed=true]")) == ["18", "Steady"]
+  expect tab.is_focused("Invent another facility")
+
+  tab.back()
+  expect tab.screen() == before
+  tab.forward()
+  expect tab.screen() == after
+}
+
 // Moves the pointer to the middle of one size's bar.
 fn point_at_size(tab: BrowserTab, percent: Int) {
   width = tab.bounding_box(css(".bars")).width
