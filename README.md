@@ -5,7 +5,7 @@ A self-storage owner raises a few rents each month, and wonders whether it drive
 - **Click a door** to choose a type of unit, and **drag across the bars** to choose sizes of increase. The slider under them does the same by keyboard.
 - The answer, the scales and the charts redraw for both groups. Point at a chart, or use the arrow keys in it, to read any month.
 - **Where it paid** maps every type and size, with the month that each paid back. **The records** list every pair month by month, and every increase that was left out. Point at a month, or reach it by Tab and the arrow keys, to read what the unit earned.
-- Follow the units for longer, change the local market, or invent another facility. These choices and the selection are in the address, so a link shows the same figures. The order and page of the records aren't.
+- Follow the units for longer, change the local market, or invent another facility, which Back undoes. These choices and the selection are in the address, so a link shows the same figures. The order and page of the records aren't.
 
 It's written in Stet, whose pages are experimental, and has only been tried in Chromium. It needs no server of its own.
 

@@ -1,4 +1,5 @@
 import icons { Icon }
+import router
 import widgets/floating
 import widgets/tooltips
 import ./calendar { opening_year }
@@ -29,14 +30,14 @@ const follow_ups: List<Months> = [6, 12, 18, 24]
 // All that the figures depend on is in the address, so a reload or a shared link shows the same
 // ones.
 view Page(
-  edit seed: Int = 10,
+  seed: Int = 10,
   edit market: Market = :steady,
   edit months: Months = 12,
   edit unit: UnitType? = none,
   edit low: Int = least_increase,
   edit high: Int = most_increase,
 ) at "/" {
-  live facility = invent(@seed, @market)
+  live facility = invent(seed, @market)
   live study = Study(@facility, @months)
   live findings = survey(@study)
   live selection = Selection { unit_type: @unit, band: Band.between(@low, @high) }
@@ -51,6 +52,11 @@ view Page(
     choose_band(next.band)
   }
 
+  // A random seed can't be chosen again, so this is a step that Back undoes.
+  fn invent_another() {
+    router.step(router.with_current_query("/?seed={Random.below(1_000_000)}"))
+  }
+
   <header class="masthead">
     <hgroup>
       <h1>"Did the rent rise pay?"</h1>
@@ -60,7 +66,7 @@ view Page(
         "{opening_year}–{opening_year + years_on_record - 1}"
       </p>
     </hgroup>
-    <button on.click={@seed = Random.below(1_000_000)}>
+    <button on.click={invent_another()}>
       <Icon name={icons.dices}/>"Invent another facility"
     </button>
   </header>
