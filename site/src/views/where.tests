@@ -57,3 +57,9 @@ test "a cell selects its increases, and a second click goes back to all of them"
   tab.click(cell)
   expect tab.is_visible("All increases, on every type of unit")
 }
+
+test "the summary doesn't call a gain the best when the map shows a larger one" {
+  tab = open_tab("/")
+  expect tab.is_visible("8–14% on 10×20 units: +$129, too close")
+  expect tab.has_text(css(".summary"), "The best clear result was 8–14% on 10×15 units, at $121")
+}
