@@ -30,3 +30,27 @@ test "a cell says how soon it paid, or why it has no month" {
   ]
   expect findings.map(found => found.outcome()).join(", ") == "month 1, lost, too close, too few"
 }
+
+type Dollars = Int where -4 <= it <= 4
+
+// A cell that's noisy has pairs $5 either side of its gain, for a margin of $2.40.
+test "the summary names the extremes of the clear results, and says that's what they are" (
+  cells: List<(Dollars, Bool)>,
+) {
+  findings = cells.map(((gain, is_noisy)) => {
+    noise = if is_noisy { 500 } else { 0 }
+    pairs = List.filled_by(20, i => pair_gaining([100 * gain + [noise, -noise][i % 2]]))
+    Finding { unit_type: :room, band: bands[1], payoff: Payoff(pairs, 1) }
+  })
+
+  clear = cells.filter(((gain, is_noisy)) => not is_noisy or gain.abs() > 2).map(cell => cell.0)
+  (best, worst) = (clear.max() else 0, clear.min() else 0)
+  said = summary(findings)
+  named = "clear result was 8–14% on 10×10 units, at"
+  expect said.starts_with(
+    if best > 0 { "The best {named} ${best} more" } else { "None clearly paid" }
+  )
+  expect said.ends_with(
+    if worst < 0 { "The worst {named} ${-worst} less each." } else { "None clearly lost." }
+  )
+}
