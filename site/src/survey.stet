@@ -55,12 +55,14 @@ pub fn Finding.outcome(self) -> Text {
 // Names the best and the worst, but only among those that are clear of their margins.
 pub fn summary(findings: [Finding]) -> Text {
   best = match clearest(findings, :paid) {
-    some(found) => "Best was {found.name()}, at {dollars(found.payoff.gain())} more each."
+    some(found) =>
+      "The best clear result was {found.name()}, at {dollars(found.payoff.gain())} more each."
     none => "None clearly paid."
   }
 
   worst = match clearest(findings, :lost) {
-    some(found) => "Worst was {found.name()}, at {dollars(-found.payoff.gain())} less each."
+    some(found) =>
+      "The worst clear result was {found.name()}, at {dollars(-found.payoff.gain())} less each."
     none => "None clearly lost."
   }
 

@@ -19,7 +19,8 @@ test "the summary passes over a large gain that rests on a few pairs" {
     finding(:garage, 20, -400),
   ]
   expect summary(findings)
-    == "Best was 8–14% on 5×10 units, at $3 more each. Worst was 8–14% on 10×15 units, at $7 less each."
+    == "The best clear result was 8–14% on 5×10 units, at $3 more each. "
+      + "The worst clear result was 8–14% on 10×15 units, at $7 less each."
 }
 
 expect summary([finding(:room, 20, 0)]) == "None clearly paid. None clearly lost."
