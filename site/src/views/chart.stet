@@ -2,7 +2,7 @@
 // pointing at a month in any of them reads it off in each.
 import ../plot { Axis, month_at, x_of }
 
-// The pointer and the keys each have their own month, so that neither clears the other's as it goes.
+// The pointer and the keys each have their own month, so that neither clears the other's.
 var pointed_month: Int? = none
 var keyed_month: Int? = none
 live chosen_month = @pointed_month else @keyed_month
