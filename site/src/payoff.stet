@@ -39,14 +39,12 @@ pub fn Payoff.new(pairs: [Pair], months: Size) -> Payoff {
   raised = running_totals(pairs, :raised, months)
   unchanged = running_totals(pairs, :unchanged, months)
   gains = List.filled_by(months, month => raised[month].income - unchanged[month].income)
-  margins = if pairs.size >= fewest_pairs { margins_of(pairs, months) } else { none }
-  Payoff { pairs: pairs.size, raised, unchanged, gains, margins }
+  Payoff { pairs: pairs.size, raised, unchanged, gains, margins: margins_of(pairs, months) }
 }
 
 // These are 95% margins of error.
-fn margins_of(pairs: [Pair], months: Size) -> List<F64> {
-  proved require pairs.size >= fewest_pairs
-
+fn margins_of(pairs: [Pair], months: Size) -> List<F64>? {
+  if pairs.size < fewest_pairs { return none }
   multiplier = students_t(pairs.size)
   standard_errors(pairs, months).map(error => multiplier * error)
 }
