@@ -36,6 +36,12 @@ fn find(study: Study, unit_type: UnitType, band: Band) -> Finding {
 pub fn survey(study: Study) -> List<Finding> {
   claim every finding in result { finding.is_from(study) }
 
+  // No cell is missing or repeated, and they come row by row, in the order of the headings.
+  claim result.size == 20
+  claim every at, finding in result {
+    Int(finding.unit_type) == at / 4 and finding.band == bands[at % 4]
+  }
+
   UnitType.all.flat_map(unit_type => bands.map(band => find(study, unit_type, band)))
 }
 
