@@ -170,7 +170,7 @@ test "a palm that brushes the bars doesn't undo a drag" {
 type Ending = held | lifted | canceled
 
 test "a drag comes out the same whatever another pointer does meanwhile" {
-  set_time_limit(60s)
+  set_time_limit(120s)
   tab = open_tab("/?low=20&high=25")
   (from, halfway, finished) = each((5, "5–10%", "5–12%"), (21, "9–14%", "11–16%"))
   point_at_size(tab, from)

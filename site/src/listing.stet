@@ -17,7 +17,7 @@ pub fn pair_rows(pairs: [Pair]) -> List<PairRow> {
     PairRow {
       position,
       date: month_code(case.start),
-      percent: case.increase else 0,
+      percent: percent_of(case),
       gain: income_of(pair.raised) - income_of(pair.unchanged),
     }
   })
@@ -31,10 +31,12 @@ pub fn left_out_rows(facility: Facility, left_out: [LeftOut]) -> List<LeftOutRow
     tenant: who(facility, left.case),
     start: left.case.start,
     stay: left.case.stay,
-    percent: left.case.increase else 0,
+    percent: percent_of(left.case),
     reason: left.reason.label,
   })
 }
+
+fn percent_of(case: Case) -> Int { case.increase else panic("only increases are listed") }
 
 pub fn income_of(side: Side) -> Int { side.months.sum(outcome => Int(outcome.income)) }
 

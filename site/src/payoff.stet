@@ -61,7 +61,8 @@ fn students_t(pairs: Size) -> F64 {
 // Returns the standard error of the average gain by each month, from how much the pairs' gains
 // differ.
 fn standard_errors(pairs: [Pair], months: Size) -> List<F64> {
-  if pairs.size < 2 { return List.filled(months, 0.0) }
+  proved require pairs.size >= 2
+
   count = F64(pairs.size)
   var gains = List.filled(pairs.size, 0.0), errors = List<F64>()
   for month in 0..months {

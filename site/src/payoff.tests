@@ -20,17 +20,15 @@ test "the gain and its standard error are for the average pair" {
 }
 
 type Gain = Int where -1000 <= it <= 1000
+type Gains = List<(Gain, Gain, Gain)> where it.size >= 2
 
 // This takes the variance from the gaps between pairs, in whole numbers, so it needs no mean.
 fn plain_error(gains: [Int]) -> F64 {
-  if gains.size < 2 { return 0.0 }
   squares = gains.sum(one => gains.sum(other => (one - other).pow(2)))
   (F64(squares) / F64(2 * gains.size.pow(2) * (gains.size - 1))).sqrt()
 }
 
-test "each month's standard error is that of the pairs' gains so far" (
-  gains: List<(Gain, Gain, Gain)>,
-) {
+test "each month's standard error is that of the pairs' gains so far" (gains: Gains) {
   rows = gains.map(((first, second, third)) => [Int(first), second, third])
   errors = standard_errors(rows.map(row => pair_gaining(row)), 3)
   for month in 0..3 {

@@ -76,7 +76,7 @@ view PairTable(facility: Facility, pairs: [Pair], edit query: Query) {
   </p>
   <data_table.Table table={@table} label="Pairs" empty="No pairs are selected." class="in-pane">
     view cell(row, field) {
-      pair = pairs.get(row.position) else return
+      pair = pairs[row.position]
       match field {
         "date" => <div class="sides">
           <Tenant facility={facility} side={pair.raised} group={:raised}/>

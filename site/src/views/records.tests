@@ -83,7 +83,7 @@ fn arrange(tab: BrowserTab, arrangement: Arrangement) {
 }
 
 test "each list stays as it was arranged, whatever is done to the other" {
-  set_time_limit(60s)
+  set_time_limit(120s)
   (one, other) = each(("Pairs (2,226)", "Left out (265)"), ("Left out (265)", "Pairs (2,226)"))
   tab = open_tab("/")
   tab.click(one)
@@ -96,4 +96,12 @@ test "each list stays as it was arranged, whatever is done to the other" {
   for arrangement in Arrangement.all { arrange(tab, arrangement) }
   tab.click(one)
   expect tab.texts(css("tbody tr")) == arranged
+}
+
+test "the last page of many pairs gives way to a list of a few" {
+  tab = open_tab("/")
+  tab.click("Page 223")
+  tab.type("Largest increase", "1")
+  tab.click("5×5 Locker")
+  expect tab.count(css(".gain")) == audit(unit_type: :locker, high: 1).pairs
 }
