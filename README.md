@@ -14,6 +14,14 @@ It's written in Stet, whose pages are experimental, and has only been tried in C
     stet test           # runs the tests, some of them in Chromium
     stet release        # writes the site to site/dist, to be served at the top of a site
 
+## Questions for the owner
+
+The brief leaves these open. The figures are for the facility that the page opens with.
+
+- **Should the pairing find as many pairs as it can?** Each increase takes the nearest comparison that's free, and "No suitable match" includes those whose matches were all taken. That's 149 of its 155. Rearranging would pair 57 more, at the cost of some less alike pairs.
+- **Should the payback month wait until the gain is clear of its margin?** It's the month that the gain turns positive for good. In about two of every three cells that paid, over 200 facilities, that month's gain is still within its margin. Waiting would give later and surer months.
+- **Is a unit still "unchanged" once a later tenant gets an increase?** It's kept, and all of that tenant's rent counts. That's 17 of 2,226 comparisons over 12 months, and 120 of 2,087 over 24. Dropping them would choose comparisons by what happened after the review.
+
 ## The rules that it keeps
 
 These are **proved**, for any records and any number of months:
@@ -25,7 +33,7 @@ These are **proved**, for any records and any number of months:
 - A selection lists each increase of its sizes and unit type once, and nothing else. The counts for the tally and the bars give the pairs, and each reason for being left out, their own numbers.
 - A tenant pays their rent for a whole month, with any increase from the month of its review, and pays by the day for a part month. Both are rounded down to the cent.
 - A side's income for a month is what all of its unit's tenants paid. So the next tenant counts, and an empty month counts as nothing. Its empty days are those that no tenant had.
-- Each group's income, empty days and their cost add up every month of every pair that they're given, and its move-outs count each reviewed tenant who has gone once. The running gain is the difference in income. Each cell of "Where it paid" is given just its own pairs.
+- Each group's income, empty days and their cost add up every month of every pair that they're given, and its move-outs count each reviewed tenant who has gone once. The running gain is the difference in income. "Where it paid" has one cell for each unit type and band of sizes, which is given just its own pairs.
 - The payback month is the one since which the raised side has been ahead without a break.
 - With fewer than 20 pairs there's no verdict and no margin of error. Otherwise it's "paid" just when the raised side earned more, and "lost" just when it earned less, by more than the margin for the average pair. Anything else is too close to call. Working out that margin is only tested.
 
@@ -37,6 +45,7 @@ These are **only tested**:
 - The margins of error. On generated pairs, the standard error is compared with another formula, and the margin with the area under the curve of Student's t.
 - The invented records: when reviews come, and that list prices stay level. One test has tenants ignore increases, and checks that the study then finds no extra move-outs.
 - That the page hands each part the right selection, turns totals into averages, weeks, dollars and sentences, and draws them. Page tests read back figures, margins, lines, bars and rows. They compare them with a slow reckoning in `audit.tests`, which takes that second pairing and goes through its records day by day.
+- The controls: that the keyboard reaches every tooltip, that one pointer or key doesn't undo another's work, and that the records and the last facility can be returned to.
 
 These are **checked at run time**, where they aren't proved: that a unit is only let once it's free, that a review finds its tenant in the unit, and that pairs are added up for as many months as they were followed.
 
@@ -51,6 +60,8 @@ The brief is loose, so these are this page's own choices.
 - A later tenant's own increase counts as their rent, on either side. A unit can be in several pairs through different tenancies, though the margins treat pairs as independent.
 - Months have 30 days. Tenants leave as a month ends, and pay by the day for their first.
 - A verdict takes 20 pairs and a gain that's outside its 95% margin of error, by Student's t. The payback month has no margin of its own.
+- The map's summary names the best and worst among the cells that have a verdict, so one that's too close to call may show a larger figure.
+- A finger reads a chart's month only while it's down.
 - "Lost to empty weeks" prices the extra empty days at the rent before the review. "Extra rent" is the rest of the difference, so it includes any gap in starting rents and later tenants' rents.
 
 ## The code
