@@ -14,14 +14,6 @@ It's written in Stet, whose pages are experimental, and has only been tried in C
     stet test           # runs the tests, some of them in Chromium
     stet release        # writes the site to site/dist, to be served at the top of a site
 
-## Questions for the owner
-
-The brief leaves these open. The figures are for the facility that the page opens with.
-
-- **Should the pairing find as many pairs as it can?** Each increase takes the nearest comparison that's free, and "No suitable match" includes those whose matches were all taken. That's 149 of its 155. Rearranging would pair 57 more, at the cost of some less alike pairs.
-- **Should the payback month wait until the gain is clear of its margin?** It's the month that the gain turns positive for good. In about two of every three cells that paid, over 200 facilities, that month's gain is still within its margin. Waiting would give later and surer months.
-- **Is a unit still "unchanged" once a later tenant gets an increase?** It's kept, and all of that tenant's rent counts. That's 17 of 2,226 comparisons over 12 months, and 120 of 2,087 over 24. Dropping them would choose comparisons by what happened after the review.
-
 ## The rules that it keeps
 
 These are **proved**, for any records and any number of months:
@@ -51,17 +43,24 @@ These are **checked at run time**, where they aren't proved: that a unit is only
 
 ## What was decided
 
-The brief is loose, so these are this page's own choices.
+The owner has settled these.
+
+- The pairing finds the nearest pairs, and not the most. So "No suitable match" includes increases whose matches were all in other pairs, and the small print says so.
+- A unit is still "unchanged" when a later tenant gets an increase. All of that tenant's rent counts, on either side.
+- A stay is the whole months before the review, as the records show it. So two that are two months apart can differ by up to 89 days.
+- A unit can be in several pairs through different tenancies, though the margins treat pairs as independent.
+- The payback month is when the money came back, and doesn't wait for the gain to clear its margin.
+- A "Yes", and no other answer, ends by saying when the gain was clear of its margin. That's the earliest month from which the average pair's running gain is above that month's own margin, in every month through the last. They're compared before rounding, and equal isn't above.
+- The month where a finger lifts stays in all four charts, until another is chosen by finger, mouse or keys, or there's a tap outside the charts. The arrow keys go on from it. A touch that turns into scrolling leaves the month as it was.
+
+The brief is loose, so the rest are this page's own choices.
 
 - Every tenancy that lasts long enough gets one rent review, which raises the rent or leaves it for good. Both clocks start at the review. Comparing with any tenancy that was never raised would pack that side with tenants who left before an increase could reach them.
-- A comparison may come from another year, since list prices are held level. Among suitable ones, the closest stay wins, then rent, then date, and a tie goes to the lowest unit number and then the earliest review. Increases choose in order of unit number and then of date, which needn't give the most pairs possible.
-- A stay is the whole months before the review, as the records show it. So two that are two months apart can differ by up to 89 days.
+- A comparison may come from another year, since list prices are held level. Among suitable ones, the closest stay wins, then rent, then date, and a tie goes to the lowest unit number and then the earliest review. Increases choose in order of unit number and then of date.
 - Following units for longer leaves more increases too recent, and pairs the rest afresh. Brushing never changes who is paired with whom.
-- A later tenant's own increase counts as their rent, on either side. A unit can be in several pairs through different tenancies, though the margins treat pairs as independent.
 - Months have 30 days. Tenants leave as a month ends, and pay by the day for their first.
-- A verdict takes 20 pairs and a gain that's outside its 95% margin of error, by Student's t. The payback month has no margin of its own.
+- A verdict takes 20 pairs and a gain that's outside its 95% margin of error, by Student's t.
 - The map's summary names the best and worst among the cells that have a verdict, so one that's too close to call may show a larger figure.
-- A finger reads a chart's month only while it's down.
 - "Lost to empty weeks" prices the extra empty days at the rent before the review. "Extra rent" is the rest of the difference, so it includes any gap in starting rents and later tenants' rents.
 
 ## The code
