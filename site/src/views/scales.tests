@@ -5,8 +5,9 @@ import ../units { UnitType }
 with test_tabs
 
 // The beam turns clockwise when the vacancy, on the right, is heavier.
-fn tips_toward_rent(tab: BrowserTab) -> Bool {
-  (tab.attribute(css(".beam"), "style") else panic("the beam has no angle")).contains("rotate: -")
+fn beam_degrees(tab: BrowserTab) -> F64 {
+  style = tab.attribute(css(".beam"), "style") else panic("the beam has no style")
+  style.replace("rotate: ", "").replace("deg;", "").to_float() else panic("{style} isn't an angle")
 }
 
 test "the scales weigh extra rent against extra vacancy" {
@@ -17,7 +18,7 @@ test "the scales weigh extra rent against extra vacancy" {
   rent = expected.gain().round() + vacancy
   expect tab.texts(css(".scales dd")) == ["+{money(rent)}", "−{money(vacancy)}"]
   expect tab.texts(css(".scales dt")) == ["Extra rent while occupied", "Lost to empty weeks"]
-  expect tips_toward_rent(tab) == pays
+  expect (beam_degrees(tab) < 0.0) == pays
   expect (tab.count(css(".coin")) > tab.count(css(".vacancy"))) == pays
 }
 
@@ -25,4 +26,28 @@ test "the heavier pan hangs lower" {
   tab = open_tab("/?unit=locker")
   [rent, vacancy] = tab.bounding_boxes(css(".pan path")) else panic("there are two pans")
   expect rent.x < vacancy.x and rent.y > vacancy.y
+}
+
+test "without a verdict the scales are level, and keep their amounts" {
+  (address, headline, amounts) = each(
+    ("/?unit=room&high=1", "Too few pairs to say.", "+$25 and +$13"),
+    ("/?unit=closet&low=20&high=22", "Too close to call.", "+$156 and −$49"),
+    ("/?seed=25&unit=locker&high=1", "Nothing to compare.", "$0 and $0"),
+  )
+  tab = open_tab(address)
+  expect tab.is_visible(headline) and tab.texts(css(".scales dd")).join(" and ") == amounts
+  expect beam_degrees(tab) == 0.0
+  [rent, vacancy] = tab.bounding_boxes(css(".pan path")) else panic("there are two pans")
+  expect rent.y == vacancy.y
+}
+
+// The angles are 14 degrees times the square roots of 42 / 228 and of 297 / 803.
+test "with a verdict the beam tips by how uneven the amounts are" {
+  (address, headline, amounts, degrees) = each(
+    ("/", "Yes, from month 8.", "+$135 and −$93", -6.009),
+    ("/?unit=garage&low=23&high=30", "No, not within 12 months.", "+$253 and −$550", 8.514),
+  )
+  tab = open_tab(address)
+  expect tab.is_visible(headline) and tab.texts(css(".scales dd")).join(" and ") == amounts
+  expect beam_degrees(tab).is_near(degrees, 0.001)
 }
