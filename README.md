@@ -28,6 +28,7 @@ These are **proved**, for any records and any number of months:
 - Each group's income, empty days and their cost add up every month of every pair that they're given, and its move-outs count each reviewed tenant who has gone once. The running gain is the difference in income. "Where it paid" has one cell for each unit type and band of sizes, which is given just its own pairs.
 - The payback month is the one since which the raised side has been ahead without a break.
 - With fewer than 20 pairs there's no verdict and no margin of error. Otherwise it's "paid" just when the raised side earned more, and "lost" just when it earned less, by more than the margin for the average pair. Anything else is too close to call. Working out that margin is only tested.
+- The scales never lean without a verdict, and never against one. With a verdict they do lean, unless their two amounts are the same to the dollar. How far, and drawing the beam and pans from that, are only tested.
 
 The proofs begin at a facility's records, and stop at those lists, counts, totals and verdicts. They say nothing of a call that panics, as one would on a sum too large for 64 bits. The claims spell out "similar", the seasons and their limits for themselves, so don't merge them with the code that they judge.
 
@@ -49,6 +50,7 @@ The owner has settled these.
 - A unit is still "unchanged" when a later tenant gets an increase. All of that tenant's rent counts, on either side.
 - A stay is the whole months before the review, as the records show it. So two that are two months apart can differ by up to 89 days.
 - A unit can be in several pairs through different tenancies, though the margins treat pairs as independent.
+- The scales tip only for "Yes" or "No". Beside any other answer they're level and muted, and keep their two amounts.
 - The payback month is when the money came back, and doesn't wait for the gain to clear its margin.
 - A "Yes", and no other answer, ends by saying when the gain was clear of its margin. That's the earliest month from which the average pair's running gain is above that month's own margin, in every month through the last. They're compared before rounding, and equal isn't above.
 - The month where a finger lifts stays in all four charts, until another is chosen by finger, mouse or keys, or there's a tap outside the charts. The arrow keys go on from it. A touch that turns into scrolling leaves the month as it was.

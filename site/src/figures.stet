@@ -2,7 +2,12 @@
 
 pub fn whole(number: F64) -> Int { number.round().to_int_clamped() }
 
-pub fn whole_dollars(cents: F64) -> Int { whole(cents / 100.0) }
+pub fn whole_dollars(cents: F64) -> Int {
+  claim if cents >= 0.0 { result >= 0 }
+  claim if cents <= 0.0 { result <= 0 }
+
+  whole(cents / 100.0)
+}
 
 pub fn dollars(cents: F64) -> Text {
   amount = whole_dollars(cents)

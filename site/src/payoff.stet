@@ -84,6 +84,9 @@ pub fn Payoff.last(self) -> Int { @months() - 1 }
 
 // Turns a total into the figure for the average pair.
 pub fn Payoff.per_pair(self, total: Int) -> F64 {
+  claim if total >= 0 { result >= 0.0 }
+  claim if total <= 0 { result <= 0.0 }
+
   if @pairs == 0 { 0.0 } else { F64(total) / F64(@pairs) }
 }
 

@@ -2,8 +2,8 @@
 import ./figures { whole_dollars }
 import ./payoff { Payoff }
 
-// Both are whole dollars for the average pair, and either may be negative.
-pub data Weighing { extra_rent: Int, extra_vacancy: Int }
+// Both amounts are whole dollars for the average pair, and either may be negative.
+pub data Weighing { extra_rent: Int, extra_vacancy: Int, has_verdict: Bool }
 
 pub fn weigh(payoff: Payoff) -> Weighing {
   // Rounding never leaves the two pans disagreeing with the answer beside them.
@@ -24,12 +24,19 @@ pub fn weigh(payoff: Payoff) -> Weighing {
   last = payoff.last()
   extra_cost = payoff.raised[last].empty_cost - payoff.unchanged[last].empty_cost
   extra_vacancy = whole_dollars(payoff.per_pair(extra_cost))
-  Weighing { extra_rent: whole_dollars(payoff.gain()) + extra_vacancy, extra_vacancy }
+  has_verdict = payoff.verdict() is :paid | :lost
+  Weighing { extra_rent: whole_dollars(payoff.gain()) + extra_vacancy, extra_vacancy, has_verdict }
 }
 
 // Returns 1 if all the weight is on the side of the rent, and -1 if it's all on the other.
+// Scales that tip are read as a verdict, so without one they're level.
 pub fn Weighing.lean(self) -> F64 {
-  F64(@extra_rent - @extra_vacancy) / F64(max(1, @extra_rent.abs() + @extra_vacancy.abs()))
+  claim if @has_verdict and @extra_rent > @extra_vacancy { result > 0.0 }
+  claim if @has_verdict and @extra_rent < @extra_vacancy { result < 0.0 }
+  claim if not @has_verdict or @extra_rent == @extra_vacancy { result == 0.0 }
+
+  if not @has_verdict or @extra_rent == @extra_vacancy { return 0.0 }
+  F64(@extra_rent - @extra_vacancy) / F64(@extra_rent.abs() + @extra_vacancy.abs())
 }
 
 // Returns how many blocks, of at most `most`, stand for one of the two amounts.

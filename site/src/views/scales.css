@@ -1,5 +1,8 @@
 .scales { flex: none; width: 18rem; margin-inline: auto }
-svg { display: block; width: 100%; overflow: visible }
+svg { display: block; width: 100%; overflow: visible; transition: filter .5s ease }
+
+/* In full color, a level beam under uneven piles would look broken. */
+.undecided svg { filter: grayscale(1) opacity(.45) }
 
 .stand { fill: var(--faint) }
 .pivot { fill: var(--foreground) }

@@ -16,7 +16,7 @@ pub view Scales(weighing: Weighing) {
   live degrees = -steepest_degrees * weighing.lean().abs().sqrt().copysign(weighing.lean())
   live drop = -arm * @degrees.to_radians().sin()
 
-  <figure class="scales">
+  <figure class="scales" class.undecided={not weighing.has_verdict}>
     <svg viewBox="-125 -72 250 106" aria-hidden="true">
       <path class="stand" d="M0 0 L-15 32 H15 Z"/>
       <line class="beam" x1={-arm} x2={arm} style.rotate="{@degrees}deg"/>

@@ -28,7 +28,7 @@ test "the heavier pan hangs lower" {
   expect rent.x < vacancy.x and rent.y > vacancy.y
 }
 
-test "without a verdict the scales are level, and keep their amounts" {
+test "without a verdict the scales are level and muted, and keep their amounts" {
   (address, headline, amounts) = each(
     ("/?unit=room&high=1", "Too few pairs to say.", "+$25 and +$13"),
     ("/?unit=closet&low=20&high=22", "Too close to call.", "+$156 and −$49"),
@@ -36,7 +36,7 @@ test "without a verdict the scales are level, and keep their amounts" {
   )
   tab = open_tab(address)
   expect tab.is_visible(headline) and tab.texts(css(".scales dd")).join(" and ") == amounts
-  expect beam_degrees(tab) == 0.0
+  expect beam_degrees(tab) == 0.0 and tab.is_visible(css(".scales.undecided"))
   [rent, vacancy] = tab.bounding_boxes(css(".pan path")) else panic("there are two pans")
   expect rent.y == vacancy.y
 }
@@ -49,5 +49,5 @@ test "with a verdict the beam tips by how uneven the amounts are" {
   )
   tab = open_tab(address)
   expect tab.is_visible(headline) and tab.texts(css(".scales dd")).join(" and ") == amounts
-  expect beam_degrees(tab).is_near(degrees, 0.001)
+  expect beam_degrees(tab).is_near(degrees, 0.001) and not tab.is_visible(css(".scales.undecided"))
 }
