@@ -213,6 +213,17 @@ test "a small selection's margin allows for its being small" {
   expect tab.is_visible("Too close to call.")
 }
 
+test "/index.html shows the dashboard, and Back returns to its figures" {
+  tab = open_tab("/index.html?unit=garage&low=23&high=30")
+  expect tab.is_visible("No, not within 12 months.") and tab.is_visible("Pairs (97)")
+  expect tab.texts(css(".scales dd")) == ["+$253", "−$550"]
+  before = tab.screen()
+  tab.click("Invent another facility")
+  expect tab.screen() != before and tab.is_visible("Increases of 23–30%, on 10×20 units")
+  tab.back()
+  expect tab.screen() == before
+}
+
 test "a wrong address leads back to the dashboard" {
   tab = open_tab("/nowhere")
   tab.click("Go to the dashboard")
