@@ -224,8 +224,39 @@ test "/index.html shows the dashboard, and Back returns to its figures" {
   expect tab.screen() == before
 }
 
-test "a wrong address leads back to the dashboard" {
+test "/index.html is the same page as /, whatever is chosen in the address or after it" {
+  set_time_limit(120s)
+  query = each(
+    "",
+    "?seed=7&market=slack&months=18&unit=studio&low=5&high=21",
+    "?low=99&high=12&months=7&unit=a%26b&seed=-4&from=mail#top",
+  )
+  (home, index) = (open_tab("/{query}"), open_tab("/index.html{query}"))
+  expect index.screen() == home.screen()
+  for control in ["5×5 Locker", "24", "Tight"] {
+    for tab in [home, index] { tab.click(control) }
+    expect index.screen() == home.screen()
+  }
+
+  for tab in [home, index] {
+    tab.type("Smallest increase", "15")
+    tab.reload()
+  }
+
+  expect index.screen() == home.screen() and index.value("Smallest increase") == "15"
+}
+
+test "Back leaves /index.html in one step" {
   tab = open_tab("/nowhere")
+  tab.visit("/index.html")
+  expect tab.is_visible("Yes, from month 8.")
+  tab.back()
+  expect tab.address() == "/nowhere"
+}
+
+test "a wrong address leads back to the dashboard" {
+  tab = open_tab(each("/nowhere", "/index.htm", "/nowhere/index.html", "/index.html/nowhere"))
+  expect tab.is_visible("This unit is empty.")
   tab.click("Go to the dashboard")
   expect tab.is_visible("Did the rent rise pay?")
 }
