@@ -38,7 +38,7 @@ These are **only tested**:
 - The margins of error. On generated pairs, the standard error is compared with another formula, and the margin with the area under the curve of Student's t.
 - The invented records: when reviews come, and that list prices stay level. One test has tenants ignore increases, and checks that the study then finds no extra move-outs.
 - That the page hands each part the right selection, turns totals into averages, weeks, dollars and sentences, and draws them. Page tests read back figures, margins, lines, bars and rows. They compare them with a slow reckoning in `audit.tests`, which takes that second pairing and goes through its records day by day.
-- The controls: that the keyboard reaches every tooltip, that one pointer or key doesn't undo another's work, and that the records and the last facility can be returned to.
+- The controls: that the keyboard reaches every tooltip, that one pointer or key doesn't undo another's work, that the records and the last facility can be returned to, and that they work from /index.html.
 
 These are **checked at run time**, where they aren't proved: that a unit is only let once it's free, that a review finds its tenant in the unit, and that pairs are added up for as many months as they were followed.
 
@@ -63,6 +63,7 @@ The brief is loose, so the rest are this page's own choices.
 - Months have 30 days. Tenants leave as a month ends, and pay by the day for their first.
 - A verdict takes 20 pairs and a gain that's outside its 95% margin of error, by Student's t.
 - The map's summary names the best and worst among the cells that have a verdict, so one that's too close to call may show a larger figure.
+- /index.html becomes / in the address bar, with the same choices. Any other unknown address gets the not-found screen.
 - "Lost to empty weeks" prices the extra empty days at the rent before the review. "Extra rent" is the rest of the difference, so it includes any gap in starting rents and later tenants' rents.
 
 ## The code

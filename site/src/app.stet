@@ -105,6 +105,11 @@ view Page(
   <tooltips.Tooltips placement={floating.Placement { side: :top, align: :center }}/>
 }
 
+// This is the page's own file, so it leads to the dashboard, with no extra step for Back.
+view IndexFile() at "/index.html" {
+  task open_dashboard { router.replace(router.with_current_query("/")) }
+}
+
 view NotFound() at else {
   <main class="flow narrow">
     <h1>"This unit is empty."</h1>

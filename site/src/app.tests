@@ -231,7 +231,7 @@ test "/index.html is the same page as /, whatever is chosen in the address or af
     "?seed=7&market=slack&months=18&unit=studio&low=5&high=21",
     "?low=99&high=12&months=7&unit=a%26b&seed=-4&from=mail#top",
   )
-  (home, index) = (open_tab("/{query}"), open_tab("/index.html{query}"))
+  (home, index) = (open_tab("/{query.cut('#').0}"), open_tab("/index.html{query}"))
   expect index.screen() == home.screen()
   for control in ["5×5 Locker", "24", "Tight"] {
     for tab in [home, index] { tab.click(control) }
