@@ -3,7 +3,7 @@
 A self-storage owner raises a few rents each month, and wonders whether it drives people out. This page invents fifteen years of a facility's records, pairs each increase with a similar tenancy that was left alone, and weighs the extra rent against the extra vacancy.
 
 - **Click a door** to choose a type of unit, and **drag across the bars** to choose sizes of increase. The slider under them does the same by keyboard.
-- The answer, the scales and the charts redraw for both groups. Point at a chart, or use the arrow keys in it, to read any month.
+- The answer, the scales and the charts redraw for both groups. Point at a chart, tap it, or use the arrow keys in it, to read any month.
 - **Where it paid** maps every type and size, with the month that each paid back. **The records** list every pair month by month, and every increase that was left out. Point at a month, or reach it by Tab and the arrow keys, to read what the unit earned.
 - Follow the units for longer, change the local market, or invent another facility, which Back undoes. These choices and the selection are in the address, so a link shows the same figures. The order and page of the records aren't.
 
@@ -38,7 +38,7 @@ These are **only tested**:
 - The margins of error. On generated pairs, the standard error is compared with another formula, and the margin with the area under the curve of Student's t.
 - The invented records: when reviews come, and that list prices stay level. One test has tenants ignore increases, and checks that the study then finds no extra move-outs.
 - That the page hands each part the right selection, turns totals into averages, weeks, dollars and sentences, and draws them. Page tests read back figures, margins, lines, bars and rows. They compare them with a slow reckoning in `audit.tests`, which takes that second pairing and goes through its records day by day.
-- The controls: that the keyboard reaches every tooltip, that one pointer or key doesn't undo another's work, that the records and the last facility can be returned to, and that they work from /index.html.
+- The controls: that the keyboard reaches every tooltip, that one pointer or key doesn't undo another's work, that a tap keeps its month, that the records and the last facility can be returned to, and that they work from /index.html.
 
 These are **checked at run time**, where they aren't proved: that a unit is only let once it's free, that a review finds its tenant in the unit, and that pairs are added up for as many months as they were followed.
 
@@ -63,6 +63,7 @@ The brief is loose, so the rest are this page's own choices.
 - Months have 30 days. Tenants leave as a month ends, and pay by the day for their first.
 - A verdict takes 20 pairs and a gain that's outside its 95% margin of error, by Student's t.
 - The map's summary names the best and worst among the cells that have a verdict, so one that's too close to call may show a larger figure.
+- A tap is a press that moves 15 pixels or less, so a click outside the charts clears a finger's month too, and scrolling or dragging across the bars doesn't. A mouse chooses a month just by moving over a chart, and a pen works as a mouse does.
 - /index.html becomes / in the address bar, with the same choices. Any other unknown address gets the not-found screen.
 - "Lost to empty weeks" prices the extra empty days at the rent before the review. "Extra rent" is the rest of the difference, so it includes any gap in starting rents and later tenants' rents.
 

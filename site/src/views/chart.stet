@@ -1,11 +1,31 @@
 // The frame of a chart over the months after a review. All the charts share one cursor, so that
 // pointing at a month in any of them reads it off in each.
+import browser
 import ../plot { Axis, month_at, x_of }
 
-// The pointer and the keys each have their own month, so that neither clears the other's.
+// A press that moves further than this is a drag, and not a tap.
+const tap_pixels = 15.0
+
+// Each way of choosing has its own month, so that one that ends doesn't clear another's. A finger's
+// is `touched_month` while it's down and may yet be scrolling, and `kept_month` once it has lifted.
+var touched_month: Int? = none
 var pointed_month: Int? = none
 var keyed_month: Int? = none
-live chosen_month = @pointed_month else @keyed_month
+var kept_month: Int? = none
+live chosen_month = @touched_month else @pointed_month else @keyed_month else @kept_month
+
+var pressed_at = (0.0, 0.0)
+
+// This doesn't wait for a click, since a tap on a disabled button makes none.
+task clear_at_tap_outside {
+  document.on_pointerdown(press => @pressed_at = (press.client_x, press.client_y), capture: true)
+  document.on_pointerup(lift => {
+    moved = (lift.client_x - @pressed_at.0).hypot(lift.client_y - @pressed_at.1)
+    if moved <= tap_pixels and lift.target_element?.closest(".chart") is none { @kept_month = none }
+  }, capture: true)
+
+  await until false
+}
 
 pub fn month_to_read(months: Int) -> Int { min(@chosen_month else months, months) }
 
@@ -22,7 +42,27 @@ pub view Chart(
 
   fn step(by: Int) {
     @keyed_month = (@month + by).clamp(1, months)
-    @pointed_month = none
+    (@touched_month, @pointed_month, @kept_month) = (none, none, none)
+  }
+
+  fn point(event: PointerEvent) {
+    under = month_at(event.x / event.width, months)
+    if event.touch {
+      @touched_month = under
+    } else {
+      @pointed_month = under
+      (@touched_month, @kept_month) = (none, none)
+    }
+  }
+
+  fn lift_finger(event: PointerEvent) {
+    @kept_month = month_at(event.x / event.width, months)
+    (@touched_month, @pointed_month, @keyed_month) = (none, none, none)
+
+    // A tap gives the chart the arrow keys by itself, but a slide doesn't.
+    if browser.event_of(event.handle)?.target_element is some(area) {
+      area.focus(focus_visible: false, prevent_scroll: true)
+    }
   }
 
   <div class="chart">
@@ -34,9 +74,11 @@ pub view Chart(
       aria-valuemin="1"
       aria-valuemax={months}
       aria-valuenow={@month}
-      on.pointerdown={@pointed_month = month_at(event.x / event.width, months)}
-      on.pointermove={@pointed_month = month_at(event.x / event.width, months)}
-      on.pointerleave={@pointed_month = none}
+      on.pointerdown={point(event)}
+      on.pointermove={point(event)}
+      on.pointerup={if event.touch { lift_finger(event) }}
+      on.pointercancel={if event.touch { @touched_month = none }}
+      on.pointerleave={if not event.touch { @pointed_month = none }}
       on.blur={@keyed_month = none}
       on.keydown.left.prevent={step(-1)}
       on.keydown.right.prevent={step(1)}

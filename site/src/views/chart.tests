@@ -1,0 +1,177 @@
+import random
+import test_tabs { BrowserTab, css, open_blank_tab, open_tab }
+
+with test_tabs
+
+fn open_on_phone() -> BrowserTab {
+  tab = open_blank_tab()
+  tab.add_touch_screen()
+  tab.resize(390, 800)
+  tab.visit("/")
+  tab
+}
+
+fn x_in(tab: BrowserTab, chart: Str, month: Int) -> F64 {
+  tab.bounding_box(css("{chart} .area")).width * F64(month) / 12.0
+}
+
+fn touch(tab: BrowserTab, chart: Str, month: Int, finger: Int = 1) {
+  tab.finger_down(css("{chart} .area"), x_in(tab, chart, month), 60.0, finger: finger)
+}
+
+fn tap(tab: BrowserTab, chart: Str, month: Int) {
+  touch(tab, chart, month)
+  tab.finger_up()
+}
+
+fn slide(tab: BrowserTab, chart: Str, from: Int, to: Int) {
+  touch(tab, chart, from)
+  tab.finger_move(css("{chart} .area"), x_in(tab, chart, to), 60.0)
+  tab.finger_up()
+}
+
+fn scroll_from(tab: BrowserTab, target: Str, x: F64) {
+  top = tab.bounding_box(css("h1")).y
+  tab.finger_down(css(target), x, 10.0)
+  tab.finger_move(css(target), x, -60.0)
+  tab.finger_up()
+  expect tab.bounding_box(css("h1")).y != top
+}
+
+// With no month chosen, the four charts read the last one, and have no cursor.
+fn expect_month(tab: BrowserTab, chosen: Int?) {
+  month = chosen else 12
+  readings = tab.texts(css(".measures hgroup p, .running"))
+  expect readings.count(reading => "{reading},".contains("by month {month},")) == 4
+  expect tab.count(css(".cursor")) == if chosen is none { 0 } else { 4 }
+}
+
+test "a tap keeps its month, and the arrow keys go on from it" {
+  tab = open_on_phone()
+  tap(tab, ".payback", 4)
+  expect tab.texts(css(".running")) == ["−$19 by month 4, give or take $10"]
+  expect tab.is_visible("Tenants gone by month 4")
+  expect tab.attribute(css(".income .cursor"), "style") == "left: 33.33%;"
+  expect_month(tab, 4)
+  tab.press("right")
+  expect tab.texts(css(".running")) == ["−$15 by month 5, give or take $12"]
+}
+
+test "scrolling leaves the tapped month, and a tap outside the charts clears it" {
+  tab = open_on_phone()
+  tap(tab, ".payback", 4)
+  scroll_from(tab, ".payback .area", x_in(tab, ".payback", 10))
+  expect_month(tab, 4)
+  scroll_from(tab, ".payback h2", 20.0)
+  expect_month(tab, 4)
+  tab.tap(css(".answer h2"))
+  expect tab.texts(css(".running")) == ["+$42 by month 12, give or take $23"]
+  expect_month(tab, none)
+}
+
+test "a slide keeps the month where the finger lifts, even past the chart's edge" {
+  tab = open_on_phone()
+  (to, month) = each((7, 7), (-1, 1))
+  slide(tab, ".income", 3, to)
+  expect_month(tab, month)
+  tab.press("right")
+  expect_month(tab, month + 1)
+}
+
+test "the page's margin and a disabled button are outside the charts too" {
+  tab = open_on_phone()
+  uses_keys = each(false, true)
+
+  // A test can't aim at "All sizes" while it's disabled, so this aims at the end of its row.
+  for row in [".masthead", "[aria-label='Size of increase'] .picker-title"] {
+    tap(tab, ".payback", 4)
+    if uses_keys { tab.press("right") }
+    tab.finger_down(css(row), tab.bounding_box(css(row)).width - 6.0, 10.0)
+    tab.finger_up()
+    expect_month(tab, none)
+  }
+}
+
+test "the tapped month outlasts a drag on the bars, and a key in another control" {
+  tab = open_on_phone()
+  tap(tab, ".payback", 9)
+  tab.finger_down(css(".bars"), 40.0, 40.0)
+  tab.finger_move(css(".bars"), 200.0, 40.0)
+  tab.finger_up()
+  expect not tab.is_disabled("All sizes")
+  expect_month(tab, 9)
+  tab.press_in("24", "enter")
+  expect_month(tab, 9)
+  tab.press_in("6", "enter")
+  expect_month(tab, 6)
+}
+
+test "of two fingers, the last to lift is kept, and one that's canceled changes nothing" {
+  tab = open_on_phone()
+  touch(tab, ".payback", 3)
+  expect_month(tab, 3)
+  touch(tab, ".payback", 9, finger: 2)
+  tab.finger_up(finger: 2)
+  lifts = each(true, false)
+  if lifts { tab.finger_up() } else { tab.cancel_touch() }
+  expect_month(tab, if lifts { 3 } else { 9 })
+}
+
+type Move = tap | slide | canceled_touch | tap_outside | point | leave | left_key | focus_elsewhere
+type Chooser = finger | mouse | keys
+
+test "fingers, the mouse and the keys can be mixed, and the latest choice is read" {
+  set_time_limit(240s)
+  tab = open_tab("/")
+  tab.resize(1280, 1100)
+  var rng = random.new(1), choices = List<(Chooser, Int)>(), focused = ""
+  for _ in 0..160 {
+    move = Move.all[rng.below(Move.all.size)]
+    chart = [".income", ".payback"][rng.below(2)]
+    (area, month) = (css("{chart} .area"), 1 + rng.below(11))
+    reading = choices.last()?.1 else 12
+
+    // The keys' month lasts only while their chart has the focus.
+    if move is not :canceled_touch | :point | :leave {
+      next = if move is :tap_outside | :focus_elsewhere { "" } else { chart }
+      if next != focused { choices.retain(choice => choice.0 != :keys) }
+      focused = next
+    }
+
+    match move {
+      :tap | :slide => {
+        if move == :tap {
+          tap(tab, chart, month)
+        } else {
+          slide(tab, chart, 1 + (month + 4) % 11, month)
+        }
+
+        choices = [(:finger, month)]
+      }
+      :canceled_touch => {
+        touch(tab, chart, month)
+        expect_month(tab, month)
+        tab.cancel_touch()
+      }
+      :tap_outside => {
+        tab.tap(css(".answer h2"))
+        choices.retain(choice => choice.0 == :mouse)
+      }
+      :point => {
+        tab.point_at(area, x_in(tab, chart, month), 20.0)
+        choices = choices.filter(choice => choice.0 == :keys) + [(Chooser.mouse, month)]
+      }
+      :leave => {
+        tab.hover(css("h1"))
+        choices.retain(choice => choice.0 != :mouse)
+      }
+      :left_key => {
+        tab.press_in(area, "left")
+        choices = [(:keys, max(1, reading - 1))]
+      }
+      :focus_elsewhere => tab.focus("Invent another facility")
+    }
+
+    expect_month(tab, choices.last()?.1)
+  }
+}
