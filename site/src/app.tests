@@ -11,7 +11,15 @@ fn expect_answer(tab: BrowserTab, expected: Audit, months: Int) {
   )
   expect answer.contains(", give or take {money(expected.margin)}. ")
   extra = 100.0 * (expected.raised.moved_out - expected.unchanged.moved_out)
-  expect answer.ends_with("For every 100 increases, {extra.to_fixed(0)} more tenants moved out.")
+  ending = match expected.clear_from {
+    none => ""
+    some(1) => " The gain was clear of its margin from the first month."
+    some(month) => " The gain was clear of its margin from month {month}."
+  }
+
+  expect answer.ends_with(
+    "For every 100 increases, {extra.to_fixed(0)} more tenants moved out.{ending}"
+  )
 }
 
 test "the page opens on an answer for all increases" {
@@ -211,6 +219,26 @@ test "a small selection's margin allows for its being small" {
   tab = open_tab("/?unit=closet&low=20&high=22")
   expect tab.has_text(css(".explanation"), "$107 more than its comparison, give or take $111.")
   expect tab.is_visible("Too close to call.")
+}
+
+// The rooms' gain is also above its margin in months 1 and 2, and then falls back inside it.
+test "a yes keeps its payback month, and says when the gain was clear for good" {
+  (address, payback, clear) = each(
+    ("/", "month 8", "month 10"),
+    ("/?unit=room&high=7", "the first month", "month 8"),
+    ("/?unit=locker&high=7", "the first month", "the first month"),
+  )
+  tab = open_tab(address)
+  expect tab.is_visible("Yes, from {payback}.")
+  expect tab.texts(css(".explanation"))[0]
+    .ends_with(". The gain was clear of its margin from {clear}.")
+}
+
+test "no other answer says that the gain was clear" {
+  tab = open_tab(
+    each("/?unit=room&high=1", "/?unit=closet&low=20&high=22", "/?unit=garage&low=23&high=30")
+  )
+  expect not tab.has_text(css(".explanation"), "clear of its margin")
 }
 
 test "/index.html shows the dashboard, and Back returns to its figures" {

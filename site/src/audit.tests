@@ -16,7 +16,7 @@ pub data Account {
 }
 
 // The accounts and the margin of error are for the average pair.
-pub data Audit { pairs: Int, raised: Account, unchanged: Account, margin: F64 }
+pub data Audit { pairs: Int, raised: Account, unchanged: Account, margin: F64, clear_from: Int? }
 
 pub fn Audit.gain(self) -> F64 { @raised.income - @unchanged.income }
 
@@ -58,6 +58,20 @@ fn margin(facility: Facility, pairs: [(Case, Case)], months: Int) -> F64 {
   errors_for_95_percent(pairs.size) * (variance / count).sqrt()
 }
 
+// This goes back from the last month, for as long as the gain is above its margin.
+fn clear_from(facility: Facility, pairs: [(Case, Case)], months: Int) -> Int? {
+  if pairs.size < 20 { return none }
+  var earliest: Int? = none
+  for month in reverse 1..=months {
+    raised = account(facility, pairs.map(pair => pair.0), month)
+    unchanged = account(facility, pairs.map(pair => pair.1), month)
+    if raised.income - unchanged.income <= margin(facility, pairs, month) { break }
+    earliest = month
+  }
+
+  earliest
+}
+
 // The defaults are those that the page opens with. `through` stops short of the last month.
 pub fn audit(
   seed: Int = 10,
@@ -78,6 +92,7 @@ pub fn audit(
     raised: account(facility, pairs.map(pair => pair.0), through else months),
     unchanged: account(facility, pairs.map(pair => pair.1), through else months),
     margin: margin(facility, pairs, through else months),
+    clear_from: clear_from(facility, pairs, through else months),
   }
 }
 

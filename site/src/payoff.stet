@@ -17,10 +17,14 @@ pub type Payoff {
   pub readonly margins: List<F64>?,
 }
   claim @gains.size > 0 and @raised.size == @gains.size and @unchanged.size == @gains.size
-  claim if @margins is some(margins) { margins.size == @gains.size }
+  claim if @margins is some(margins) { margins.size == @gains.size and none_is_negative(margins) }
   // Too few pairs have no margin, so nothing can show one.
   claim (@margins is none) == (@pairs < 20)
   claim every month, gain in @gains { gain == @raised[month].income - @unchanged[month].income }
+
+spec fn none_is_negative(margins: [F64]) -> Bool {
+  every margin in margins { not (margin < 0.0) }
+}
 
 pub spec fn Payoff.is_of(self, pairs: [Pair]) -> Bool {
   @pairs == pairs.size and add_up(@raised, pairs, :raised) and add_up(@unchanged, pairs, :unchanged)
@@ -44,6 +48,9 @@ pub fn Payoff.new(pairs: [Pair], months: Size) -> Payoff {
 
 // These are 95% margins of error.
 fn margins_of(pairs: [Pair], months: Size) -> List<F64>? {
+  claim (result is none) == (pairs.size < fewest_pairs)
+  claim if result is some(margins) { margins.size == months and none_is_negative(margins) }
+
   if pairs.size < fewest_pairs { return none }
   multiplier = students_t(pairs.size)
   standard_errors(pairs, months).map(error => multiplier * error)
@@ -53,6 +60,7 @@ fn margins_of(pairs: [Pair], months: Size) -> List<F64>? {
 // fewer, by a series (Abramowitz and Stegun, 26.7.5) that's good to four places from 20 pairs up.
 fn students_t(pairs: Size) -> F64 {
   proved require pairs >= fewest_pairs
+  claim result > 0.0
 
   freedom = F64(pairs - 1)
   1.959964 + 2.372271 / freedom + 2.822499 / freedom.powi(2) + 2.555850 / freedom.powi(3)
@@ -62,6 +70,7 @@ fn students_t(pairs: Size) -> F64 {
 // differ.
 fn standard_errors(pairs: [Pair], months: Size) -> List<F64> {
   proved require pairs.size >= 2
+  claim result.size == months and none_is_negative(result)
 
   count = F64(pairs.size)
   var gains = List.filled(pairs.size, 0.0), errors = List<F64>()
@@ -125,4 +134,35 @@ pub fn Payoff.verdict(self) -> Verdict {
   is_outside_margin = @gain().abs() > margin
   if total == 0 or not is_outside_margin { return :unclear }
   if total > 0 { :paid } else { :lost }
+}
+
+// The month counts from 1, and neither figure is rounded.
+spec fn Payoff.is_above_margin(self, month: Int) -> Bool {
+  @margins is some(margins) and F64(@gains[month - 1]) / F64(@pairs) > margins[month - 1]
+}
+
+// Returns the month, counting from 1, since which the gain has been above its margin without a
+// break.
+pub fn Payoff.clear_from(self) -> Int? {
+  claim (result is not none) == (@verdict() == :paid)
+  claim if result is some(month) {
+    1 <= month <= @months()
+      and (month == 1 or not @is_above_margin(month - 1))
+      and every later in month..=@months() { @is_above_margin(later) }
+  }
+
+  // Nobody is told that a gain was sure before the money had come back.
+  claim if result is some(month) { @ahead_from() is some(payback) and payback <= month }
+
+  margins = try @margins
+  var from: Int? = none
+  for month, gain in @gains {
+    spec start = from else (month + 1)
+
+    invariant start == 1 or not @is_above_margin(start - 1)
+
+    from = if @per_pair(gain) > margins[month] { from else (month + 1) } else { none }
+  }
+
+  from
 }

@@ -82,3 +82,23 @@ test "a verdict needs enough pairs" {
   expect verdict_on(each(0, 1, 19), 50, 50) == :too_few
   expect Payoff([], 6).gain() == 0.0
 }
+
+// The average pair's running gain is 50, 100 and then 150 cents.
+fn clear_from(margins: [F64]) -> Int? {
+  var payoff = Payoff(List.filled(20, pair_gaining([50, 50, 50])), 3)
+  payoff.margins = margins
+  payoff.clear_from()
+}
+
+test "a gain is clear once it's above each month's own margin, and stays there" {
+  expect clear_from([40.0, 90.0, 140.0]) == 1
+  expect clear_from([60.0, 90.0, 140.0]) == 2
+  expect clear_from([40.0, 110.0, 140.0]) == 3
+  expect clear_from([40.0, 90.0, 160.0]) is none
+}
+
+test "a fraction of a cent above the margin is clear, and equal to it isn't" {
+  expect clear_from([49.999, 99.999, 149.999]) == 1
+  expect clear_from([40.0, each(100.0, F64.nan()), 140.0]) == 3
+  expect clear_from([40.0, 90.0, 150.0]) is none
+}

@@ -14,7 +14,7 @@ pub fn headline(payoff: Payoff) -> Text {
   match payoff.verdict() {
     :paid => {
       month = payoff.ahead_from() else panic("increases that paid end up ahead")
-      if month == 1 { "Yes, from the first month." } else { "Yes, from month {month}." }
+      "Yes, from {month_phrase(month)}."
     }
     :lost => "No, not within {payoff.months()} months."
     :unclear => "Too close to call."
@@ -28,7 +28,13 @@ pub fn explanation(payoff: Payoff) -> Text {
     return "This leaves {found}, and a verdict takes {fewest_pairs}. Try a wider range of increases."
   }
 
-  "{income_sentence(payoff, margin)} {move_out_sentence(payoff)}"
+  comparison = "{income_sentence(payoff, margin)} {move_out_sentence(payoff)}"
+  month = payoff.clear_from() else return comparison
+  "{comparison} The gain was clear of its margin from {month_phrase(month)}."
+}
+
+fn month_phrase(month: Int) -> Text {
+  if month == 1 { "the first month" } else { "month {month}" }
 }
 
 fn income_sentence(payoff: Payoff, margin: F64) -> Text {

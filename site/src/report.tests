@@ -20,21 +20,32 @@ test "a loss is explained as one" {
       + "give or take $0. As many tenants moved out on one side as on the other."
 }
 
+const clear_at_once = "The gain was clear of its margin from the first month."
+
+test "a yes, and no other answer, ends by saying when the gain was clear" {
+  expect explanation(payoff_of(20, [100, 100])).ends_with(". {clear_at_once}")
+  expect explanation(payoff_of(20, [-300, 200, 200]))
+    .ends_with(". The gain was clear of its margin from month 3.")
+  for payoff in [payoff_of(20, [100, -300]), payoff_of(20, [100, -100]), payoff_of(19, [100])] {
+    expect not explanation(payoff).contains("clear of its margin")
+  }
+}
+
 test "move-outs can go either way" {
   var pairs = List.filled(100, pair_gaining([100]))
   pairs[0].unchanged.months[0].has_left = true
   expect explanation(Payoff(pairs, 1))
-    .ends_with("For every 100 increases, 1 fewer tenant moved out.")
+    .ends_with("For every 100 increases, 1 fewer tenant moved out. {clear_at_once}")
   for i in 0..3 { pairs[i].raised.months[0].has_left = true }
   expect explanation(Payoff(pairs, 1))
-    .ends_with("For every 100 increases, 2 more tenants moved out.")
+    .ends_with("For every 100 increases, 2 more tenants moved out. {clear_at_once}")
 }
 
 test "a gap in move-outs that rounds to nothing isn't called a tie" {
   var pairs = List.filled(201, pair_gaining([100]))
   pairs[0].raised.months[0].has_left = true
   expect explanation(Payoff(pairs, 1))
-    .ends_with(". About as many tenants moved out on one side as on the other.")
+    .ends_with(". About as many tenants moved out on one side as on the other. {clear_at_once}")
 }
 
 expect explanation(payoff_of(1, [100])).starts_with("This leaves 1 pair, and a verdict takes 20.")
