@@ -295,6 +295,15 @@ test "the page fits a phone, a tablet and a laptop" {
   expect not tab.overflows_horizontally(css("html"))
 }
 
+test "the answer's height doesn't change with the verdict, so nothing jumps under the brush" {
+  set_time_limit(120s)
+  (longest, shortest) = (open_tab("/?unit=locker&high=7"), open_tab("/?unit=room&high=1"))
+  for width in [390, 430, 520, 600, 768, 960, 1280] {
+    for tab in [longest, shortest] { tab.resize(width, 800) }
+    expect longest.bounding_box(css(".lead")).height == shortest.bounding_box(css(".lead")).height
+  }
+}
+
 test "clicking about at random breaks nothing" {
   set_time_limit(120s)
   open_tab("/").run_random_steps(40)
