@@ -145,6 +145,11 @@ test "increases that are left out are counted" {
     == ["{all}", "−{all - too_recent - paired}", "−{too_recent}", "{paired}"]
 }
 
+test "the small print says that an increase's matches may all have been taken" {
+  words = `"No suitable match" includes increases whose matches were all in other pairs.`
+  expect open_tab("/").has_text(css(".method"), words)
+}
+
 test "each bar is as tall as its share of the unit type's increases" {
   tab = open_tab("/?unit=room")
   wait(1s)

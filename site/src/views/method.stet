@@ -6,7 +6,8 @@ pub view Method(months: Int) {
     <Point title="Like for like">
       "Each increase is paired with a tenancy whose rent was reviewed and left alone: the same type "
       "of unit, the same season of any year, and a stay within {stay_tolerance} months of its own. "
-      "No comparison is used twice."
+      "No comparison is used twice, so \"No suitable match\" includes increases whose matches were "
+      "all in other pairs."
     </Point>
     <Point title="The same clock">
       "Both units are followed for {months} months from their reviews. An increase with no suitable "
