@@ -24,6 +24,7 @@ task clear_at_tap_outside {
     if moved <= tap_pixels and lift.target_element?.closest(".chart") is none { @kept_month = none }
   }, capture: true)
 
+  // The listeners last only as long as this task.
   await until false
 }
 
