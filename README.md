@@ -29,7 +29,7 @@ These are **proved**, for any records and any number of months:
 - The payback month is the one since which the raised side has been ahead without a break.
 - With fewer than 20 pairs there's no verdict and no margin of error. Otherwise it's "paid" just when the raised side earned more, and "lost" just when it earned less, by more than the margin for the average pair. Anything else is too close to call. Working out that margin is only tested.
 - There's a month that the gain was clear from just when the verdict is "paid". It's the earliest since which the average gain has been above each month's own margin without a break, and it's never before the payback month.
- without a verdict, and never against one. With a verdict they do lean, unless their two amounts are the same to the dollar. How far, and drawing the beam and pans from that, are only tested.
+- The scales never lean without a verdict, and never against one. With a verdict they do lean, unless their two amounts are the same to the dollar. How far, and drawing the beam and pans from that, are only tested.
 
 The proofs begin at a facility's records, and stop at those lists, counts, totals and verdicts. They say nothing of a call that panics, as one would on a sum too large for 64 bits. The claims spell out "similar", the seasons and their limits for themselves, so don't merge them with the code that they judge.
 
