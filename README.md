@@ -14,6 +14,27 @@ It's written in Stet, whose pages are experimental, and has only been tried in C
     stet test           # runs the tests, some of them in Chromium
     stet release        # writes the site to site/dist, to be served at the top of a site
 
+## Your own records
+
+"Open my records" takes a CSV file of up to 30,000 rows below its headings, and the whole dashboard answers for it. Include past tenants. Nothing from the file is sent, stored or put in the address, so closing it, or reloading, returns to the invented facility.
+
+The columns are `unit`, `size`, `tenant`, `moved_in`, `moved_out`, `rent`, `review` and `new_rent`, in any order or case. Others are ignored. A spreadsheet's quotes, line endings, byte-order mark and blank rows are accepted.
+
+- A tenancy is known by its unit, which is any label, and `moved_in`.
+- The size is one of the five, written 5x10 or 5×10. Rows of other sizes are skipped, and the heading says how many.
+- Dates look like 2024-03-16. A blank `moved_out` means still there.
+- `rent` is as at move-in. Amounts look like 95 or $1,095.50, and are above zero and under $100,000.
+- `review` is a month, like 2024-03, and `new_rent` is the rent from then, even if unchanged. Both may be blank together. Each further review repeats the row.
+
+A bad file is refused whole, and what was showing stays. Its first ten bad lines are listed, with numbers and reasons, and the rest are counted. Bad means too many rows, a missing column, a missing or unreadable value, no tenancies, a unit with two sizes, overlapping tenancies, a move-out that isn't after its move-in, or a tenancy's rows that disagree or repeat a review month. A review's month must begin after the move-in, and at most 30 days after the move-out.
+
+1. Months have 30 days, and a 31st counts as the next 1st. Tenants pay for their move-in day but not their move-out day. A part month is its share of that month's rent, rounded down to the cent. They count as gone from the month of their move-out.
+2. The records end with the month before the latest move-in.
+3. Only a tenancy's first review is paired: as an increase if the rent rose, or as a comparison if it stayed, even if it's raised later. Every review, even a cut, changes income. Later increases are always left out, as "Not the first review".
+4. A pair's reviews are in the very same season, so at most two months apart.
+5. Income uses the exact new rent. An increase's size is against the rent just before, to the nearest percent, halves up, and at least 1. Those over 30% are selected with 30%, which reads "30%+", and the records show their true size.
+6. Where unit numbers set the order, shorter labels come first, and then character order.
+
 ## The rules that it keeps
 
 These are **proved**, for any records and any number of months:
