@@ -2,8 +2,7 @@ import icons { Icon }
 import router
 import widgets/floating
 import widgets/tooltips
-import ./calendar { opening_year }
-import ./invent { Market, invent, years_on_record }
+import ./invent { Market, invent, opening_year, years_on_record }
 import ./measures { Measure }
 import ./payoff { Payoff }
 import ./selection { Band, Selection, count_by_size }

@@ -6,8 +6,10 @@ import ./facility { Facility }
 import ./names
 import ./units { Percent, Review, Tenancy, Unit, UnitType, least_increase, most_increase }
 
+pub const opening_year = 2012
 pub const years_on_record = 15
-const records_end = years_on_record * 12
+const opening_day = opening_year * 12 * days_in_month
+const records_end = (opening_year + years_on_record) * 12
 
 // In a slack market, units take longer to let and tenants have more places to go.
 pub table Market | label: Str | slowness: F64 | touchiness: F64 {
@@ -66,7 +68,7 @@ fn invent_unit(edit rng: Rng, wing: Wing, number: Int) -> Unit {
   loop {
     // Every unit takes some time to clear and list, and after that it's down to luck.
     wait = wing.days_to_let * (0.4 - 0.6 * (1.0 - rng.float()).ln())
-    moved_in = unit.free_from() + wait.to_int_clamped(1)
+    moved_in = max(unit.free_from(), opening_day) + wait.to_int_clamped(1)
     if moved_in >= records_end * days_in_month { return unit }
     unit.let_to(invent_tenancy(edit rng, wing, moved_in))
   }

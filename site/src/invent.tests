@@ -24,11 +24,11 @@ test "a seed always gives the same facility, and another seed gives another" {
 test "a tenancy is reviewed after 6 to 31 months, unless it or the records end first" {
   for tenancy in tenancies_of(invent(each(10, -4), each(Market.all))) {
     first_month = tenancy.moved_in / 30
-    expect first_month < tenancy.moved_out <= 180
+    expect first_month < tenancy.moved_out <= 2027 * 12
     if tenancy.review is some(review) {
-      expect 6 <= review.month - first_month <= 31 and review.month < 180
+      expect 6 <= review.month - first_month <= 31 and review.month < 2027 * 12
     } else {
-      expect min(tenancy.moved_out, 179) - first_month < 31
+      expect min(tenancy.moved_out, 2026 * 12 + 11) - first_month < 31
     }
   }
 }
@@ -38,8 +38,8 @@ test "list prices are the same in the last five years as in the first five" {
   unit_type = each(UnitType.all)
   units = invent(10, :steady).units.filter(unit => unit.unit_type == unit_type)
   tenancies = units.flat_map(unit => unit.tenancies)
-  early = mean_rent(tenancies.filter(tenancy => tenancy.moved_in < 5 * 360))
-  late = mean_rent(tenancies.filter(tenancy => tenancy.moved_in >= 10 * 360))
+  early = mean_rent(tenancies.filter(tenancy => tenancy.moved_in < 2017 * 360))
+  late = mean_rent(tenancies.filter(tenancy => tenancy.moved_in >= 2022 * 360))
   expect (late / early).is_near(1.0, 0.005)
 }
 

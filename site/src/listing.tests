@@ -4,7 +4,7 @@ import ./study { Study }
 test "a pair's row has its own gain" {
   rows = pair_rows(Study(small_facility(), 4).pairs)
   expect rows.map(row => row.gain) == [4_000, -7_500, -5_000]
-  expect rows[1] == PairRow { position: 1, date: "2013-07", percent: 20, gain: -7_500 }
+  expect rows[1] == PairRow { position: 1, date: "0001-07", percent: 20, gain: -7_500 }
 }
 
 test "an increase that's left out says why" {
@@ -15,9 +15,9 @@ test "an increase that's left out says why" {
 
 test "each month says who was in the unit" {
   side = Study(small_facility(), 4).pairs[1].raised
-  expect situation(side.case) == "Jul 2013 · 18 months in · $100"
-  expect month_story(side, 0) == "Jul 2013: the same tenant, $120"
-  expect month_story(side, 1) == "Aug 2013: empty, $0"
-  expect month_story(side, 2) == "Sep 2013: a later tenant after 15 empty days, $45"
-  expect month_story(side, 3) == "Oct 2013: a later tenant, $90"
+  expect situation(side.case) == "Jul 1 · 18 months in · $100"
+  expect month_story(side, 0) == "Jul 1: the same tenant, $120"
+  expect month_story(side, 1) == "Aug 1: empty, $0"
+  expect month_story(side, 2) == "Sep 1: a later tenant after 15 empty days, $45"
+  expect month_story(side, 3) == "Oct 1: a later tenant, $90"
 }

@@ -1,4 +1,4 @@
-// A room that was reviewed in July 2013, after a stay of a year.
+// A room that was reviewed in a July, after a stay of a year.
 const raised = Case {
   unit: 0,
   tenancy: 0,

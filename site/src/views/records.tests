@@ -42,7 +42,7 @@ test "the increases that were left out can be listed" {
   tab.click("Left out ({left_out})")
   expect tab.count(css("tbody tr")) == left_out
   expect tab.count(css("td", text: "Too recent to follow"))
-    == increases(:locker, 27, 30, from_month: 169)
+    == increases(:locker, 27, 30, from_month: 2026 * 12 + 1)
 }
 
 test "narrowing the selection from a later page still shows pairs" {
