@@ -4,7 +4,7 @@ import ./facility { Facility }
 import ./invent { Market, invent }
 import ./luck { errors_for_95_percent }
 import ./matching { Case }
-import ./pairing { pair_plainly }
+import ./pairing { pair_plainly, size_of }
 import ./units { UnitType }
 
 // Money is in dollars.
@@ -25,22 +25,21 @@ pub fn account(facility: Facility, cases: [Case], months: Int) -> Account {
   share = 1.0 / F64(cases.size)
   for case in cases {
     tenancies = facility.units[case.unit].tenancies
-    if tenancies[case.tenancy].moved_out < case.start + months { total.moved_out += share }
-    for day in case.start * 30..(case.start + months) * 30 {
-      at = tenancies.find_where(tenancy => tenancy.moved_in <= day < tenancy.moved_out * 30) else {
+    end = (case.start + months) * 30
+    if (tenancies[case.tenancy].moved_out else end) < end { total.moved_out += share }
+    for day in case.start * 30..end {
+      at = tenancies.find_where(held => held.moved_in <= day < (held.moved_out else end)) else {
         total.empty_weeks += share / 7.0
         total.empty_cost += share * F64(case.rent) / 3000.0
         continue
       }
 
-      day_rent = F64(tenancies[at].rent) / 3000.0
-      var percent = 0
-      if tenancies[at].review is some(review) and day >= review.month * 30 {
-        percent = review.increase else 0
+      var rent = tenancies[at].rent
+      for review in tenancies[at].reviews {
+        if day >= review.month * 30 { rent = review.rent }
       }
 
-      day_increase = day_rent * F64(percent) / 100.0
-      total.income += share * (day_rent + day_increase)
+      total.income += share * F64(rent) / 3000.0
     }
   }
 
@@ -102,6 +101,8 @@ pub fn money(dollars: F64) -> Text { "${dollars.abs().round().to_int_clamped().w
 pub fn increases(unit_type: UnitType?, low: Int, high: Int, from_month: Int = 0) -> Int {
   units =
     invent(10, :steady).units.filter(unit => (unit_type else unit.unit_type) == unit.unit_type)
-  reviews = units.flat_map(unit => unit.tenancies.filter_map(tenancy => tenancy.review))
-  reviews.count(review => review.month >= from_month and low <= (review.increase else 0) <= high)
+  units.flat_map(unit => unit.tenancies).count(tenancy => {
+    review = tenancy.reviews.first() else return false
+    review.month >= from_month and low <= (size_of(tenancy.rent, review.rent) else 0) <= high
+  })
 }

@@ -1,7 +1,7 @@
 // A facility's records, and the rent reviews that are in them.
 import ./calendar { Month, days_in_month }
 import ./matching { Case, are_distinct }
-import ./units { Review, Unit }
+import ./units { Tenancy, Unit, increase_of }
 
 pub table Group | label: Str {
   raised        | "Rent raised"
@@ -11,17 +11,22 @@ pub table Group | label: Str {
 // Nothing is known of the month `records_end`, or of any after it.
 pub data Facility { name: Text, units: List<Unit>, records_end: Month }
 
-fn is_in(review: Review?, group: Group) -> Bool {
-  review is some(held) and (held.increase is not none) == (group == :raised)
+// Only a tenancy's first review decides its group, and a cut puts it in neither.
+fn is_in(tenancy: Tenancy, group: Group) -> Bool {
+  first = tenancy.reviews.first() else return false
+  if group == :raised { first.rent > tenancy.rent } else { first.rent == tenancy.rent }
 }
 
 // Says whether a case tells the truth about the tenancy that it points to.
 pub spec fn Facility.records(self, case: Case) -> Bool {
   unit = @units.get(case.unit) else return false
   tenancy = unit.tenancies.get(case.tenancy) else return false
+  review = tenancy.reviews.first() else return false
   case.unit_type == unit.unit_type
     and case.rent == tenancy.rent
-    and tenancy.review == Review { month: case.start, increase: case.increase }
+    and case.rent <= review.rent
+    and case.increase == increase_of(tenancy.rent, review.rent)
+    and case.start == review.month
     and case.stay == (case.start * days_in_month - tenancy.moved_in) / days_in_month
 }
 
@@ -30,7 +35,7 @@ pub spec fn Facility.has(self, case: Case, group: Group) -> Bool {
 }
 
 pub spec fn Facility.count(self, group: Group) -> Int {
-  @units.sum(unit => unit.tenancies.count(tenancy => is_in(tenancy.review, group)))
+  @units.sum(unit => unit.tenancies.count(tenancy => is_in(tenancy, group)))
 }
 
 // Lists each of a group's tenancies once.
@@ -52,8 +57,8 @@ pub fn Facility.cases(self, group: Group) -> List<Case> {
         if @has(case, group) and case.is_before(unit_at, tenancy_at) { cases.has(case) }
       }
 
-      review = tenancy.review else continue
-      if not is_in(review, group) { continue }
+      if not is_in(tenancy, group) { continue }
+      review = tenancy.reviews[0]
       cases.push(Case {
         unit: unit_at,
         tenancy: tenancy_at,
@@ -61,7 +66,7 @@ pub fn Facility.cases(self, group: Group) -> List<Case> {
         start: review.month,
         stay: (review.month * days_in_month - tenancy.moved_in) / days_in_month,
         rent: tenancy.rent,
-        increase: review.increase,
+        increase: increase_of(tenancy.rent, review.rent),
       })
     }
   }

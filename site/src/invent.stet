@@ -29,6 +29,9 @@ const usual_wings: List<Wing> = [
   Wing { unit_type: :garage, units: 400, dollars: 225.0, days_to_let: 145.0, touchiness: 1.3 },
 ]
 
+// An invented tenancy has just one review, which raises its rent or leaves it alone for good.
+data Decision { month: Month, increase: Percent? }
+
 // Most increases are near 8%, and the owner is fond of round numbers.
 const increase_weights = List.filled_by(most_increase - least_increase + 1, i => {
   percent = least_increase + i
@@ -64,11 +67,12 @@ fn invent_with(seed: Int, slowness: F64, touchiness: F64) -> Facility {
 fn between(edit rng: Rng, low: F64, high: F64) -> F64 { low + (high - low) * rng.float() }
 
 fn invent_unit(edit rng: Rng, wing: Wing, number: Int) -> Unit {
-  var unit = Unit(number, wing.unit_type)
+  var unit = Unit("{number}", wing.unit_type)
   loop {
     // Every unit takes some time to clear and list, and after that it's down to luck.
     wait = wing.days_to_let * (0.4 - 0.6 * (1.0 - rng.float()).ln())
-    moved_in = max(unit.free_from(), opening_day) + wait.to_int_clamped(1)
+    free_from = unit.free_from() else panic("every invented tenant leaves")
+    moved_in = max(free_from, opening_day) + wait.to_int_clamped(1)
     if moved_in >= records_end * days_in_month { return unit }
     unit.let_to(invent_tenancy(edit rng, wing, moved_in))
   }
@@ -80,12 +84,12 @@ fn invent_tenancy(edit rng: Rng, wing: Wing, moved_in: Day) -> Tenancy {
 
   first_month = moved_in / days_in_month
   review_month = first_month + 6 + min(rng.below(26), rng.below(26))
-  var review: Review? = none
+  var review: Decision? = none
   var month = first_month + 1
   while month < records_end {
     stay = month - first_month
     if month == review_month {
-      review = Review { month, increase: decide(edit rng, month, stay) }
+      review = Decision { month, increase: decide(edit rng, month, stay) }
     }
 
     if rng.chance(usual_risk(month, stay) + added_risk(wing, review, month)) { break }
@@ -93,12 +97,17 @@ fn invent_tenancy(edit rng: Rng, wing: Wing, moved_in: Day) -> Tenancy {
   }
 
   dollars = (wing.dollars * between(edit rng, 0.95, 1.05)).round().to_int_clamped(1)
+  var reviews = List<Review>()
+  if review is some(held) {
+    reviews.push(Review { month: held.month, rent: dollars * (100 + (held.increase else 0)) })
+  }
+
   Tenancy {
     tenant: names.tenant(edit rng),
     moved_in,
-    moved_out: month,
+    moved_out: month * days_in_month,
     rent: dollars * 100,
-    review,
+    reviews,
   }
 }
 
@@ -121,7 +130,7 @@ fn usual_risk(month: Month, stay: Int) -> F64 {
 }
 
 // An increase puts people off by more than its size, and they go within three months or not at all.
-fn added_risk(wing: Wing, review: Review?, month: Month) -> F64 {
+fn added_risk(wing: Wing, review: Decision?, month: Month) -> F64 {
   held = review else return 0.0
   rise = F64(held.increase else 0) / 100.0
   annoyance = wing.touchiness * (0.3 * rise + 7.0 * rise * rise)

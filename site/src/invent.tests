@@ -24,11 +24,13 @@ test "a seed always gives the same facility, and another seed gives another" {
 test "a tenancy is reviewed after 6 to 31 months, unless it or the records end first" {
   for tenancy in tenancies_of(invent(each(10, -4), each(Market.all))) {
     first_month = tenancy.moved_in / 30
-    expect first_month < tenancy.moved_out <= 2027 * 12
-    if tenancy.review is some(review) {
+    moved_out = tenancy.moved_out else panic("they all leave")
+    expect moved_out % 30 == 0 and first_month < moved_out / 30 <= 2027 * 12
+    expect tenancy.reviews.size <= 1
+    if tenancy.reviews.first() is some(review) {
       expect 6 <= review.month - first_month <= 31 and review.month < 2027 * 12
     } else {
-      expect min(tenancy.moved_out, 2026 * 12 + 11) - first_month < 31
+      expect min(moved_out / 30, 2026 * 12 + 11) - first_month < 31
     }
   }
 }

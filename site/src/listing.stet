@@ -42,7 +42,7 @@ pub fn income_of(side: Side) -> Int { side.months.sum(outcome => Int(outcome.inc
 
 pub fn who(facility: Facility, case: Case) -> Text {
   unit = facility.units[case.unit]
-  "{unit.tenancies[case.tenancy].tenant}, {unit.unit_type.label} #{unit.number}"
+  "{unit.tenancies[case.tenancy].tenant}, {unit.unit_type.label} #{unit.label}"
 }
 
 pub fn situation(case: Case) -> Text {

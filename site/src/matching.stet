@@ -1,7 +1,7 @@
 // Finds each increase a comparison. A Case says nothing of what happened after the review, so the
 // choice can't favor either side.
 import ./calendar { Month, season_of }
-import ./units { Cents, Percent, UnitType }
+import ./units { Cents, Increase, UnitType }
 
 // The most by which two tenants' lengths of stay may differ, in months.
 pub const stay_tolerance = 2
@@ -14,7 +14,7 @@ pub data Case {
   start: Month,
   stay: Size,
   rent: Cents,
-  increase: Percent?,
+  increase: Increase?,
 }
 
 pub spec fn Case.is_same_tenancy(self, other: Case) -> Bool {

@@ -2,6 +2,7 @@
 // the study's code, and mustn't, or one slip would change both.
 import ./facility { Facility }
 import ./matching { Case }
+import ./units { Increase }
 
 pub data Pairing {
   pairs: List<(Case, Case)> = [],
@@ -12,12 +13,19 @@ pub data Pairing {
 // From January to December.
 const seasons = "WWPPPSSSFFFW"
 
+pub fn size_of(before: Int, after: Int) -> Increase? {
+  if after <= before { return none }
+  (whole, rest) = (100 * (after - before) / before, 100 * (after - before) % before)
+  if whole == 0 or 2 * rest >= before { whole + 1 } else { whole }
+}
+
 // Lists every review in order of unit number, and then of date.
 fn reviews(facility: Facility) -> List<Case> {
   var found = List<Case>()
   for unit_at, unit in facility.units {
     for tenancy_at, tenancy in unit.tenancies {
-      review = tenancy.review else continue
+      review = tenancy.reviews.first() else continue
+      if review.rent < tenancy.rent { continue }
 
       // Only whole months count, so the first one does if they came on its first day.
       stay = review.month - tenancy.moved_in.ceil_div(30)
@@ -28,12 +36,15 @@ fn reviews(facility: Facility) -> List<Case> {
         start: review.month,
         stay,
         rent: tenancy.rent,
-        increase: review.increase,
+        increase: size_of(tenancy.rent, review.rent),
       })
     }
   }
 
-  found.sorted_by(case => (facility.units[case.unit].number, case.start))
+  found.sorted_by(case => {
+    label = facility.units[case.unit].label
+    (label.char_count(), label[..], case.tenancy)
+  })
 }
 
 fn gaps(one: Case, other: Case) -> (Int, Int, Int) {

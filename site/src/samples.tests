@@ -13,22 +13,30 @@ import ./calendar { Day, Month }
 import ./facility { Facility }
 import ./matching { Case }
 import ./study { Outcome, Pair, Side }
-import ./units { Percent, Review, Tenancy, Unit, UnitType }
+import ./units { Increase, Percent, Review, Tenancy, Unit, UnitType }
+
+// A review, as its month and its increase.
+type Decided = (Month, Increase?)
 
 fn tenancy(
   tenant: Str,
   dollars: Size,
   from: Day = 0,
   to: Month = 99,
-  review: Review? = none,
+  review: Decided? = none,
 ) -> Tenancy {
-  Tenancy { tenant, moved_in: from, moved_out: to, rent: dollars * 100, review }
+  var reviews = List<Review>()
+  if review is some((month, increase)) {
+    reviews.push(Review { month, rent: dollars * (100 + (increase else 0)) })
+  }
+
+  Tenancy { tenant, moved_in: from, moved_out: to * 30, rent: dollars * 100, reviews }
 }
 
-fn review(month: Month, increase: Percent?) -> Review { Review { month, increase } }
+fn review(month: Month, increase: Increase?) -> Decided { (month, increase) }
 
 fn unit(number: Int, unit_type: UnitType, tenancies: [Tenancy]) -> Unit {
-  var made = Unit(number, unit_type)
+  var made = Unit("{number}", unit_type)
   for next in tenancies { made.let_to(next) }
   made
 }
@@ -71,11 +79,11 @@ pub data Sketch { units: List<(Bool, List<Stay>)> }
 pub fn sketched_facility(sketch: Sketch) -> Facility {
   var units = List<Unit>()
   for (is_room, stays) in sketch.units {
-    var made = Unit(units.size + 1, if is_room { :room } else { :locker })
+    var made = Unit("{units.size + 1}", if is_room { :room } else { :locker })
     for stay in stays {
-      from = made.free_from() + [0, 1, 29, 75][stay.wait]
+      from = (made.free_from() else panic("they all leave")) + [0, 1, 29, 75][stay.wait]
       month = from / 30 + 1 + stay.before
-      held: Review? = match stay.decision {
+      held: Decided? = match stay.decision {
         :no_review => none
         :unchanged => review(month, none)
         :raised(percent) => review(month, percent)

@@ -35,15 +35,16 @@ pub data Selection { unit_type: UnitType? = none, band: Band = every_increase }
 // The claims use this and not `has`, so that one slip can't change both.
 pub spec fn Selection.covers(self, case: Case) -> Bool {
   case.increase is some(percent)
-    and @band.low <= percent <= @band.high
+    and @band.low <= (if percent > 30 { 30 } else { percent }) <= @band.high
     and if @unit_type is some(chosen) { case.unit_type == chosen } else { true }
 }
 
+// An increase that's off the end of the scale is selected with the largest size.
 pub fn Selection.has(self, case: Case) -> Bool {
   claim result == @covers(case)
 
   percent = case.increase else return false
-  @band.has(percent) and (@unit_type is none or @unit_type == case.unit_type)
+  @band.has(min(percent, most_increase)) and (@unit_type is none or @unit_type == case.unit_type)
 }
 
 // A pair is chosen by its increase, so the two sides are always in or out together.

@@ -17,6 +17,12 @@ test "a unit type and a band both have to fit" {
   expect count_of(selection) == Count { paired: 1, no_match: 0, too_recent: 0 }
 }
 
+test "an increase of over 30% is selected with 30%" {
+  case = Case { ..Study(small_facility(), 4).pairs[0].raised.case, increase: each(30, 31, 5_000) }
+  expect Selection { band: Band.between(30, 30) }.has(case)
+  expect not Selection { band: Band.between(1, 29) }.has(case)
+}
+
 expect Band.between(12, 5).label() == "5–12%"
 expect Band.between(-4, 99) == every_increase
 expect Band.between(40, 50).label() == "30%"

@@ -69,7 +69,7 @@ spec fn is_faithful(side: Side, facility: Facility) -> Bool {
       month = side.case.start + after
       outcome.income == tenancies.sum(tenancy => tenancy.paid_in(month))
         and outcome.empty_days == days_in_month - tenancies.sum(tenancy => tenancy.days_in(month))
-        and outcome.has_left == (tenancies[side.case.tenancy].moved_out <= month)
+        and outcome.has_left == tenancies[side.case.tenancy].has_left_by(month)
     }
 }
 
@@ -118,7 +118,7 @@ fn follow(facility: Facility, case: Case, months: Size) -> Side {
     outcomes.push(Outcome {
       income: takings.income,
       empty_days: takings.empty_days,
-      has_left: tenancy.moved_out <= month,
+      has_left: tenancy.has_left_by(month),
     })
   }
 

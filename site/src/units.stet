@@ -5,6 +5,10 @@ pub const least_increase = 1
 pub const most_increase = 30
 
 pub type Cents = Int where it >= 0
+pub type Rent = Int where it > 0
+
+// An increase can be of any size, but it's selected as a Percent.
+pub type Increase = Int where it >= least_increase
 pub type Percent = Int where least_increase <= it <= most_increase
 
 pub table UnitType | label: Str | nickname: Str {
@@ -15,90 +19,125 @@ pub table UnitType | label: Str | nickname: Str {
   garage           | "10×20"    | "Garage"
 }
 
-// The owner looks at a tenancy's rent just once, and either raises it from `month` on or leaves it
-// alone for good.
-pub data Review { month: Month, increase: Percent? }
+// The owner looked at a tenancy's rent, and `rent` is what it was from `month` on, changed or not.
+pub data Review { month: Month, rent: Rent }
 
-// A tenant may move in on any day, and leaves as a month ends. `moved_out` is the first month
-// without them.
+// Returns the size of an increase, or none if the rent didn't rise.
+pub fn increase_of(before: Rent, after: Rent) -> Increase? {
+  claim (result is none) == (after <= before)
+
+  // It's to the nearest percent, with halves going up, but is never less than 1.
+  claim if result is some(percent) {
+    200 * (after - before) < (2 * percent + 1) * before
+      and (percent == 1 or 200 * (after - before) >= (2 * percent - 1) * before)
+  }
+
+  if after <= before { return none }
+  max((200 * (after - before) + before) / (2 * before), least_increase)
+}
+
+// `moved_out` is the first day without the tenant, or none if they're still there. `rent` is as at
+// the move-in.
 pub data Tenancy {
   tenant: Text,
   moved_in: Day,
-  moved_out: Month,
-  rent: Cents,
-  review: Review? = none,
-} where moved_in < moved_out * days_in_month and finds_tenant(review, moved_in, moved_out)
+  moved_out: Day?,
+  rent: Rent,
+  reviews: List<Review> = [],
+} where is_after(moved_out, moved_in) and are_in_order(reviews, moved_in, moved_out)
 
-// A review finds the tenant in the unit, though they may leave before it takes effect.
-fn finds_tenant(review: Review?, moved_in: Day, moved_out: Month) -> Bool {
-  held = review else return true
-  moved_in < held.month * days_in_month and held.month <= moved_out
+fn is_after(moved_out: Day?, day: Int) -> Bool {
+  end = moved_out else return true
+  day < end
+}
+
+// A review finds the tenant in the unit, though they may leave on getting a month's notice of it.
+fn are_in_order(reviews: [Review], moved_in: Day, moved_out: Day?) -> Bool {
+  var previous = moved_in
+  for review in reviews {
+    start = review.month * days_in_month
+    if start <= previous or not is_after(moved_out, start - days_in_month - 1) { return false }
+    previous = start
+  }
+
+  true
+}
+
+// A tenant has the day that they move in, and not the day that they move out.
+spec fn Tenancy.has_day(self, day: Int) -> Bool {
+  @moved_in <= day and if @moved_out is some(end) { day < end } else { true }
 }
 
 pub fn Tenancy.days_in(self, month: Month) -> Int {
   claim 0 <= result <= days_in_month
-  claim (result > 0) == (@moved_in / days_in_month <= month < @moved_out)
-  claim (result == days_in_month) == (@moved_in <= month * days_in_month and month < @moved_out)
+  claim result == range_list(0, 30).count(day => @has_day(month * 30 + day))
 
-  // The first month runs from the day that they move in to the 30th.
-  claim if month == @moved_in / 30 { result == 30 - @moved_in % 30 }
-
-  if month >= @moved_out { return 0 }
-  ((month + 1) * days_in_month - @moved_in).clamp(0, days_in_month)
+  (start, end) = (month * days_in_month, (month + 1) * days_in_month)
+  max(min(@moved_out else end, end) - max(@moved_in, start), 0)
 }
 
-// Returns how much of this month's payment is due to an increase.
-fn Tenancy.increase_in(self, month: Month) -> Cents {
-  review = @review else return 0
-  percent = review.increase else return 0
-  if review.month <= month < @moved_out { @rent * percent / 100 } else { 0 }
+// A tenant counts as gone from the month of their move-out.
+pub fn Tenancy.has_left_by(self, month: Month) -> Bool {
+  claim result == (@moved_out is some(day) and day / 30 <= month)
+
+  not is_after(@moved_out, (month + 1) * days_in_month - 1)
 }
 
-// The percentage by which the rent has gone up by this month, which is 0 if it hasn't.
-spec fn Tenancy.raised_by(self, month: Month) -> Int {
-  if @review is some(review) and review.month <= month { review.increase else 0 } else { 0 }
-}
-
-// The first month is charged by the day.
-pub fn Tenancy.paid_in(self, month: Month) -> Cents {
-  // Nobody pays for a month when they weren't there, or pays less than their rent for a whole one.
-  claim if @days_in(month) == 0 { result == 0 }
-  claim if @days_in(month) == days_in_month { result >= @rent }
-
-  // Only a tenant who got an increase ever pays more, and only once it has begun.
-  claim if result > @rent {
-    @review is some(review) and review.increase is not none and review.month <= month
+fn Tenancy.rent_in(self, month: Month) -> Rent {
+  // It's the rent that they moved in at until a review begins, and then that of the latest one.
+  claim if @reviews.all(review => review.month > month) { result == @rent }
+  claim every i, review in @reviews {
+    if review.month <= month and @reviews[i + 1..].all(later => later.month > month) {
+      result == review.rent
+    }
   }
 
-  // A whole month costs the rent with any increase, and a part month costs its share of the rent.
-  // Both are rounded down to the cent.
-  claim if @days_in(month) == 30 { result == @rent * (100 + @raised_by(month)) / 100 }
-  claim if @days_in(month) < 30 { result == @rent * @days_in(month) / 30 }
+  latest = @reviews.find_last_where(review => review.month <= month) else return @rent
+  @reviews[latest].rent
+}
 
-  if @days_in(month) == 0 { return 0 }
-  @rent * @days_in(month) / days_in_month + @increase_in(month)
+pub fn Tenancy.paid_in(self, month: Month) -> Cents {
+  // Nobody pays for a month when they weren't there.
+  claim if @days_in(month) == 0 { result == 0 }
+
+  // Nobody pays more than the rent that they came at, or less for a whole month, until a review has
+  // changed it that way.
+  claim if result > @rent {
+    @reviews.any(review => review.month <= month and review.rent > @rent)
+  }
+
+  claim if result < @rent and @days_in(month) == 30 {
+    @reviews.any(review => review.month <= month and review.rent < @rent)
+  }
+
+  // A whole month costs that month's rent, and a part month its share, rounded down to the cent.
+  claim result == @rent_in(month) * @days_in(month) / 30
+
+  days = @days_in(month)
+  if days == 0 { 0 } else { @rent_in(month) * days / days_in_month }
 }
 
 pub type Unit {
-  pub readonly number: Int,
+  pub readonly label: Text,
   pub readonly unit_type: UnitType,
   pub readonly tenancies: List<Tenancy> = [],
 }
   // A unit is never let to two tenants at once.
   claim every i in 1..@tenancies.size {
-    @tenancies[i - 1].moved_out * days_in_month <= @tenancies[i].moved_in
+    @tenancies[i - 1].moved_out is some(day) and day <= @tenancies[i].moved_in
   }
 
-pub fn Unit.new(number: Int, unit_type: UnitType) -> Unit { Unit { number, unit_type } }
+pub fn Unit.new(label: Str, unit_type: UnitType) -> Unit { Unit { label, unit_type } }
 
-// Returns the first day on which a new tenant could move in.
-pub fn Unit.free_from(self) -> Day {
+// Returns the first day on which a new tenant could move in, or none if the last one is still
+// there.
+pub fn Unit.free_from(self) -> Day? {
   last = @tenancies.last() else return 0
-  last.moved_out * days_in_month
+  last.moved_out
 }
 
 pub fn Unit.let_to(edit self, take tenancy: Tenancy) {
-  require tenancy.moved_in >= @free_from()
+  require @free_from() is some(day) and tenancy.moved_in >= day
   claim @tenancies == old @tenancies + [tenancy]
 
   @tenancies.push(tenancy)

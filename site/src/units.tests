@@ -1,9 +1,9 @@
 // Ana pays $100, then $110 from month 6, and is gone in month 8. Ben comes on the 13th of month 10.
 fn sample_unit() -> Unit {
-  var unit = Unit(101, :room)
-  review = Review { month: 6, increase: 10 }
-  unit.let_to(Tenancy { tenant: "Ana", moved_in: 0, moved_out: 8, rent: 10_000, review })
-  unit.let_to(Tenancy { tenant: "Ben", moved_in: 312, moved_out: 20, rent: 9_000 })
+  var unit = Unit("101", :room)
+  reviews: List<Review> = [Review { month: 6, rent: 11_000 }]
+  unit.let_to(Tenancy { tenant: "Ana", moved_in: 0, moved_out: 240, rent: 10_000, reviews })
+  unit.let_to(Tenancy { tenant: "Ben", moved_in: 312, moved_out: 600, rent: 9_000 })
   unit
 }
 
@@ -23,15 +23,33 @@ test "the next tenant pays their own rent, by the day at first" {
 }
 
 test "a tenant who leaves on getting notice never pays the increase" {
-  review = Review { month: 6, increase: 25 }
-  tenancy = Tenancy { tenant: "Cy", moved_in: 0, moved_out: 6, rent: 10_000, review }
-  expect tenancy.increase_in(6) == 0 and tenancy.paid_in(6) == 0
+  reviews: List<Review> = [Review { month: 6, rent: 12_500 }]
+  tenancy = Tenancy { tenant: "Cy", moved_in: 0, moved_out: each(150, 180), rent: 10_000, reviews }
+  expect tenancy.paid_in(6) == 0 and tenancy.has_left_by(6)
 }
 
-// 7% of $99.99 is $6.9993, and a day of it is $3.333.
-test "an increase and a part month are rounded down to the cent" {
-  review = Review { month: 6, increase: 7 }
-  tenancy = Tenancy { tenant: "Di", moved_in: 28, moved_out: 9, rent: 9_999, review }
-  expect tenancy.paid_in(0) == 666
-  expect tenancy.paid_in(6) == 10_698
+// A day of $99.99 is $3.333, and ten days of $106.99 are $35.663.
+test "a part month is its share of that month's rent, rounded down to the cent" {
+  reviews: List<Review> = [Review { month: 6, rent: 10_699 }]
+  tenancy = Tenancy { tenant: "Di", moved_in: 28, moved_out: 250, rent: 9_999, reviews }
+  expect [0, 6, 8, 9].map(month => Int(tenancy.paid_in(month))) == [666, 10_699, 3_566, 0]
+  expect tenancy.has_left_by(8) and not tenancy.has_left_by(7)
+}
+
+test "every review changes the rent, even a cut" {
+  reviews = [(2, 120), (3, 80), (5, 90)].map(((month, rent)) => Review { month, rent })
+  tenancy = Tenancy { tenant: "Ed", moved_in: 0, moved_out: none, rent: 100, reviews }
+  expect List.filled_by(7, month => Int(tenancy.paid_in(month))) == [100, 100, 120, 80, 80, 90, 90]
+  expect not tenancy.has_left_by(100_000)
+}
+
+test increase_of {
+  8_900, 9_500   => 7
+  10_000, 10_249 => 2
+  10_000, 10_250 => 3
+  10_000, 10_001 => 1
+  4_000, 5_400   => 35
+  1, 9_999_999   => 999_999_800
+  10_000, 10_000 => none
+  10_000, 9_999  => none
 }

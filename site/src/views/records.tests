@@ -26,7 +26,8 @@ test "sorting by gain puts the worst pair first, with both of its units' own mon
   expect tab.count(css("tbody tr:first-child .strip.unchanged .vacant")) == 12
 
   expect first_row(tab, "td").has("{cases[0].increase else 0}%")
-  stayed = facility.units[cases[1].unit].tenancies[cases[1].tenancy].moved_out - cases[1].start
+  moved_out = facility.units[cases[1].unit].tenancies[cases[1].tenancy].moved_out
+  stayed = (moved_out else panic("they all leave")) / 30 - cases[1].start
   expect tab.count(css("tbody tr:first-child .strip.unchanged .same")) == min(stayed, 12)
 
   empty_months = worst.raised.months.count(month => month.empty_days == 30)
