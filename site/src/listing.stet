@@ -46,17 +46,45 @@ pub fn who(facility: Facility, case: Case) -> Text {
 }
 
 pub fn situation(case: Case) -> Text {
-  "{month_name(case.start)} · {case.stay} months in · {dollars(F64(case.rent))}"
+  "{month_name(case.start)} · {case.stay.with_noun("month")} in · {dollars(F64(case.rent))}"
 }
 
-// `after` is how many months have passed since the review.
-pub fn month_story(side: Side, after: Size) -> Text {
-  outcome = side.months[after]
-  occupant = match outcome.empty_days {
-    0 => if outcome.has_left { "a later tenant" } else { "the same tenant" }
-    days if days == days_in_month => "empty"
-    days => "a later tenant after {days.with_noun("empty day")}"
+// Who was in a unit, as against the tenant who was reviewed.
+pub table Occupant | label: Str {
+  same             | "the same tenant"
+  nobody           | "empty"
+  later            | "a later tenant"
+}
+
+pub data Stretch { occupant: Occupant, days: Int }
+
+// Returns who had a case's unit, from the start of a month to its end. `after` is how many months
+// have passed since the review.
+pub fn stretches(facility: Facility, case: Case, after: Size) -> List<Stretch> {
+  month = case.start + after
+  var found = List<Stretch>(), day = month * days_in_month
+  for at, tenancy in facility.units[case.unit].tenancies {
+    days = tenancy.days_in(month)
+    if days == 0 { continue }
+    wait = max(tenancy.moved_in - day, 0)
+    if wait > 0 { found.push(Stretch { occupant: :nobody, days: wait }) }
+    found.push(Stretch { occupant: if at == case.tenancy { :same } else { :later }, days })
+    day += wait + days
   }
 
-  "{month_name(side.case.start + after)}: {occupant}, {dollars(F64(outcome.income))}"
+  rest = (month + 1) * days_in_month - day
+  if rest > 0 { found.push(Stretch { occupant: :nobody, days: rest }) }
+  found
+}
+
+pub fn month_story(side: Side, after: Size, parts: [Stretch]) -> Text {
+  occupants: Text = match parts {
+    [only] => only.occupant.label
+    [first, last] if first.occupant == :nobody =>
+      "{last.occupant.label} after {first.days.with_noun("empty day")}"
+    else =>
+      parts.map(part => "{part.occupant.label} for {part.days.with_noun("day")}").join(", then ")
+  }
+
+  "{month_name(side.case.start + after)}: {occupants}, {dollars(F64(side.months[after].income))}"
 }

@@ -5,7 +5,7 @@
 .tenant small { font-weight: 400; color: var(--muted-foreground) }
 
 .strip { display: flex; gap: 2px; align-items: center; min-width: 14rem }
-.strip .vacant { display: flex; flex: 1; justify-content: end; height: 1rem; overflow: hidden; border-radius: 2px }
+.strip .vacant { display: flex; flex: 1; height: 1rem; overflow: hidden; border-radius: 2px }
 .strip .vacant:focus-visible { outline: 2px solid var(--foreground); outline-offset: 0 }
 .earned { flex: 0 0 3.3rem; text-align: right }
 .gain { color: var(--tone) }

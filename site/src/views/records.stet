@@ -5,7 +5,7 @@ import widgets/tabs
 import ../calendar { days_in_month, month_name }
 import ../facility { Facility, Group }
 import ../figures { dollars, signed_dollars }
-import ../listing { income_of, left_out_rows, month_story, pair_rows, situation, who }
+import ../listing { income_of, left_out_rows, month_story, pair_rows, situation, stretches, who }
 import ../study { LeftOut, Pair, Side }
 
 type Listing = pairs | left_out
@@ -83,8 +83,8 @@ view PairTable(facility: Facility, pairs: [Pair], edit query: Query) {
           <Tenant facility={facility} side={pair.unchanged} group={:unchanged}/>
         </div>
         "months" => <div class="sides">
-          <Strip side={pair.raised} group={:raised}/>
-          <Strip side={pair.unchanged} group={:unchanged}/>
+          <Strip facility={facility} side={pair.raised} group={:raised}/>
+          <Strip facility={facility} side={pair.unchanged} group={:unchanged}/>
         </div>
         "percent" => "{row.percent}%"
         else => <strong class="gain {if row.gain < 0 { "verdict-lost" } else { "verdict-paid" }}">
@@ -103,14 +103,15 @@ view Tenant(facility: Facility, side: Side, group: Group) {
   </div>
 }
 
-// Each month is a box, which is filled for as much of it as the unit was rented. Tab stops at
+// Each month is a box, which is filled for the parts of it when the unit was rented. Tab stops at
 // the first box, and the arrow keys go on from there.
-view Strip(side: Side, group: Group) {
+view Strip(facility: Facility, side: Side, group: Group) {
   fn box_id(after: Size) -> HtmlName { "month-{side.case.unit}-{side.case.tenancy}-{after}" }
 
   <div class="strip {group.name}">
-    for after, outcome in side.months key after {
-      story = month_story(side, after)
+    for after in 0..side.months.size {
+      parts = stretches(facility, side.case, after)
+      story = month_story(side, after, parts)
       <span
         id={box_id(after)}
         class="vacant"
@@ -126,10 +127,12 @@ view Strip(side: Side, group: Group) {
           Window.focus(box_id(next))
         }
       >
-        <i
-          class={if outcome.has_left { "later" } else { "same" }}
-          style.width="{100 * (days_in_month - outcome.empty_days) / days_in_month}%"
-        ></i>
+        for i, part in parts key i {
+          <i
+            class={part.occupant.name}
+            style.width="{100.0 * F64(part.days) / F64(days_in_month)}%"
+          ></i>
+        }
       </span>
     }
     <span class="earned">{dollars(F64(income_of(side)))}</span>

@@ -32,7 +32,7 @@ test "sorting by gain puts the worst pair first, with both of its units' own mon
 
   empty_months = worst.raised.months.count(month => month.empty_days == 30)
   expect empty_months > 0
-  expect tab.count(css("tbody tr:first-child .strip.raised i[style='width: 0%;']")) == empty_months
+  expect tab.count(css("tbody tr:first-child .strip.raised .nobody:only-child")) == empty_months
 }
 
 test "the increases that were left out can be listed" {
