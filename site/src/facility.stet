@@ -1,7 +1,7 @@
 // A facility's records, and the rent reviews that are in them.
 import ./calendar { Month, days_in_month }
 import ./matching { Case, are_distinct }
-import ./units { Tenancy, Unit, increase_of }
+import ./units { Review, Tenancy, Unit, increase_of }
 
 pub table Group | label: Str {
   raised        | "Rent raised"
@@ -21,21 +21,51 @@ fn is_in(tenancy: Tenancy, group: Group) -> Bool {
 pub spec fn Facility.records(self, case: Case) -> Bool {
   unit = @units.get(case.unit) else return false
   tenancy = unit.tenancies.get(case.tenancy) else return false
-  review = tenancy.reviews.first() else return false
+  review = tenancy.reviews.get(case.review) else return false
   case.unit_type == unit.unit_type
-    and case.rent == tenancy.rent
+    and case.rent == (if case.review == 0 { tenancy.rent } else { tenancy.reviews[case.review - 1].rent })
     and case.rent <= review.rent
-    and case.increase == increase_of(tenancy.rent, review.rent)
+    and case.increase == increase_of(case.rent, review.rent)
     and case.start == review.month
     and case.stay == (case.start * days_in_month - tenancy.moved_in) / days_in_month
 }
 
 pub spec fn Facility.has(self, case: Case, group: Group) -> Bool {
-  @records(case) and (case.increase is none) == (group == :unchanged)
+  @records(case) and case.review == 0 and (case.increase is none) == (group == :unchanged)
+}
+
+// This takes in later reviews too, which are in no group.
+pub spec fn Facility.has_increase(self, case: Case) -> Bool {
+  @records(case) and case.increase is not none
 }
 
 pub spec fn Facility.count(self, group: Group) -> Int {
   @units.sum(unit => unit.tenancies.count(tenancy => is_in(tenancy, group)))
+}
+
+pub spec fn Facility.count_later_increases(self) -> Int {
+  @units.sum(unit => unit.tenancies.sum(tenancy => later_rises(tenancy.reviews)))
+}
+
+spec fn later_rises(reviews: [Review]) -> Int {
+  range_list(1, reviews.size).count(at => reviews[at].rent > reviews[at - 1].rent)
+}
+
+fn Facility.case_at(self, unit_at: Size, tenancy_at: Size, review_at: Size) -> Case {
+  unit = @units[unit_at]
+  tenancy = unit.tenancies[tenancy_at]
+  review = tenancy.reviews[review_at]
+  rent = if review_at == 0 { tenancy.rent } else { tenancy.reviews[review_at - 1].rent }
+  Case {
+    unit: unit_at,
+    tenancy: tenancy_at,
+    review: review_at,
+    unit_type: unit.unit_type,
+    start: review.month,
+    stay: (review.month * days_in_month - tenancy.moved_in) / days_in_month,
+    rent,
+    increase: increase_of(rent, review.rent),
+  }
 }
 
 // Lists each of a group's tenancies once.
@@ -57,17 +87,25 @@ pub fn Facility.cases(self, group: Group) -> List<Case> {
         if @has(case, group) and case.is_before(unit_at, tenancy_at) { cases.has(case) }
       }
 
-      if not is_in(tenancy, group) { continue }
-      review = tenancy.reviews[0]
-      cases.push(Case {
-        unit: unit_at,
-        tenancy: tenancy_at,
-        unit_type: unit.unit_type,
-        start: review.month,
-        stay: (review.month * days_in_month - tenancy.moved_in) / days_in_month,
-        rent: tenancy.rent,
-        increase: increase_of(tenancy.rent, review.rent),
-      })
+      if is_in(tenancy, group) { cases.push(@case_at(unit_at, tenancy_at, 0)) }
+    }
+  }
+
+  cases
+}
+
+// Lists once each increase that came after its tenancy's first review.
+pub fn Facility.later_increases(self) -> List<Case> {
+  claim result.size == @count_later_increases()
+  claim every case: Case { result.count_of(case) == Int(@has_increase(case) and case.review > 0) }
+
+  var cases = List<Case>()
+  for unit_at, unit in @units {
+    for tenancy_at, tenancy in unit.tenancies {
+      for review_at in 1..tenancy.reviews.size {
+        case = @case_at(unit_at, tenancy_at, review_at)
+        if case.increase is not none { cases.push(case) }
+      }
     }
   }
 

@@ -1,19 +1,21 @@
 // Finds each increase a comparison. A Case says nothing of what happened after the review, so the
 // choice can't favor either side.
 import ./calendar { Month, season_of }
-import ./units { Cents, Increase, UnitType }
+import ./units { Increase, Rent, UnitType }
 
 // The most by which two tenants' lengths of stay may differ, in months.
 pub const stay_tolerance = 2
 
-// A tenancy as it stood at its rent review. `unit` and `tenancy` are its position in the records.
+// A tenancy as it stood just before a rent review. `unit`, `tenancy` and `review` are its position
+// in the records.
 pub data Case {
   unit: Size,
   tenancy: Size,
+  review: Size = 0,
   unit_type: UnitType,
   start: Month,
   stay: Size,
-  rent: Cents,
+  rent: Rent,
   increase: Increase?,
 }
 

@@ -8,6 +8,7 @@ pub data Pairing {
   pairs: List<(Case, Case)> = [],
   no_match: List<Case> = [],
   too_recent: List<Case> = [],
+  not_first: List<Case> = [],
 }
 
 // From January to December.
@@ -19,31 +20,35 @@ pub fn size_of(before: Int, after: Int) -> Increase? {
   if whole == 0 or 2 * rest >= before { whole + 1 } else { whole }
 }
 
-// Lists every review in order of unit number, and then of date.
+// Lists every review but the cuts, in order of unit number, and then of date.
 fn reviews(facility: Facility) -> List<Case> {
   var found = List<Case>()
   for unit_at, unit in facility.units {
     for tenancy_at, tenancy in unit.tenancies {
-      review = tenancy.reviews.first() else continue
-      if review.rent < tenancy.rent { continue }
+      var rent = tenancy.rent
+      for review_at, review in tenancy.reviews {
+        if review.rent >= rent {
+          found.push(Case {
+            unit: unit_at,
+            tenancy: tenancy_at,
+            review: review_at,
+            unit_type: unit.unit_type,
+            start: review.month,
+            // Only whole months count, so the first one does if they came on its first day.
+            stay: review.month - tenancy.moved_in.ceil_div(30),
+            rent,
+            increase: size_of(rent, review.rent),
+          })
+        }
 
-      // Only whole months count, so the first one does if they came on its first day.
-      stay = review.month - tenancy.moved_in.ceil_div(30)
-      found.push(Case {
-        unit: unit_at,
-        tenancy: tenancy_at,
-        unit_type: unit.unit_type,
-        start: review.month,
-        stay,
-        rent: tenancy.rent,
-        increase: size_of(tenancy.rent, review.rent),
-      })
+        rent = review.rent
+      }
     }
   }
 
   found.sorted_by(case => {
     label = facility.units[case.unit].label
-    (label.char_count(), label[..], case.tenancy)
+    (label.char_count(), label[..], case.tenancy, case.review)
   })
 }
 
@@ -58,11 +63,17 @@ pub fn pair_plainly(facility: Facility, months: Int) -> Pairing {
   // These are the comparisons that are still free, by unit type and season.
   var shelves = Map<(Int, u8), List<Case>>()
   for case in all.filter(case => case.increase is none and case.start <= last_start) {
+    if case.review > 0 { continue }
     shelves.get_or_insert((Int(case.unit_type), seasons[case.start % 12]), []).push(case)
   }
 
   var pairing = Pairing {}
   for raised in all.filter(case => case.increase is not none) {
+    if raised.review > 0 {
+      pairing.not_first.push(raised)
+      continue
+    }
+
     if raised.start > last_start {
       pairing.too_recent.push(raised)
       continue

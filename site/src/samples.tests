@@ -73,7 +73,7 @@ pub fn two_rooms(first_moved_in: Day, second_moved_in: Day) -> Facility {
 // The makings of a generated facility. Each part has few values, so that tenancies are often alike.
 pub type Few = Int where 0 <= it <= 3
 pub type Decision = no_review | unchanged | raised(Percent)
-pub data Stay { wait: Few, before: Few, after: Few, price: Few, decision: Decision }
+pub data Stay { wait: Few, before: Few, after: Few, price: Few, decision: Decision, later: List<Few> }
 pub data Sketch { units: List<(Bool, List<Stay>)> }
 
 pub fn sketched_facility(sketch: Sketch) -> Facility {
@@ -89,7 +89,13 @@ pub fn sketched_facility(sketch: Sketch) -> Facility {
         :raised(percent) => review(month, percent)
       }
 
-      made.let_to(tenancy("Ana", 99 + stay.price, from: from, to: month + stay.after, review: held))
+      var next = tenancy("Ana", 99 + stay.price, from: from, to: month + stay.after, review: held)
+      for i, price in stay.later {
+        if i == stay.after { break }
+        next.reviews.push(Review { month: month + 1 + i, rent: (99 + price) * 100 })
+      }
+
+      made.let_to(next)
     }
 
     units.push(made)

@@ -63,9 +63,9 @@ pub fn Selection.left_out(self, study: Study) -> List<LeftOut> {
   study.left_out.filter(left => @has(left.case))
 }
 
-pub data Count { paired: Int, no_match: Int, too_recent: Int }
+pub data Count { paired: Int, no_match: Int, too_recent: Int, not_first: Int = 0 }
 
-pub fn Count.left_out(self) -> Int { @no_match + @too_recent }
+pub fn Count.left_out(self) -> Int { @no_match + @too_recent + @not_first }
 
 pub fn Count.all(self) -> Int { @paired + @left_out() }
 
@@ -74,6 +74,7 @@ spec fn Selection.is_counted_by(self, count: Count, study: Study) -> Bool {
   count.paired == study.pairs.count(pair => @covers(pair.raised.case))
     and count.no_match == left_out.count(left => left.reason == :no_match)
     and count.too_recent == left_out.count(left => left.reason == :too_recent)
+    and count.not_first == left_out.count(left => left.reason == :not_first)
 }
 
 pub fn Selection.count(self, study: Study) -> Count {
@@ -81,13 +82,14 @@ pub fn Selection.count(self, study: Study) -> Count {
 
   // The tally agrees with the lists beside it.
   claim result.paired == @pairs(study).size
-  claim result.no_match + result.too_recent == @left_out(study).size
+  claim result.no_match + result.too_recent + result.not_first == @left_out(study).size
   claim result.all() == @pairs(study).size + @left_out(study).size
 
   Count {
     paired: study.pairs.count(pair => @has(pair.raised.case)),
     no_match: study.left_out.count(left => @has(left.case) and left.reason == :no_match),
     too_recent: study.left_out.count(left => @has(left.case) and left.reason == :too_recent),
+    not_first: study.left_out.count(left => @has(left.case) and left.reason == :not_first),
   }
 }
 
@@ -114,6 +116,6 @@ pub proof fn lists_each_increase_once(
 ) {
   claim if Study(facility, months) returns study {
     times_listed(case, selection.pairs(study), selection.left_out(study))
-      == Int(facility.has(case, :raised) and selection.covers(case))
+      == Int(facility.has_increase(case) and selection.covers(case))
   }
 }

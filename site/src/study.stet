@@ -14,6 +14,7 @@ pub data Pair { raised: Side, unchanged: Side }
 pub table Reason | label: Str {
   no_match       | "No suitable match"
   too_recent     | "Too recent to follow"
+  not_first      | "Not the first review"
 }
 
 pub data LeftOut { case: Case, reason: Reason }
@@ -23,10 +24,13 @@ pub type Study {
   pub readonly pairs: List<Pair>,
   pub readonly left_out: List<LeftOut>,
 }
-  // An increase is compared with a similar tenancy that never had one.
+  // An increase is compared with a similar tenancy that was left alone, both at their first
+  // reviews.
   claim every pair in @pairs {
     pair.raised.case.increase is not none
       and pair.unchanged.case.increase is none
+      and pair.raised.case.review == 0
+      and pair.unchanged.case.review == 0
       and suits(pair.unchanged.case, pair.raised.case)
   }
   // Both sides are followed for the same number of months.
@@ -129,9 +133,10 @@ pub fn Study.new(facility: Facility, months: Size) -> Study {
   claim result.months == months
 
   // Every increase is listed just once, in a pair or as left out, and nothing else is listed.
-  claim result.pairs.size + result.left_out.size == facility.count(:raised)
+  claim result.pairs.size + result.left_out.size
+    == facility.count(:raised) + facility.count_later_increases()
   claim every case: Case {
-    times_listed(case, result.pairs, result.left_out) == Int(facility.has(case, :raised))
+    times_listed(case, result.pairs, result.left_out) == Int(facility.has_increase(case))
   }
 
   claim every pair in result.pairs {
@@ -139,8 +144,10 @@ pub fn Study.new(facility: Facility, months: Size) -> Study {
   }
 
   claim every left in result.left_out {
-    facility.has(left.case, :raised)
-      and (left.reason == :too_recent) == (left.case.start + months > facility.records_end)
+    facility.has_increase(left.case)
+      and (left.reason == :not_first) == (left.case.review > 0)
+      and (left.reason == :too_recent)
+        == (left.case.review == 0 and left.case.start + months > facility.records_end)
   }
 
   // "No suitable match" is only said when every tenancy that would suit is in another pair.
@@ -165,12 +172,14 @@ pub fn Study.new(facility: Facility, months: Size) -> Study {
   (increases, too_recent) = split_by_date(facility, :raised, months)
   (comparisons, _) = split_by_date(facility, :unchanged, months)
   var pairs = List<Pair>()
-  var left_out = too_recent.map(case => LeftOut { case, reason: :too_recent })
+  later = facility.later_increases()
+  var left_out = later.map(case => LeftOut { case, reason: :not_first })
+    + too_recent.map(case => LeftOut { case, reason: :too_recent })
   partners = find_partners(increases, comparisons)
   for i, partner in partners {
     invariant every case: Case {
       times_listed(case, pairs, left_out)
-        == too_recent.count_of(case) + increases[..i].count_of(case)
+        == later.count_of(case) + too_recent.count_of(case) + increases[..i].count_of(case)
     }
 
     // Each pair comes from an earlier partner, and those all differ, so the pairs do too.

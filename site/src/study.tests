@@ -1,6 +1,7 @@
 import ./invent { Market, invent }
 import ./pairing { Pairing, pair_plainly }
 import ./samples { Sketch, sketched_facility, small_facility, two_rooms }
+import ./units { Review, Tenancy, Unit }
 
 fn paired_units(study: Study) -> Text {
   study.pairs.map(pair => "{pair.raised.case.unit + 1}&{pair.unchanged.case.unit + 1}").join(" ")
@@ -44,6 +45,7 @@ fn pairing_of(study: Study) -> Pairing {
     pairs: study.pairs.map(pair => (pair.raised.case, pair.unchanged.case)),
     no_match: study.left_out.filter(left => left.reason == :no_match).map(left => left.case),
     too_recent: study.left_out.filter(left => left.reason == :too_recent).map(left => left.case),
+    not_first: study.left_out.filter(left => left.reason == :not_first).map(left => left.case),
   }
 }
 
@@ -65,4 +67,30 @@ test "so is a small one, where ties and near misses are common" (sketch: Sketch)
 test "a stay is counted in whole months, so two that match can be 89 days apart and no more" {
   (later_day, expected) = each((90, "1&2"), (91, ""))
   expect paired_units(Study(two_rooms(1, later_day), 6)) == expected
+}
+
+// Both rooms are let at $100, and are reviewed to these rents in each month from month 12.
+fn reviewed_rooms(first: [Int], second: [Int]) -> Study {
+  var facility = two_rooms(0, 0)
+  for at, dollars in [first, second] {
+    reviews = List.filled_by(dollars.size, i => Review { month: 12 + i, rent: dollars[i] * 100 })
+    var unit = Unit("{at + 1}", :room)
+    unit.let_to(Tenancy { ..facility.units[at].tenancies[0], reviews })
+    facility.units[at] = unit
+  }
+
+  Study(facility, 12)
+}
+
+test "a comparison may be raised later, which adds to its income and is left out" {
+  study = reviewed_rooms([110], [100, 120])
+  expect paired_units(study) == "1&2" and left_out_units(study) == "2 not_first"
+  expect study.pairs[0].unchanged.months[..2].map(month => Int(month.income)) == [10_000, 12_000]
+}
+
+test "a first review that cuts the rent is on neither side, and nor is any review after it" {
+  expect left_out_units(reviewed_rooms([110], [90, 90])) == "1 no_match"
+  study = reviewed_rooms([80, 100], [100])
+  expect study.pairs.is_empty() and left_out_units(study) == "1 not_first"
+  expect study.left_out[0].case.increase == 25
 }
