@@ -24,6 +24,9 @@ pub fn season_of(month: Month) -> Season {
   }
 }
 
+// The three months of one year's season share a number, which no other month has.
+pub fn season_number(month: Month) -> Int { (month + 1) / 3 }
+
 pub fn year_of(month: Month) -> Int { month / 12 }
 
 pub fn month_name(month: Month) -> Text { "{month_names[month % 12]} {year_of(month)}" }

@@ -1,6 +1,7 @@
 // A facility's records, and the rent reviews that are in them.
 import ./calendar { Month, days_in_month }
 import ./matching { Case, are_distinct }
+import ./origin { Origin }
 import ./units { Review, Tenancy, Unit, increase_of }
 
 pub table Group | label: Str {
@@ -9,7 +10,7 @@ pub table Group | label: Str {
 }
 
 // Nothing is known of the month `records_end`, or of any after it.
-pub data Facility { name: Text, units: List<Unit>, records_end: Month }
+pub data Facility { name: Text, origin: Origin, units: List<Unit>, records_end: Month }
 
 // Only a tenancy's first review decides its group, and a cut puts it in neither.
 fn is_in(tenancy: Tenancy, group: Group) -> Bool {

@@ -61,7 +61,7 @@ fn invent_with(seed: Int, slowness: F64, touchiness: F64) -> Facility {
     }
   }
 
-  Facility { name, units, records_end }
+  Facility { name, origin: :invented, units, records_end }
 }
 
 fn between(edit rng: Rng, low: F64, high: F64) -> F64 { low + (high - low) * rng.float() }

@@ -1,6 +1,7 @@
 // Finds each increase a comparison. A Case says nothing of what happened after the review, so the
 // choice can't favor either side.
-import ./calendar { Month, season_of }
+import ./calendar { Month, season_number, season_of }
+import ./origin { Origin }
 import ./units { Increase, Rent, UnitType }
 
 // The most by which two tenants' lengths of stay may differ, in months.
@@ -35,11 +36,12 @@ pub spec fn are_distinct(cases: [Case]) -> Bool {
 
 // What README.md means by "similar". This and `is_nearer` share no helper or limit with the code
 // that they judge, so that one slip can't change both.
-pub spec fn suits(other: Case, raised: Case) -> Bool {
+pub spec fn suits(other: Case, raised: Case, origin: Origin) -> Bool {
   other.unit != raised.unit
     and other.unit_type == raised.unit_type
     and raised.stay - 2 <= other.stay <= raised.stay + 2
     and (other.start + 1) % 12 / 3 == (raised.start + 1) % 12 / 3
+    and (origin == :invented or raised.start - 2 <= other.start <= raised.start + 2)
 }
 
 // The closer stay wins, then the closer rent, then the closer date.
@@ -50,13 +52,21 @@ pub spec fn is_nearer(one: Case, other: Case, raised: Case) -> Bool {
   by_stay < 0 or (by_stay == 0 and (by_rent < 0 or (by_rent == 0 and by_date < 0)))
 }
 
+// Real prices drift, so only invented records may compare one year with another.
+fn season_key(month: Month, origin: Origin) -> Int {
+  match origin {
+    :invented => Int(season_of(month))
+    :own => season_number(month)
+  }
+}
+
 // Two tenancies of one unit would share its empty months, so they're never compared.
-fn are_similar(a: Case, b: Case) -> Bool {
-  claim result == suits(b, a)
+fn are_similar(a: Case, b: Case, origin: Origin) -> Bool {
+  claim result == suits(b, a, origin)
 
   a.unit_type == b.unit_type
     and (a.stay - b.stay).abs() <= stay_tolerance
-    and season_of(a.start) == season_of(b.start)
+    and season_key(a.start, origin) == season_key(b.start, origin)
     and a.unit != b.unit
 }
 
@@ -65,23 +75,23 @@ fn distance(a: Case, b: Case) -> (Int, Int, Int) {
   ((a.stay - b.stay).abs(), (a.rent - b.rent).abs(), (a.start - b.start).abs())
 }
 
-fn nearest_free(raised: Case, comparisons: [Case], is_taken: [Bool]) -> Size? {
+fn nearest_free(raised: Case, comparisons: [Case], is_taken: [Bool], origin: Origin) -> Size? {
   require is_taken.size == comparisons.size
   claim if result is some(at) {
-    at < comparisons.size and not is_taken[at] and suits(comparisons[at], raised)
+    at < comparisons.size and not is_taken[at] and suits(comparisons[at], raised, origin)
   } else {
-    every at, other in comparisons { is_taken[at] or not suits(other, raised) }
+    every at, other in comparisons { is_taken[at] or not suits(other, raised, origin) }
   }
 
   claim every at, other in comparisons {
-    if result is some(best) and not is_taken[at] and suits(other, raised) {
+    if result is some(best) and not is_taken[at] and suits(other, raised, origin) {
       not is_nearer(other, comparisons[best], raised)
     }
   }
 
   var nearest: Size? = none
   for at, other in comparisons {
-    if is_taken[at] or not are_similar(raised, other) { continue }
+    if is_taken[at] or not are_similar(raised, other, origin) { continue }
     if nearest is some(best) and distance(raised, comparisons[best]) <= distance(raised, other) {
       continue
     }
@@ -93,11 +103,11 @@ fn nearest_free(raised: Case, comparisons: [Case], is_taken: [Bool]) -> Size? {
 }
 
 // Returns the position of each increase's comparison, or none if it has no suitable one.
-pub fn find_partners(increases: [Case], comparisons: [Case]) -> List<Size?> {
+pub fn find_partners(increases: [Case], comparisons: [Case], origin: Origin) -> List<Size?> {
   claim result.size == increases.size
   claim every i, partner in result {
     if partner is some(at) {
-      at < comparisons.size and suits(comparisons[at], increases[i])
+      at < comparisons.size and suits(comparisons[at], increases[i], origin)
     }
   }
 
@@ -109,7 +119,7 @@ pub fn find_partners(increases: [Case], comparisons: [Case]) -> List<Size?> {
   // An increase only goes without when all that would suit it have been used.
   claim every i, partner in result {
     every at, other in comparisons {
-      if partner is none and suits(other, increases[i]) { result.has(some(at)) }
+      if partner is none and suits(other, increases[i], origin) { result.has(some(at)) }
     }
   }
 
@@ -117,7 +127,7 @@ pub fn find_partners(increases: [Case], comparisons: [Case]) -> List<Size?> {
   claim every i, partner in result {
     every at, other in comparisons {
       if partner is some(best)
-          and suits(other, increases[i])
+          and suits(other, increases[i], origin)
           and is_nearer(other, comparisons[best], increases[i]) {
         result[..i].has(some(at))
       }
@@ -129,7 +139,7 @@ pub fn find_partners(increases: [Case], comparisons: [Case]) -> List<Size?> {
   for raised in increases {
     invariant every at in 0..comparisons.size { is_taken[at] == partners.has(some(at)) }
 
-    partner = nearest_free(raised, comparisons, is_taken)
+    partner = nearest_free(raised, comparisons, is_taken, origin)
     if partner is some(at) { is_taken[at] = true }
     partners.push(partner)
   }

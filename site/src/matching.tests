@@ -11,7 +11,9 @@ const raised = Case {
 
 const twin = Case { ..raised, unit: 1, increase: none }
 
-fn partner_among(comparisons: [Case]) -> Size? { find_partners([raised], comparisons)[0] }
+fn partner_among(comparisons: [Case], origin: Origin = :invented) -> Size? {
+  find_partners([raised], comparisons, origin)[0]
+}
 
 test "a stay may differ by two months, and no more" {
   expect partner_among([Case { ..twin, stay: each(10, 12, 14) }]) == 0
@@ -21,6 +23,17 @@ test "a stay may differ by two months, and no more" {
 test "the season has to be the same, though the year needn't be" {
   expect partner_among([Case { ..twin, start: each(17, 19, 30) }]) == 0
   expect partner_among([Case { ..twin, start: each(16, 20) }]) is none
+}
+
+test "in an owner's own records, it has to be the very same season" {
+  expect partner_among([Case { ..twin, start: each(17, 19) }], origin: :own) == 0
+  expect partner_among([Case { ..twin, start: each(6, 16, 20, 30) }], origin: :own) is none
+}
+
+test "a December goes with the February after it, and not the one before" {
+  (february, expected) = each((25, true), (13, false))
+  partners = find_partners([Case { ..raised, start: 23 }], [Case { ..twin, start: february }], :own)
+  expect (partners[0] is not none) == expected
 }
 
 test "a comparison is another unit of the same type" {
@@ -36,9 +49,9 @@ test "the closest stay wins, then the closest rent, then the closest date" {
 
 test "once a comparison is taken, the next increase gets a worse one or none" {
   increases = [raised, Case { ..raised, unit: 5 }, Case { ..raised, unit: 6 }]
-  partners = find_partners(increases, [Case { ..twin, unit: 2, stay: 14 }, twin])
+  partners = find_partners(increases, [Case { ..twin, unit: 2, stay: 14 }, twin], :invented)
   expect partners[0] == 1 and partners[1] == 0 and partners[2] is none
 }
 
 expect partner_among([]) is none
-expect find_partners([], [twin]).is_empty()
+expect find_partners([], [twin], :invented).is_empty()

@@ -80,7 +80,11 @@ pub fn pair_plainly(facility: Facility, months: Int) -> Pairing {
     }
 
     edit free = shelves.get_or_insert((Int(raised.unit_type), seasons[raised.start % 12]), [])
-    suitable = free.filter(case => case.unit != raised.unit and (case.stay - raised.stay) is -2..=2)
+    suitable = free.filter(case => {
+      case.unit != raised.unit
+        and (case.stay - raised.stay) is -2..=2
+        and (facility.origin == :invented or (case.start - raised.start) is -2..=2)
+    })
     if suitable.min_by(case => gaps(case, raised)) is some(nearest) {
       pairing.pairs.push((raised, nearest))
       free.retain(case => case != nearest)

@@ -12,6 +12,7 @@
 import ./calendar { Day, Month }
 import ./facility { Facility }
 import ./matching { Case }
+import ./origin { Origin }
 import ./study { Outcome, Pair, Side }
 import ./units { Increase, Percent, Review, Tenancy, Unit, UnitType }
 
@@ -58,7 +59,7 @@ pub fn small_facility() -> Facility {
     unit(7, :garage, [tenancy("Ivy", 200, review: review(12, 10))]),
     unit(8, :room, [tenancy("Jon", 100, review: review(22, 15))]),
   ]
-  Facility { name: "Small Storage", units, records_end: 24 }
+  Facility { name: "Small Storage", origin: :invented, units, records_end: 24 }
 }
 
 // Both tenants are reviewed in month 12, and the first gets an increase.
@@ -67,14 +68,14 @@ pub fn two_rooms(first_moved_in: Day, second_moved_in: Day) -> Facility {
     unit(1, :room, [tenancy("Ana", 100, from: first_moved_in, review: review(12, 10))]),
     unit(2, :room, [tenancy("Bea", 100, from: second_moved_in, review: review(12, none))]),
   ]
-  Facility { name: "Two Rooms", units, records_end: 24 }
+  Facility { name: "Two Rooms", origin: :invented, units, records_end: 24 }
 }
 
 // The makings of a generated facility. Each part has few values, so that tenancies are often alike.
 pub type Few = Int where 0 <= it <= 3
 pub type Decision = no_review | unchanged | raised(Percent)
 pub data Stay { wait: Few, before: Few, after: Few, price: Few, decision: Decision, later: List<Few> }
-pub data Sketch { units: List<(Bool, List<Stay>)> }
+pub data Sketch { origin: Origin, units: List<(Bool, List<Stay>)> }
 
 pub fn sketched_facility(sketch: Sketch) -> Facility {
   var units = List<Unit>()
@@ -101,7 +102,7 @@ pub fn sketched_facility(sketch: Sketch) -> Facility {
     units.push(made)
   }
 
-  Facility { name: "Sketched Storage", units, records_end: 30 }
+  Facility { name: "Sketched Storage", origin: sketch.origin, units, records_end: 30 }
 }
 
 fn side_earning(incomes: [Int]) -> Side {

@@ -2,6 +2,7 @@
 import ./calendar { days_in_month }
 import ./facility { Facility, Group }
 import ./matching { Case, are_distinct, find_partners, is_nearer, suits }
+import ./origin { Origin }
 import ./units { Cents }
 
 // What became of a unit in one month after a review. `has_left` is about the tenant who was
@@ -20,6 +21,7 @@ pub table Reason | label: Str {
 pub data LeftOut { case: Case, reason: Reason }
 
 pub type Study {
+  pub readonly origin: Origin,
   pub readonly months: Size,
   pub readonly pairs: List<Pair>,
   pub readonly left_out: List<LeftOut>,
@@ -31,7 +33,7 @@ pub type Study {
       and pair.unchanged.case.increase is none
       and pair.raised.case.review == 0
       and pair.unchanged.case.review == 0
-      and suits(pair.unchanged.case, pair.raised.case)
+      and suits(pair.unchanged.case, pair.raised.case, @origin)
   }
   // Both sides are followed for the same number of months.
   claim every pair in @pairs {
@@ -61,7 +63,7 @@ spec fn is_used(comparison: Case, pairs: [Pair]) -> Bool {
 spec fn could_serve(other: Case, raised: Case, facility: Facility, months: Int) -> Bool {
   facility.has(other, :unchanged)
     and other.start + months <= facility.records_end
-    and suits(other, raised)
+    and suits(other, raised, facility.origin)
 }
 
 // Says whether a side has the whole of its unit's takings, for months that are all on record.
@@ -130,7 +132,7 @@ fn follow(facility: Facility, case: Case, months: Size) -> Side {
 }
 
 pub fn Study.new(facility: Facility, months: Size) -> Study {
-  claim result.months == months
+  claim result.origin == facility.origin and result.months == months
 
   // Every increase is listed just once, in a pair or as left out, and nothing else is listed.
   claim result.pairs.size + result.left_out.size
@@ -175,7 +177,7 @@ pub fn Study.new(facility: Facility, months: Size) -> Study {
   later = facility.later_increases()
   var left_out = later.map(case => LeftOut { case, reason: :not_first })
     + too_recent.map(case => LeftOut { case, reason: :too_recent })
-  partners = find_partners(increases, comparisons)
+  partners = find_partners(increases, comparisons, facility.origin)
   for i, partner in partners {
     invariant every case: Case {
       times_listed(case, pairs, left_out)
@@ -197,7 +199,9 @@ pub fn Study.new(facility: Facility, months: Size) -> Study {
 
     invariant every left in left_out {
       every at, other in comparisons {
-        if left.reason == :no_match and suits(other, left.case) { partners.has(some(at)) }
+        if left.reason == :no_match and suits(other, left.case, facility.origin) {
+          partners.has(some(at))
+        }
       }
     }
 
@@ -209,5 +213,5 @@ pub fn Study.new(facility: Facility, months: Size) -> Study {
     }
   }
 
-  Study { months, pairs, left_out }
+  Study { origin: facility.origin, months, pairs, left_out }
 }

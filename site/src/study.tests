@@ -36,7 +36,7 @@ test "a comparison that's too recent to follow is no match" {
 }
 
 test "a facility with no units has nothing to compare" {
-  study = Study(Facility { name: "Empty", units: [], records_end: 24 }, 6)
+  study = Study(Facility { name: "Empty", origin: :invented, units: [], records_end: 24 }, 6)
   expect study.pairs.is_empty() and study.left_out.is_empty()
 }
 
@@ -93,4 +93,11 @@ test "a first review that cuts the rent is on neither side, and nor is any revie
   study = reviewed_rooms([80, 100], [100])
   expect study.pairs.is_empty() and left_out_units(study) == "1 not_first"
   expect study.left_out[0].case.increase == 25
+}
+
+test "a large facility is paired as README.md says of an owner's own records" {
+  facility = Facility { ..invent(10, :steady), origin: :own }
+  expected = pair_plainly(facility, 12)
+  expect pairing_of(Study(facility, 12)) == expected
+  expect 100 < expected.pairs.size < pair_plainly(invent(10, :steady), 12).pairs.size
 }
