@@ -1,0 +1,42 @@
+// Files for tests to open.
+
+pub const headings = "unit,size,tenant,moved_in,moved_out,rent,review,new_rent"
+
+// This is the owner's own example.
+pub const example = """
+  unit,size,tenant,moved_in,moved_out,rent,review,new_rent
+  A1,10x10,Ames,2023-03-01,2024-06-11,89,2024-03,95
+  A1,10x10,Boyd,2024-08-21,,99,,
+  A2,10x10,Cruz,2023-03-10,,90,2024-04,90
+  A2,10x10,Cruz,2023-03-10,,90,2024-10,99
+  A3,10x10,Diaz,2022-03-01,,89,2023-03,89
+  B7,5x5,Egan,2023-01-31,2024-02-20,40,2024-03,54
+  B8,5x5,Fox,2023-02-01,,42,2024-03,42
+  P1,10x30,Gray,2020-05-01,,250,,
+  B9,5x5,Hill,2025-04-02,,45,,
+  """
+
+// The same records, backward and as a spreadsheet might save them.
+pub fn untidy_example() -> Text {
+  lines = example.lines().map(line => line.split(',').list().reversed().join(","))
+  rows = lines[1..].reversed().map(line => Text("{line},\"Paid late, once\"\r\n")).join("")
+  quoted = rows.replace("Ames", `"Ames, ""Jo"""`).replace(",99,,2024-08-21", `,"$99.00",,2024-08-21`)
+  "\u{feff}{lines[0].upper_ascii()},NOTES\r\n{quoted}"
+}
+
+pub fn bad_example() -> Text {
+  example
+    .replace("2022-03-01", "2022-02-30")
+    .replace("40,2024-03", "40,2024-04")
+    .replace("2024-08-21", "2024-06-10")
+}
+
+// Twenty rents are raised and twenty aren't, and then C21 is first let on `last_day`.
+pub fn twenty_pairs(last_day: Str) -> Text {
+  rows = List.filled_by(20, i => {
+    moved_out = if i == 0 { "2024-12-16" } else { "" }
+    "R{i + 1},5x10,Ray,2023-01-01,{moved_out},100,2024-01,110\nC{i + 1},5x10,Cy,2023-01-01,,100,2024-01,100"
+  })
+
+  "{headings}\n{rows.join("\n")}\nC21,5x10,Cy,{last_day},,100,,"
+}
