@@ -2,7 +2,10 @@ import icons { Icon }
 import router
 import widgets/floating
 import widgets/tooltips
+import ./calendar { month_name }
+import ./desk { Desk }
 import ./invent { Market, invent, opening_year, years_on_record }
+import ./ledger { Ledger }
 import ./measures { Measure }
 import ./payoff { Payoff }
 import ./selection { Band, Selection, count_by_size }
@@ -14,6 +17,7 @@ import ./views/doors { Doors }
 import ./views/histogram { Histogram }
 import ./views/measure { MeasurePanel }
 import ./views/method { Method }
+import ./views/opener { Opener }
 import ./views/payback { Payback }
 import ./views/records { Records }
 import ./views/scales { Scales }
@@ -26,8 +30,8 @@ type Months = Int where it is 6 | 12 | 18 | 24
 
 const follow_ups: List<Months> = [6, 12, 18, 24]
 
-// All that the figures depend on is in the address, so a reload or a shared link shows the same
-// ones.
+// All that an invented facility's figures depend on is in the address, so a reload or a shared link
+// shows the same ones. An owner's file is only ever in `desk`.
 view Page(
   seed: Int = 10,
   edit market: Market = :steady,
@@ -36,7 +40,9 @@ view Page(
   edit low: Int = least_increase,
   edit high: Int = most_increase,
 ) at "/" {
-  live facility = invent(seed, @market)
+  var desk = Desk()
+
+  live facility = @desk.ledger?.facility else invent(seed, @market)
   live study = Study(@facility, @months)
   live findings = survey(@study)
   live selection = Selection { unit_type: @unit, band: Band.between(@low, @high) }
@@ -56,32 +62,48 @@ view Page(
     router.step(router.with_current_query("/?seed={Random.below(1_000_000)}"))
   }
 
+  fn close_file() {
+    @desk = Desk()
+    Window.focus("open-records")
+  }
+
   <header class="masthead">
     <hgroup>
       <h1>"Did the rent rise pay?"</h1>
       <p>
         <strong>{@facility.name}</strong>
-        " · {@facility.units.size.with_commas()} units · invented records for "
-        "{opening_year}–{opening_year + years_on_record - 1}"
+        " · {@facility.units.size.with_noun("unit")} · "
+        match @desk.ledger {
+          some(ledger) => "{extent(ledger)}"
+          none => "invented records for {opening_year}–{opening_year + years_on_record - 1}"
+        }
       </p>
     </hgroup>
-    <button on.click={invent_another()}>
-      <Icon name={icons.dices}/>"Invent another facility"
-    </button>
+    <div class="row">
+      match @facility.origin {
+        :invented => <button on.click={invent_another()}>
+          <Icon name={icons.dices}/>"Invent another facility"
+        </button>
+        :own => <button on.click={close_file()}><Icon name={icons.x}/>"Close the file"</button>
+      }
+      <Opener id="open-records" desk={edit @desk}/>
+    </div>
   </header>
   <div class="dashboard">
     <aside aria-label="What to compare">
       <div class="panel stack">
         <Doors chosen={edit @unit}/>
         <Histogram counts={@counts_by_size} band={@selection.band} on.choose={choose_band(value)}/>
-        <Tally count={@selection.count(@study)}/>
+        <Tally count={@selection.count(@study)} origin={@facility.origin}/>
       </div>
       <Choice title="Months to follow both units" options={follow_ups} chosen={edit @months}>
         view label(option) { "{option}" }
       </Choice>
-      <Choice title="Local market for storage" options={Market.all} chosen={edit @market}>
-        view label(option) { {option.label} }
-      </Choice>
+      if @facility.origin == :invented {
+        <Choice title="Local market for storage" options={Market.all} chosen={edit @market}>
+          view label(option) { {option.label} }
+        </Choice>
+      }
     </aside>
     <main>
       <section class="panel lead">
@@ -102,6 +124,12 @@ view Page(
     </main>
   </div>
   <tooltips.Tooltips placement={floating.Placement { side: :top, align: :center }}/>
+}
+
+fn extent(ledger: Ledger) -> Text {
+  through = "records through {month_name(ledger.facility.records_end - 1)}"
+  if ledger.skipped == 0 { return through }
+  "{through} · {ledger.skipped.with_noun("row of another size", "rows of other sizes")} skipped"
 }
 
 // This is the page's own file, so it leads to the dashboard, with no extra step for Back.

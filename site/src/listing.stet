@@ -23,16 +23,20 @@ pub fn pair_rows(pairs: [Pair]) -> List<PairRow> {
   })
 }
 
-pub data LeftOutRow { tenant: Text, start: Int, stay: Int, percent: Int, reason: Text }
+pub data LeftOutRow { position: Int, tenant: Text, start: Int, stay: Int, percent: Int, reason: Text }
 pub LeftOutRow is fields.Fields
 
 pub fn left_out_rows(facility: Facility, left_out: [LeftOut]) -> List<LeftOutRow> {
-  left_out.map(left => LeftOutRow {
-    tenant: who(facility, left.case),
-    start: left.case.start,
-    stay: left.case.stay,
-    percent: percent_of(left.case),
-    reason: left.reason.label,
+  List.filled_by(left_out.size, position => {
+    left = left_out[position]
+    LeftOutRow {
+      position,
+      tenant: who(facility, left.case),
+      start: left.case.start,
+      stay: left.case.stay,
+      percent: percent_of(left.case),
+      reason: left.reason.label,
+    }
   })
 }
 

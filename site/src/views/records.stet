@@ -151,7 +151,7 @@ view LeftOutTable(facility: Facility, left_out: [LeftOut], edit query: Query) {
   live rows = left_out_rows(facility, left_out)
   live table = data_table.table(
     @rows,
-    row => "{row.tenant} {row.start}",
+    row => "{row.position}",
     left_out_columns,
     @query,
     default_sort: "start",

@@ -1,12 +1,16 @@
 // What became of the selected increases, including those that no figure counts.
+import ../origin { Origin }
 import ../selection { Count }
 import ../study { Reason }
 
-pub view Tally(count: Count) {
+pub view Tally(count: Count, origin: Origin) {
   <dl class="tally">
     <Line label="Increases selected" number={count.all()}/>
     <Line label={Reason.no_match.label} number={count.no_match} sign="−"/>
     <Line label={Reason.too_recent.label} number={count.too_recent} sign="−"/>
+    if origin == :own {
+      <Line label={Reason.not_first.label} number={count.not_first} sign="−"/>
+    }
     <Line label="Pairs compared" number={count.paired}/>
   </dl>
 }

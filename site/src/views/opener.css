@@ -1,0 +1,2 @@
+.refusal { padding: .75rem 1rem; border-left: 3px solid var(--lost); background: color-mix(in srgb, var(--lost) 8%, var(--panel)); overflow-wrap: anywhere }
+.refusal ul { display: grid; gap: .25rem; margin: .4rem 0 0; padding: 0; list-style: none; font-size: .9rem }

@@ -1,0 +1,119 @@
+import test_tabs { BrowserTab, css, open_tab, role }
+import ../files { bad_example, example, headings, twenty_pairs, untidy_example }
+
+with test_tabs
+
+fn choose_file(tab: BrowserTab, bytes: [u8], name: Str = "mine.csv") {
+  if tab.count(css("dialog")) == 0 { tab.click("Open my records") }
+  tab.add_file(name, "text/csv", bytes)
+  tab.type(css("input[type=file]"), name)
+}
+
+pub fn tab_with(text: Str, address: Str = "/") -> BrowserTab {
+  tab = open_tab(address)
+  choose_file(tab, text)
+  tab
+}
+
+fn text_of(tab: BrowserTab, selector: Str) -> Text { tab.texts(css(selector)).join(" | ") }
+
+test "a file opens, and the whole dashboard answers for it" {
+  tab = tab_with(each(Text(example), untidy_example()))
+  expect text_of(tab, ".masthead hgroup p")
+    == "mine.csv · 6 units · records through Mar 2025 · 1 row of another size skipped"
+  expect text_of(tab, ".tally dd") == "3 | 0 | 0 | −1 | 2"
+  expect tab.texts(css(".tally dt"))[3] == "Not the first review"
+  expect tab.is_visible("Too few pairs to say.")
+  expect text_of(tab, ".running") == "−$347 by month 12"
+  tab.click("Left out (1)")
+  expect text_of(tab, "tbody tr > *")
+    == "Cruz, 10×10 #A2 | Oct 2024 | 18 | 10% | Not the first review"
+
+  tab.click("Pairs (2)")
+  tab.click("10×10 Room")
+  expect tab.texts(css(".tenant span"))[0].starts_with("Ames, ")
+  expect tab.texts(css(".tenant span"))[1] == "Cruz, 10×10 #A2"
+  expect text_of(tab, ".earned") == "$944 | $1,134" and text_of(tab, ".gain") == "−$190"
+  expect text_of(tab, ".empty_weeks .reading") == "10.0 | 0.0"
+  for _ in 0..8 { tab.press_in("Move-outs: month to read", "left") }
+  expect text_of(tab, ".move_outs .note") == "1 of 1 | 0 of 1"
+  tab.press("left")
+  expect text_of(tab, ".move_outs .note") == "0 of 1 | 0 of 1"
+
+  tab.click("All types")
+  tab.type("Smallest increase", "30")
+  expect text_of(tab, ".tenant span") == "Egan, 5×5 #B7 | Fox, 5×5 #B8"
+  expect tab.texts(css(".tenant small"))[0] == "Mar 2024 · 13 months in · $40"
+  expect tab.texts(css("tbody td")).has("35%")
+  expect text_of(tab, ".earned") == "$0 | $504" and text_of(tab, ".gain") == "−$504"
+
+  tab.click("All sizes")
+  tab.click("18")
+  expect text_of(tab, ".tally dd") == "3 | 0 | −2 | −1 | 0"
+    and tab.is_visible("Nothing to compare.")
+}
+
+test "twenty pairs get a verdict, if their last month is on record" {
+  tab = tab_with(twenty_pairs(each("2025-01-05", "2024-12-31")))
+  expect text_of(tab, ".masthead hgroup p") == "mine.csv · 41 units · records through Dec 2024"
+  expect tab.is_visible("Yes, from the first month.")
+  expect text_of(tab, ".running") == "+$117 by month 12, give or take $6"
+  choose_file(tab, twenty_pairs("2024-12-30"))
+  expect text_of(tab, ".tally dd") == "20 | 0 | −20 | 0 | 0"
+}
+
+test "a refused file is explained, and changes nothing" {
+  tab = open_tab("/")
+  if each(false, true) { choose_file(tab, example) }
+  before = text_of(tab, ".masthead hgroup, .dashboard")
+  choose_file(tab, bad_example(), name: "copy.csv")
+  expect tab.is_visible("copy.csv wasn't opened.")
+  expect tab.texts(css(".refusal li")).map(line => line.first_bytes(7))
+    == ["Line 3:", "Line 6:", "Line 7:"]
+  expect text_of(tab, ".masthead hgroup, .dashboard") == before
+
+  tab.click("Cancel")
+  expect text_of(tab, ".masthead hgroup, .dashboard") == before
+  tab.click("Open my records")
+  expect tab.count(css(".refusal")) == 0
+}
+
+test "each kind of refusal has its own reason, and the file can be mended and chosen again" {
+  tab = open_tab("/")
+  choose_file(tab, "")
+  expect text_of(tab, ".refusal li") == "The file is empty."
+  choose_file(tab, example.replace(",rent,", ",price,"))
+  expect text_of(tab, ".refusal li") == "Line 1: There's no rent column."
+  choose_file(tab, concat([example, [0xe9]]))
+  expect tab.has_text(css(".refusal"), "save it as CSV UTF-8")
+  choose_file(tab, example)
+  expect tab.count(css("dialog")) == 0 and tab.is_visible("Pairs (2)")
+}
+
+test "nothing is invented while a file is open, and closing it or reloading goes back" {
+  tab = open_tab("/")
+  before = tab.screen()
+  expect tab.is_visible("Invent another facility") and tab.is_visible("Slack")
+  choose_file(tab, example)
+  expect not tab.is_visible("Invent another facility") and not tab.is_visible("Slack")
+  expect tab.address() == "/"
+
+  if each(true, false) {
+    tab.click("Close the file")
+    expect tab.is_focused("Open my records")
+  } else {
+    tab.reload()
+  }
+
+  expect tab.screen() == before
+    and tab.is_visible("Yes, from month 8.")
+    and tab.is_visible("Pairs (2,226)")
+}
+
+test "two tenancies that read the same are both listed" {
+  rows =
+    ["2024-01-01,2024-02-10", "2024-02-15,"].map(dates => Text("A1,5x5,Ames,{dates},89,2024-03,95"))
+  tab = tab_with("{headings}\n{rows.join("\n")}")
+  tab.click("Left out (2)")
+  expect tab.count(css("tbody tr")) == 2
+}
