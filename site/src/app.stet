@@ -43,6 +43,7 @@ view Page(
   var desk = Desk()
 
   live facility = @desk.ledger?.facility else invent(seed, @market)
+  live origin = @facility.origin
   live study = Study(@facility, @months)
   live findings = survey(@study)
   live selection = Selection { unit_type: @unit, band: Band.between(@low, @high) }
@@ -80,7 +81,7 @@ view Page(
       </p>
     </hgroup>
     <div class="row">
-      match @facility.origin {
+      match @origin {
         :invented => <button on.click={invent_another()}>
           <Icon name={icons.dices}/>"Invent another facility"
         </button>
@@ -93,13 +94,13 @@ view Page(
     <aside aria-label="What to compare">
       <div class="panel stack">
         <Doors chosen={edit @unit}/>
-        <Histogram counts={@counts_by_size} band={@selection.band} on.choose={choose_band(value)}/>
-        <Tally count={@selection.count(@study)} origin={@facility.origin}/>
+        <Histogram counts={@counts_by_size} origin={@origin} band={@selection.band} on.choose={choose_band(value)}/>
+        <Tally count={@selection.count(@study)} origin={@origin}/>
       </div>
       <Choice title="Months to follow both units" options={follow_ups} chosen={edit @months}>
         view label(option) { "{option}" }
       </Choice>
-      if @facility.origin == :invented {
+      if @origin == :invented {
         <Choice title="Local market for storage" options={Market.all} chosen={edit @market}>
           view label(option) { {option.label} }
         </Choice>
@@ -107,7 +108,7 @@ view Page(
     </aside>
     <main>
       <section class="panel lead">
-        <Answer selection={@selection} payoff={@payoff}/>
+        <Answer selection={@selection} origin={@origin} payoff={@payoff}/>
         <Scales weighing={weigh(@payoff)}/>
       </section>
       if @payoff.pairs > 0 {
@@ -117,7 +118,7 @@ view Page(
       }
       <div class="findings">
         if @payoff.pairs > 0 { <Payback payoff={@payoff}/> }
-        <Where findings={@findings} selection={@selection} on.choose={choose(value)}/>
+        <Where findings={@findings} origin={@origin} selection={@selection} on.choose={choose(value)}/>
       </div>
       <Records facility={@facility} pairs={@pairs} left_out={@selection.left_out(@study)}/>
       <Method months={@months}/>

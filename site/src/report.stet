@@ -1,11 +1,17 @@
 // Puts a payoff into words.
 import ./figures { dollars, whole }
+import ./origin { Origin }
 import ./payoff { Payoff, fewest_pairs }
 import ./selection { Selection, every_increase }
 
-pub fn subject(selection: Selection) -> Text {
+pub fn subject(selection: Selection, origin: Origin) -> Text {
   band = selection.band
-  increases = if band == every_increase { "All increases" } else { "Increases of {band.label()}" }
+  increases = if band == every_increase {
+    "All increases"
+  } else {
+    "Increases of {band.label(origin)}"
+  }
+
   chosen = selection.unit_type else return "{increases}, on every type of unit"
   "{increases}, on {chosen.label} units"
 }

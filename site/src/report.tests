@@ -49,7 +49,7 @@ test "a gap in move-outs that rounds to nothing isn't called a tie" {
 }
 
 expect explanation(payoff_of(1, [100])).starts_with("This leaves 1 pair, and a verdict takes 20.")
-expect subject(Selection {}) == "All increases, on every type of unit"
+expect subject(Selection {}, :invented) == "All increases, on every type of unit"
 
-expect subject(Selection { unit_type: :room, band: Band.between(5, 9) })
+expect subject(Selection { unit_type: :room, band: Band.between(5, 9) }, :invented)
   == "Increases of 5–9%, on 10×10 units"

@@ -1,6 +1,7 @@
 // Which of a study's increases are being looked at.
 import ./facility { Facility }
 import ./matching { Case }
+import ./origin { Origin }
 import ./study { LeftOut, Pair, Study, are_separate, times_listed }
 import ./units { Percent, UnitType, least_increase, most_increase }
 
@@ -25,8 +26,13 @@ pub fn Band.between(one: Int, other: Int) -> Band {
 
 pub fn Band.has(self, percent: Int) -> Bool { @low <= percent <= @high }
 
-pub fn Band.label(self) -> Text {
-  if @low == @high { "{@low}%" } else { "{@low}–{@high}%" }
+pub fn size_label(percent: Int, origin: Origin) -> Text {
+  if percent == most_increase and origin == :own { "{percent}%+" } else { "{percent}%" }
+}
+
+pub fn Band.label(self, origin: Origin) -> Text {
+  high = size_label(@high, origin)
+  if @low == @high { high } else { "{@low}–{high}" }
 }
 
 // With no unit type, it takes in all of them.

@@ -23,6 +23,9 @@ test "an increase of over 30% is selected with 30%" {
   expect not Selection { band: Band.between(1, 29) }.has(case)
 }
 
-expect Band.between(12, 5).label() == "5–12%"
+expect Band.between(12, 5).label(:invented) == "5–12%"
 expect Band.between(-4, 99) == every_increase
-expect Band.between(40, 50).label() == "30%"
+expect Band.between(40, 50).label(:invented) == "30%"
+expect Band.between(30, 30).label(:own) == "30%+"
+expect Band.between(23, 30).label(:own) == "23–30%+"
+expect Band.between(23, 29).label(:own) == "23–29%"

@@ -1,5 +1,6 @@
 // The payoff for every unit type and band of increases, to show where increases paid.
 import ./figures { dollars, whole }
+import ./origin { Origin }
 import ./payoff { Payoff, Verdict }
 import ./selection { Band, Selection }
 import ./study { Study }
@@ -47,7 +48,9 @@ pub fn survey(study: Study) -> List<Finding> {
 
 pub fn Finding.selection(self) -> Selection { Selection { unit_type: @unit_type, band: @band } }
 
-pub fn Finding.name(self) -> Text { "{@band.label()} on {@unit_type.label} units" }
+pub fn Finding.name(self, origin: Origin) -> Text {
+  "{@band.label(origin)} on {@unit_type.label} units"
+}
 
 pub fn Finding.outcome(self) -> Text {
   match @payoff.verdict() {
@@ -59,16 +62,15 @@ pub fn Finding.outcome(self) -> Text {
 }
 
 // Names the best and the worst, but only among those that are clear of their margins.
-pub fn summary(findings: [Finding]) -> Text {
+pub fn summary(findings: [Finding], origin: Origin) -> Text {
   best = match clearest(findings, :paid) {
     some(found) =>
-      "The best clear result was {found.name()}, at {dollars(found.payoff.gain())} more each."
+      "The best clear result was {found.name(origin)}, at {dollars(found.payoff.gain())} more each."
     none => "None clearly paid."
   }
 
   worst = match clearest(findings, :lost) {
-    some(found) =>
-      "The worst clear result was {found.name()}, at {dollars(-found.payoff.gain())} less each."
+    some(found) => "The worst clear result was {found.name(origin)}, at {dollars(-found.payoff.gain())} less each."
     none => "None clearly lost."
   }
 

@@ -6,7 +6,7 @@ fn finding(unit_type: UnitType, pairs: Size, gain: Int) -> Finding {
 
 test "each pair is in the cell for its unit type and increase" {
   filled = survey(Study(small_facility(), 4)).filter(found => found.payoff.pairs > 0)
-  expect filled.map(found => "{found.name()}: {found.payoff.gains[3] / 100}").join(", ")
+  expect filled.map(found => "{found.name(:invented)}: {found.payoff.gains[3] / 100}").join(", ")
     == "1–7% on 5×5 units: -50, 8–14% on 10×10 units: 40, 15–22% on 10×10 units: -75"
 }
 
@@ -18,12 +18,12 @@ test "the summary passes over a large gain that rests on a few pairs" {
     finding(:studio, 20, -700),
     finding(:garage, 20, -400),
   ]
-  expect summary(findings)
+  expect summary(findings, :invented)
     == "The best clear result was 8–14% on 5×10 units, at $3 more each. "
       + "The worst clear result was 8–14% on 10×15 units, at $7 less each."
 }
 
-expect summary([finding(:room, 20, 0)]) == "None clearly paid. None clearly lost."
+expect summary([finding(:room, 20, 0)], :invented) == "None clearly paid. None clearly lost."
 
 test "a cell says how soon it paid, or why it has no month" {
   findings = [
@@ -46,7 +46,7 @@ test "the summary names the extremes of the clear results, and says that's what 
 
   clear = cells.filter(((gain, is_noisy)) => not is_noisy or gain.abs() > 2).map(cell => cell.0)
   (best, worst) = (clear.max() else 0, clear.min() else 0)
-  said = summary(findings)
+  said = summary(findings, :invented)
   named = "clear result was 8–14% on 10×10 units, at"
   expect said.starts_with(
     if best > 0 { "The best {named} ${best} more" } else { "None clearly paid" }

@@ -1,13 +1,14 @@
 // How many increases there were of each size, with a brush for choosing among them.
 import widgets/range_slider
 import ../brush { Drag, can_slide, percent_at }
-import ../selection { Band, Count, every_increase }
+import ../origin { Origin }
+import ../selection { Band, Count, every_increase, size_label }
 import ../units { least_increase, most_increase }
 
-pub view Histogram(counts: [Count], band: Band, on.choose: Band) {
+pub view Histogram(counts: [Count], origin: Origin, band: Band, on.choose: Band) {
   <div class="picker" role="group" aria-label="Size of increase">
     <div class="picker-title">
-      <h2>"Size of increase " <output>{band.label()}</output></h2>
+      <h2>"Size of increase " <output>{band.label(origin)}</output></h2>
       <button class="link" disabled={band == every_increase} on.click={on.choose(every_increase)}>
         "All sizes"
       </button>
@@ -16,7 +17,7 @@ pub view Histogram(counts: [Count], band: Band, on.choose: Band) {
       <Bars counts={counts} band={band} on.choose={on.choose(value)}/>
       <div class="ticks" aria-hidden="true">
         for percent in 5..=most_increase by 5 {
-          <span style.grid-column="{percent - least_increase + 1}">"{percent}%"</span>
+          <span style.grid-column="{percent - least_increase + 1}">{size_label(percent, origin)}</span>
         }
       </div>
     </div>

@@ -117,3 +117,13 @@ test "two tenancies that read the same are both listed" {
   tab.click("Left out (2)")
   expect tab.count(css("tbody tr")) == 2
 }
+
+test "the largest size reads 30%+ while a file is open" {
+  tab = tab_with(twenty_pairs("2025-01-05").replace(",110", ",150"), address: "/?low=30")
+  labels = "output, .ticks > :last-child, .subject, .cells > :nth-child(5)"
+  expect text_of(tab, labels) == "30%+ | 30%+ | Increases of 30%+, on every type of unit | 23–30%+"
+  expect tab.is_visible("23–30%+ on 5×10 units: +$596, month 1")
+  expect tab.has_text(css(".summary"), "The best clear result was 23–30%+ on 5×10 units")
+  tab.click("Close the file")
+  expect text_of(tab, labels) == "30% | 30% | Increases of 30%, on every type of unit | 23–30%"
+}

@@ -1,10 +1,11 @@
 // A map of where increases paid. Each cell is also a shortcut to its own figures.
 import ../figures { signed_dollars }
+import ../origin { Origin }
 import ../selection { Selection }
 import ../survey { Finding, bands, summary }
 import ../units { UnitType }
 
-pub view Where(findings: [Finding], selection: Selection, on.choose: Selection) {
+pub view Where(findings: [Finding], origin: Origin, selection: Selection, on.choose: Selection) {
   <section class="panel figure where">
     <hgroup>
       <h2>"Where it paid"</h2>
@@ -12,7 +13,7 @@ pub view Where(findings: [Finding], selection: Selection, on.choose: Selection) 
     </hgroup>
     <div class="cells">
       <span></span>
-      for i, band in bands key i { <span class="heading">{band.label()}</span> }
+      for i, band in bands key i { <span class="heading">{band.label(origin)}</span> }
       for unit_type in UnitType.all {
         <span class="heading type">{unit_type.label}</span>
         for i, finding in findings key i {
@@ -20,23 +21,24 @@ pub view Where(findings: [Finding], selection: Selection, on.choose: Selection) 
           is_chosen = finding.selection() == selection
           <Cell
             finding={finding}
+            origin={origin}
             is_chosen={is_chosen}
             on.press={on.choose(if is_chosen { Selection {} } else { finding.selection() })}
           />
         }
       }
     </div>
-    <p class="summary">{summary(findings)}</p>
+    <p class="summary">{summary(findings, origin)}</p>
   </section>
 }
 
-view Cell(finding: Finding, is_chosen: Bool, on.press) {
+view Cell(finding: Finding, origin: Origin, is_chosen: Bool, on.press) {
   verdict = finding.payoff.verdict()
   gain = if verdict == :too_few { "–" } else { signed_dollars(finding.payoff.gain()) }
 
   <button
     class="plain cell verdict-{verdict.name}"
-    aria-label="{finding.name()}: {gain}, {finding.outcome()}"
+    aria-label="{finding.name(origin)}: {gain}, {finding.outcome()}"
     aria-pressed={is_chosen}
     on.click={on.press()}
   >
