@@ -121,7 +121,7 @@ view Page(
         <Where findings={@findings} origin={@origin} selection={@selection} on.choose={choose(value)}/>
       </div>
       <Records facility={@facility} pairs={@pairs} left_out={@selection.left_out(@study)}/>
-      <Method months={@months}/>
+      <Method months={@months} origin={@origin}/>
     </main>
   </div>
   <tooltips.Tooltips placement={floating.Placement { side: :top, align: :center }}/>

@@ -4,6 +4,20 @@ import uploads
 import widgets/dialog
 import ../desk { Desk }
 import ../refusal { most_rows }
+import ../sheet { Column }
+
+const sample: [u8] = embed "../sample.csv"
+
+table meaning(column: Column) -> Str {
+  :unit      => "Any label. A tenancy is known by its unit and moved_in."
+  :size      => "5x5, 5x10, 10x10, 10x15 or 10x20. Rows of other sizes are skipped."
+  :tenant    => "Their name, or anything else that you know them by."
+  :moved_in  => "A date, like 2024-03-16."
+  :moved_out => "A date, or blank if they're still there."
+  :rent      => "The rent at move-in, like 95 or $1,095.50, above zero and under $100,000."
+  :review    => "The month of a rent review, like 2024-03. It has to begin after the move-in, and at most 30 days after the move-out."
+  :new_rent  => "The rent from that month, even if it was unchanged."
+}
 
 pub view Opener(edit desk: Desk, ...button) {
   var is_asking = false
@@ -48,6 +62,11 @@ pub view Opener(edit desk: Desk, ...button) {
           >
             "Choose a file"
           </uploads.FileButton>
+          <button
+            on.click={Files.download(Files.from_bytes("sample-records.csv", "text/csv", sample))}
+          >
+            <Icon name={icons.download}/>"Download a sample"
+          </button>
           <button class="ghost end" on.click={cancel()}>"Cancel"</button>
         </div>
         if @desk.refused is some(refused) {
@@ -58,7 +77,21 @@ pub view Opener(edit desk: Desk, ...button) {
             </ul>
           </div>
         }
+        <Columns/>
       </uploads.DropZone>
     </dialog.Dialog>
   }
+}
+
+view Columns() {
+  <p>"The first row has these headings, in any order or case. Other columns are ignored."</p>
+  <dl class="meanings">
+    for column in Column.all {
+      <dt><code>{column.name}</code></dt><dd>{meaning(column)}</dd>
+    }
+  </dl>
+  <p>
+    "Leave review and new_rent blank if there was no review, and repeat the row for each further "
+    "one. Reviews that left the rent alone matter, since increases are compared with them."
+  </p>
 }

@@ -127,3 +127,36 @@ test "the largest size reads 30%+ while a file is open" {
   tab.click("Close the file")
   expect text_of(tab, labels) == "30% | 30% | Increases of 30%, on every type of unit | 23–30%"
 }
+
+test "the dialog explains every column, and asks for past tenants" {
+  tab = open_tab("/")
+  tab.click("Open my records")
+  expect tab.texts(css("dialog dt")).join(",") == headings
+  expect tab.has_text(css("dialog"), "Include your past tenants too")
+}
+
+test "the sample opens with no complaint, and has pairs however long they're followed" {
+  tab = open_tab("/?months={each(6, 24)}")
+  tab.click("Open my records")
+  tab.click("Download a sample")
+  [download] = tab.downloads() else panic("there should be one download")
+  choose_file(tab, download.body, name: download.name)
+  expect text_of(tab, ".masthead hgroup p")
+    == "sample-records.csv · 9 units · records through May 2025"
+  expect tab.is_visible("Pairs (3)")
+}
+
+test "the small print gives the rules for an owner's records, in place of the make-believe" {
+  tab = open_tab("/")
+  invented = text_of(tab, ".method")
+  choose_file(tab, example)
+  own = text_of(tab, ".method")
+  for words in ["of any year", "invented", "make-believe"] {
+    expect invented.contains(words) and not own.contains(words)
+  }
+
+  rules = [
+    "a 31st", "latest move-in", "first review", "very same season", "halves up", "Shorter labels",
+  ]
+  for words in rules { expect own.contains(words) and not invented.contains(words) }
+}
