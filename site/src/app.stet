@@ -94,7 +94,12 @@ view Page(
     <aside aria-label="What to compare">
       <div class="panel stack">
         <Doors chosen={edit @unit}/>
-        <Histogram counts={@counts_by_size} origin={@origin} band={@selection.band} on.choose={choose_band(value)}/>
+        <Histogram
+          counts={@counts_by_size}
+          origin={@origin}
+          band={@selection.band}
+          on.choose={choose_band(value)}
+        />
         <Tally count={@selection.count(@study)} origin={@origin}/>
       </div>
       <Choice title="Months to follow both units" options={follow_ups} chosen={edit @months}>
@@ -118,7 +123,12 @@ view Page(
       }
       <div class="findings">
         if @payoff.pairs > 0 { <Payback payoff={@payoff}/> }
-        <Where findings={@findings} origin={@origin} selection={@selection} on.choose={choose(value)}/>
+        <Where
+          findings={@findings}
+          origin={@origin}
+          selection={@selection}
+          on.choose={choose(value)}
+        />
       </div>
       <Records facility={@facility} pairs={@pairs} left_out={@selection.left_out(@study)}/>
       <Method months={@months} origin={@origin}/>

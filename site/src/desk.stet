@@ -15,7 +15,9 @@ pub fn Desk.open(edit self, name: Str, text: Str?) -> Bool {
   // A refused file changes no figure.
   claim if result { @ledger is not none } else { identical(@ledger, old @ledger) }
 
-  @ledger = { read_ledger(name, text else fail Refusal.not_text) } catch refusal {
+  @ledger = {
+    read_ledger(name, text else fail Refusal.not_text)
+  } catch refusal {
     @refused = Refused { name, refusal }
     return false
   }

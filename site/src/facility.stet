@@ -24,7 +24,8 @@ pub spec fn Facility.records(self, case: Case) -> Bool {
   tenancy = unit.tenancies.get(case.tenancy) else return false
   review = tenancy.reviews.get(case.review) else return false
   case.unit_type == unit.unit_type
-    and case.rent == (if case.review == 0 { tenancy.rent } else { tenancy.reviews[case.review - 1].rent })
+    and case.rent
+      == (if case.review == 0 { tenancy.rent } else { tenancy.reviews[case.review - 1].rent })
     and case.rent <= review.rent
     and case.increase == increase_of(case.rent, review.rent)
     and case.start == review.month
@@ -98,7 +99,9 @@ pub fn Facility.cases(self, group: Group) -> List<Case> {
 // Lists once each increase that came after its tenancy's first review.
 pub fn Facility.later_increases(self) -> List<Case> {
   claim result.size == @count_later_increases()
-  claim every case: Case { result.count_of(case) == Int(@has_increase(case) and case.review > 0) }
+  claim every case: Case {
+    result.count_of(case) == Int(@has_increase(case) and case.review > 0)
+  }
 
   var cases = List<Case>()
   for unit_at, unit in @units {

@@ -20,7 +20,8 @@ pub const example = """
 pub fn untidy_example() -> Text {
   lines = example.lines().map(line => line.split(',').list().reversed().join(","))
   rows = lines[1..].reversed().map(line => Text("{line},\"Paid late, once\"\r\n")).join("")
-  quoted = rows.replace("Ames", `"Ames, ""Jo"""`).replace(",99,,2024-08-21", `,"$99.00",,2024-08-21`)
+  quoted =
+    rows.replace("Ames", `"Ames, ""Jo"""`).replace(",99,,2024-08-21", `,"$99.00",,2024-08-21`)
   "\u{feff}{lines[0].upper_ascii()},NOTES\r\n{quoted}"
 }
 

@@ -23,7 +23,15 @@ pub fn pair_rows(pairs: [Pair]) -> List<PairRow> {
   })
 }
 
-pub data LeftOutRow { position: Int, tenant: Text, start: Int, stay: Int, percent: Int, reason: Text }
+pub data LeftOutRow {
+  position: Int,
+  tenant: Text,
+  start: Int,
+  stay: Int,
+  percent: Int,
+  reason: Text,
+}
+
 pub LeftOutRow is fields.Fields
 
 pub fn left_out_rows(facility: Facility, left_out: [LeftOut]) -> List<LeftOutRow> {

@@ -85,6 +85,7 @@ pub fn pair_plainly(facility: Facility, months: Int) -> Pairing {
         and (case.stay - raised.stay) is -2..=2
         and (facility.origin == :invented or (case.start - raised.start) is -2..=2)
     })
+
     if suitable.min_by(case => gaps(case, raised)) is some(nearest) {
       pairing.pairs.push((raised, nearest))
       free.retain(case => case != nearest)

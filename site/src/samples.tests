@@ -74,7 +74,16 @@ pub fn two_rooms(first_moved_in: Day, second_moved_in: Day) -> Facility {
 // The makings of a generated facility. Each part has few values, so that tenancies are often alike.
 pub type Few = Int where 0 <= it <= 3
 pub type Decision = no_review | unchanged | raised(Percent)
-pub data Stay { wait: Few, before: Few, after: Few, price: Few, decision: Decision, later: List<Few> }
+
+pub data Stay {
+  wait: Few,
+  before: Few,
+  after: Few,
+  price: Few,
+  decision: Decision,
+  later: List<Few>,
+}
+
 pub data Sketch { origin: Origin, units: List<(Bool, List<Stay>)> }
 
 pub fn sketched_facility(sketch: Sketch) -> Facility {

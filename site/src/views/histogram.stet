@@ -17,7 +17,9 @@ pub view Histogram(counts: [Count], origin: Origin, band: Band, on.choose: Band)
       <Bars counts={counts} band={band} on.choose={on.choose(value)}/>
       <div class="ticks" aria-hidden="true">
         for percent in 5..=most_increase by 5 {
-          <span style.grid-column="{percent - least_increase + 1}">{size_label(percent, origin)}</span>
+          <span style.grid-column="{percent - least_increase + 1}">
+            {size_label(percent, origin)}
+          </span>
         }
       </div>
     </div>
