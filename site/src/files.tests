@@ -1,4 +1,5 @@
 // Files for tests to open.
+import ./calendar { month_code }
 
 pub const headings = "unit,size,tenant,moved_in,moved_out,rent,review,new_rent"
 
@@ -40,4 +41,16 @@ pub fn twenty_pairs(last_day: Str) -> Text {
   })
 
   "{headings}\n{rows.join("\n")}\nC21,5x10,Cy,{last_day},,100,,"
+}
+
+// Each row is a tenancy of 20 days, and every other one is raised as they go. All are paired but
+// those that are too recent.
+pub fn short_stays(rows: Size, units: Size) -> Text {
+  lines = List.filled_by(rows, i => {
+    month = 2010 * 12 + i / units
+    dates = "{month_code(month)}-04,{month_code(month)}-24"
+    "U{i % units},5x10,Ames,{dates},100,{month_code(month + 1)},{100 + 10 * (i % 2)}"
+  })
+
+  "{headings}\n{lines.join("\n")}"
 }

@@ -155,8 +155,12 @@ pub fn Unit.takings(self, month: Month) -> Takings {
   // No tenant's payment goes missing, whether they're the first or a later one.
   claim every tenancy in @tenancies { result.income >= tenancy.paid_in(month) }
 
+  // An owner's unit may have had thousands of tenants, so those of other months aren't visited.
+  first =
+    @tenancies.partition_point(tenancy => not is_after(tenancy.moved_out, month * days_in_month))
+  end = @tenancies.partition_point(tenancy => tenancy.moved_in < (month + 1) * days_in_month)
   var income = 0, days_let = 0
-  for tenancy in @tenancies {
+  for tenancy in @tenancies[first..end] {
     income += tenancy.paid_in(month)
     days_let += tenancy.days_in(month)
   }

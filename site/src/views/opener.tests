@@ -1,5 +1,5 @@
 import test_tabs { BrowserTab, css, open_tab, role }
-import ../files { bad_example, example, headings, twenty_pairs, untidy_example }
+import ../files { bad_example, example, headings, short_stays, twenty_pairs, untidy_example }
 
 with test_tabs
 
@@ -159,4 +159,19 @@ test "the small print gives the rules for an owner's records, in place of the ma
     "a 31st", "latest move-in", "first review", "very same season", "halves up", "Shorter labels",
   ]
   for words in rules { expect own.contains(words) and not invented.contains(words) }
+}
+
+// The reviews of each unit's last 13 tenancies don't have 12 months on record.
+test "a file of 30,000 rows opens and can be brushed, and one of 30,001 is refused" {
+  set_time_limit(120s)
+  (units, tally) =
+    each((1_000, "15,000 | 0 | −6,500 | 0 | 8,500"), (2, "15,000 | 0 | −13 | 0 | 14,987"))
+  tab = tab_with(short_stays(30_000, units))
+  expect text_of(tab, ".tally dd") == tally
+  tab.type("Smallest increase", "11")
+  expect tab.is_visible("Nothing to compare.")
+  tab.type("Smallest increase", "10")
+  choose_file(tab, short_stays(30_001, units))
+  expect text_of(tab, ".refusal li") == "It has more than 30,000 rows, which is the limit."
+  expect text_of(tab, ".tally dd") == tally
 }
