@@ -2,7 +2,7 @@
 import ./calendar { Month, days_in_month }
 import ./matching { Case, are_distinct }
 import ./origin { Origin }
-import ./units { Review, Tenancy, Unit, increase_of }
+import ./units { Review, Tenancy, Unit, increase_of, is_size_of }
 
 pub table Group | label: Str {
   raised        | "Rent raised"
@@ -27,7 +27,7 @@ pub spec fn Facility.records(self, case: Case) -> Bool {
     and case.rent
       == (if case.review == 0 { tenancy.rent } else { tenancy.reviews[case.review - 1].rent })
     and case.rent <= review.rent
-    and case.increase == increase_of(case.rent, review.rent)
+    and is_size_of(case.increase, case.rent, review.rent)
     and case.start == review.month
     and case.stay == (case.start * days_in_month - tenancy.moved_in) / days_in_month
 }
@@ -40,6 +40,8 @@ pub spec fn Facility.has(self, case: Case, group: Group) -> Bool {
 pub spec fn Facility.has_increase(self, case: Case) -> Bool {
   @records(case) and case.increase is not none
 }
+
+spec fn Facility.has_later(self, case: Case) -> Bool { @has_increase(case) and case.review > 0 }
 
 pub spec fn Facility.count(self, group: Group) -> Int {
   @units.sum(unit => unit.tenancies.count(tenancy => is_in(tenancy, group)))
@@ -99,14 +101,33 @@ pub fn Facility.cases(self, group: Group) -> List<Case> {
 // Lists once each increase that came after its tenancy's first review.
 pub fn Facility.later_increases(self) -> List<Case> {
   claim result.size == @count_later_increases()
-  claim every case: Case {
-    result.count_of(case) == Int(@has_increase(case) and case.review > 0)
-  }
+  claim every case: Case { result.count_of(case) == Int(@has_later(case)) }
 
   var cases = List<Case>()
   for unit_at, unit in @units {
+    invariant every case: Case {
+      cases.count_of(case) == Int(@has_later(case) and case.unit < unit_at)
+    }
+
+    spec so_far = cases.size
     for tenancy_at, tenancy in unit.tenancies {
+      invariant cases.size
+        == so_far + unit.tenancies[..tenancy_at].sum(done => later_rises(done.reviews))
+      invariant every case: Case {
+        cases.count_of(case) == Int(@has_later(case) and case.is_before(unit_at, tenancy_at))
+      }
+
+      spec before = cases.size
       for review_at in 1..tenancy.reviews.size {
+        invariant cases.size
+          == before + range_list(1, review_at)
+            .count(at => tenancy.reviews[at].rent > tenancy.reviews[at - 1].rent)
+        invariant every case: Case {
+          is_done = case.is_before(unit_at, tenancy_at)
+            or (case.is_before(unit_at, tenancy_at + 1) and case.review < review_at)
+          cases.count_of(case) == Int(@has_later(case) and is_done)
+        }
+
         case = @case_at(unit_at, tenancy_at, review_at)
         if case.increase is not none { cases.push(case) }
       }

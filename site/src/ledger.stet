@@ -20,30 +20,76 @@ pub fn read_ledger(name: Str, text: Str) -> Ledger fails Refusal {
 
 // Shorter labels come first, so that unit 9 is before unit 10. Only entries that are the same can
 // tie, so nothing is left of the order that the file had.
-fn in_order(entries: [Entry]) -> List<Entry> {
-  entries.sorted_by(
-    entry => (
-      (entry.unit.char_count(), entry.unit[..], entry.moved_in, entry.review?.month else -1),
-      (
-        Int(entry.unit_type),
-        entry.tenant[..],
-        entry.moved_out else -1,
-        entry.rent,
-        entry.review?.rent else 0,
-      ),
-    )
+fn is_before(one: Entry, other: Entry) -> Bool {
+  (place(one), details(one)) < (place(other), details(other))
+}
+
+fn place(entry: Entry) -> (Int, Str, Int, Int) {
+  (entry.unit.char_count(), entry.unit, entry.moved_in, entry.review?.month else -1)
+}
+
+fn details(entry: Entry) -> (Int, Str, Int, Int, Int) {
+  (
+    Int(entry.unit_type),
+    entry.tenant,
+    entry.moved_out else -1,
+    entry.rent,
+    entry.review?.rent else 0,
   )
 }
 
+fn in_order(entries: [Entry]) -> List<Entry> {
+  claim is_permutation(result, entries) and result.sorted(is_before)
+
+  var sorted: List<Entry> = entries
+  sorted.sort_with(is_before)
+  sorted
+}
+
+// The order of a file's rows never changes what the records are made from.
+pub proof fn order_never_matters(one: [Entry], other: [Entry]) {
+  require is_permutation(one, other)
+  claim identical(in_order(one), in_order(other))
+
+  proof permutation_sorted(in_order(one), in_order(other), is_before)
+}
+
 fn facility_of(name: Str, entries: [Entry]) -> Facility {
+  claim result.origin == :own
+
+  // The first month that's not on record is that of the latest move-in.
+  claim every entry in entries { entry.moved_in / 30 <= result.records_end }
+  claim any entry in entries { entry.moved_in / 30 == result.records_end }
+
+  // No review is lost or repeated.
+  claim result.units.sum(review_count) == entries.sum(reviews_in)
+
   latest = entries.map(entry => entry.moved_in).max() else panic("a file with no rows is refused")
-  units = entries.chunks_by(entry => entry.unit[..]).map(unit_of)
+  by_unit = entries.chunks_by(entry => entry.unit[..])
+  proof sum_by_pieces(entries, by_unit, reviews_in)
+  var units = List<Unit>()
+  for at, rows in by_unit {
+    invariant units.sum(review_count) == by_unit[..at].sum(done => done.sum(reviews_in))
+
+    units.push(unit_of(rows))
+  }
+
   Facility { name, origin: :own, units, records_end: latest / days_in_month }
 }
 
+spec fn reviews_in(entry: Entry) -> Int { Int(entry.review is not none) }
+
+spec fn review_count(unit: Unit) -> Int { unit.tenancies.sum(tenancy => tenancy.reviews.size) }
+
 fn unit_of(entries: [Entry]) -> Unit {
+  claim review_count(result) == entries.sum(reviews_in)
+
   var unit = Unit(entries[0].unit, entries[0].unit_type)
-  for rows in entries.chunks_by(entry => entry.moved_in) {
+  by_tenancy = entries.chunks_by(entry => entry.moved_in)
+  proof sum_by_pieces(entries, by_tenancy, reviews_in)
+  for at, rows in by_tenancy {
+    invariant review_count(unit) == by_tenancy[..at].sum(done => done.sum(reviews_in))
+
     Entry { tenant, moved_in, moved_out, rent, .. } = rows[0]
     reviews = rows.filter_map(entry => entry.review)
     unit.let_to(Tenancy { tenant, moved_in, moved_out, rent, reviews })

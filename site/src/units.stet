@@ -22,15 +22,18 @@ pub table UnitType | label: Str | nickname: Str {
 // The owner looked at a tenancy's rent, and `rent` is what it was from `month` on, changed or not.
 pub data Review { month: Month, rent: Rent }
 
+// A rise is measured to the nearest percent, with halves going up, but is never less than 1.
+pub spec fn is_size_of(increase: Increase?, before: Int, after: Int) -> Bool {
+  percent = increase else return after <= before
+  after > before
+    and 200 * (after - before) < (2 * percent + 1) * before
+    and (percent == 1 or 200 * (after - before) >= (2 * percent - 1) * before)
+}
+
 // Returns the size of an increase, or none if the rent didn't rise.
 pub fn increase_of(before: Rent, after: Rent) -> Increase? {
-  claim (result is none) == (after <= before)
-
-  // It's to the nearest percent, with halves going up, but is never less than 1.
-  claim if result is some(percent) {
-    200 * (after - before) < (2 * percent + 1) * before
-      and (percent == 1 or 200 * (after - before) >= (2 * percent - 1) * before)
-  }
+  // Just one size fits, and this is it.
+  claim every size: Increase? { is_size_of(size, before, after) == (size == result) }
 
   if after <= before { return none }
   max((200 * (after - before) + before) / (2 * before), least_increase)
@@ -70,7 +73,14 @@ spec fn Tenancy.has_day(self, day: Int) -> Bool {
 
 pub fn Tenancy.days_in(self, month: Month) -> Int {
   claim 0 <= result <= days_in_month
-  claim result == range_list(0, 30).count(day => @has_day(month * 30 + day))
+
+  // They're the days of the month that the tenant has, which run on from the first of them.
+  spec first = max(@moved_in - month * 30, 0)
+  claim every day in 0..30 {
+    @has_day(month * 30 + day) == (first <= day < first + result)
+  }
+
+  claim result == 0 or first + result <= 30
 
   (start, end) = (month * days_in_month, (month + 1) * days_in_month)
   max(min(@moved_out else end, end) - max(@moved_in, start), 0)
@@ -123,8 +133,10 @@ pub type Unit {
   pub readonly tenancies: List<Tenancy> = [],
 }
   // A unit is never let to two tenants at once.
-  claim every i in 1..@tenancies.size {
-    @tenancies[i - 1].moved_out is some(day) and day <= @tenancies[i].moved_in
+  claim every i, later in @tenancies {
+    every j in 0..i {
+      @tenancies[j].moved_out is some(day) and day <= later.moved_in
+    }
   }
 
 pub fn Unit.new(label: Str, unit_type: UnitType) -> Unit { Unit { label, unit_type } }
@@ -155,15 +167,40 @@ pub fn Unit.takings(self, month: Month) -> Takings {
   // No tenant's payment goes missing, whether they're the first or a later one.
   claim every tenancy in @tenancies { result.income >= tenancy.paid_in(month) }
 
-  // An owner's unit may have had thousands of tenants, so those of other months aren't visited.
-  first =
-    @tenancies.partition_point(tenancy => not is_after(tenancy.moved_out, month * days_in_month))
-  end = @tenancies.partition_point(tenancy => tenancy.moved_in < (month + 1) * days_in_month)
+  (first, end) = @tenancies_in(month)
   var income = 0, days_let = 0
-  for tenancy in @tenancies[first..end] {
-    income += tenancy.paid_in(month)
-    days_let += tenancy.days_in(month)
+  for at in first..end {
+    invariant income == @tenancies[..at].sum(tenancy => tenancy.paid_in(month))
+    invariant days_let == @tenancies[..at].sum(tenancy => tenancy.days_in(month))
+
+    // The days so far were all before the next tenant came.
+    invariant days_let <= days_in_month
+    invariant at == end or days_let <= max(@tenancies[at].moved_in - month * days_in_month, 0)
+
+    income += @tenancies[at].paid_in(month)
+    days_let += @tenancies[at].days_in(month)
   }
 
   Takings { income, empty_days: days_in_month - days_let }
+}
+
+// Returns where a month's tenancies begin and end. An owner's unit may have had thousands, so the
+// others aren't visited.
+fn Unit.tenancies_in(self, month: Month) -> (Size, Size) {
+  claim result.0 <= result.1 <= @tenancies.size
+  claim every at, tenancy in @tenancies { result.0 <= at < result.1 or tenancy.days_in(month) == 0 }
+
+  start = month * days_in_month
+  prove every i, later in @tenancies {
+    every j in 0..i { @tenancies[j].moved_in < later.moved_in }
+  }
+
+  prove @tenancies.is_partitioned(tenancy => not is_after(tenancy.moved_out, start))
+  prove @tenancies.is_partitioned(tenancy => tenancy.moved_in < start + days_in_month)
+  first = @tenancies.partition_point(tenancy => not is_after(tenancy.moved_out, start))
+  end = @tenancies.partition_point(tenancy => tenancy.moved_in < start + days_in_month)
+  prove first == 0 or @tenancies[first - 1].moved_in < start
+  prove end == @tenancies.size or @tenancies[end].moved_in >= start + days_in_month
+  prove if first > end { @tenancies[end].moved_in <= @tenancies[first - 1].moved_in }
+  (first, end)
 }
