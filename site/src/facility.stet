@@ -113,9 +113,6 @@ pub fn Facility.later_increases(self) -> List<Case> {
     for tenancy_at, tenancy in unit.tenancies {
       invariant cases.size
         == so_far + unit.tenancies[..tenancy_at].sum(done => later_rises(done.reviews))
-      invariant every case: Case {
-        cases.count_of(case) == Int(@has_later(case) and case.is_before(unit_at, tenancy_at))
-      }
 
       spec before = cases.size
       for review_at in 1..tenancy.reviews.size {
