@@ -29,7 +29,7 @@ h1, h2, h3, p, figure, dl, dd { margin: 0 }
 .masthead, .dashboard { max-width: 90rem; margin-inline: auto; padding-inline: clamp(.75rem, 2vw, 1.75rem) }
 .masthead { display: flex; flex-wrap: wrap; gap: .75rem; align-items: center; justify-content: space-between; padding-block: 1rem }
 .masthead h1 { font-size: 1.6rem; font-weight: 800; letter-spacing: -.02em }
-.masthead p { margin: 0; color: var(--muted-foreground) }
+.masthead p { margin: 0; color: var(--muted-foreground); overflow-wrap: anywhere }
 
 .dashboard { display: grid; grid-template-columns: 21rem minmax(0, 1fr); gap: 1.5rem; align-items: start; padding-bottom: 3rem }
 .dashboard > aside { display: grid; gap: 1rem }
@@ -44,6 +44,8 @@ h1, h2, h3, p, figure, dl, dd { margin: 0 }
 .findings { display: grid; grid-template-columns: repeat(auto-fit, minmax(min(25rem, 100%), 1fr)); gap: 1rem }
 .measures { display: flex; flex-wrap: wrap; gap: 1rem }
 .measures > * { flex: 1 1 15rem }
+
+dialog.opener { width: min(40rem, 100vw - 2rem) }
 
 /* When a pair becomes a card, its months get a line to themselves. */
 .records td:has(.strip) { grid-column: 1 / -1; flex-basis: 100% }

@@ -175,3 +175,27 @@ test "a file of 30,000 rows opens and can be brushed, and one of 30,001 is refus
   expect text_of(tab, ".refusal li") == "It has more than 30,000 rows, which is the limit."
   expect text_of(tab, ".tally dd") == tally
 }
+
+test "long names and the largest rents fit a phone" {
+  set_time_limit(120s)
+  tab = open_tab("/?months=24")
+  tab.resize(340, 800)
+  long = "W".repeat(80)
+  choose_file(tab, example.replace("2022-03-01", long), name: "{long}.csv")
+  expect not tab.overflows_horizontally(css("dialog"))
+  rich = twenty_pairs("2026-01-05").replace("Ray", long).replace(",110", ",99999.99")
+  choose_file(tab, rich, name: "{long}.csv")
+  expect tab.is_visible("Pairs (20)") and not tab.overflows_horizontally(css("html"))
+}
+
+test "a dropped file opens, whatever page of the records was showing, and leaves no trace" {
+  tab = open_tab("/?seed=10&market=steady")
+  tab.click("Page 223")
+  address = tab.address()
+  tab.click("Open my records")
+  tab.add_file("mine.csv", "text/csv", example)
+  tab.drop_files(css("dialog .drop-zone"), ["mine.csv"])
+  expect text_of(tab, ".gain") == "−$190 | −$504" and tab.is_focused("Open my records")
+  expect tab.address() == address
+  expect tab.stored_keys(:local).is_empty() and tab.stored_keys(:session).is_empty()
+}
