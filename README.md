@@ -1,11 +1,11 @@
 # Did the rent rise pay?
 
-A self-storage owner raises a few rents each month, and wonders whether it drives people out. This page invents fifteen years of a facility's records, pairs each increase with a similar tenancy that was left alone, and weighs the extra rent against the extra vacancy.
+A self-storage owner raises a few rents each month, and wonders whether it drives people out. This page invents fifteen years of a facility's records, pairs each increase with a similar tenancy that was left alone, and weighs the extra rent against the extra vacancy. It does the same for an owner's own records.
 
 - **Click a door** to choose a type of unit, and **drag across the bars** to choose sizes of increase. The slider under them does the same by keyboard.
 - The answer, the scales and the charts redraw for both groups. Point at a chart, tap it, or use the arrow keys in it, to read any month.
 - **Where it paid** maps every type and size, with the month that each paid back. **The records** list every pair month by month, and every increase that was left out. Point at a month, or reach it by Tab and the arrow keys, to read what the unit earned.
-- Follow the units for longer, change the local market, or invent another facility, which Back undoes. These choices and the selection are in the address, so a link shows the same figures. The order and page of the records aren't.
+- Follow the units for longer, change the local market, or invent another facility, which Back undoes. These choices and the selection are in the address, so a link shows the same figures. The order and page of the records aren't, and nor is an open file.
 
 It's written in Stet, whose pages are experimental, and has only been tried in Chromium. It needs no server of its own.
 
@@ -13,6 +13,14 @@ It's written in Stet, whose pages are experimental, and has only been tried in C
     stet prove          # proves the claims
     stet test           # runs the tests, some of them in Chromium
     stet release        # writes the site to site/dist, to be served at the top of a site
+
+## Questions for the owner
+
+The ticket leaves these open. Each is followed by what the page does now.
+
+- **Should a date that's far ahead be refused?** It isn't. So one move-in that's booked ahead, or has a mistyped year, extends the records to then, and months that haven't happened are counted. The heading shows the last month on record.
+- **Do the checks on a file count in 30-day months too?** They do. So moving in on January 31 and out on February 1 is refused, as is a February review of that tenancy. A move-out on March 1 may have an April review.
+- **Is a unit that has one of the five sizes and some other size bad, or is that row skipped?** It's refused as having two sizes, since skipping would show it as empty. Otherwise a skipped row's values aren't checked, and its move-in doesn't extend the records.
 
 ## Your own records
 
@@ -40,29 +48,36 @@ A bad file is refused whole, and what was showing stays. Its first ten bad lines
 These are **proved**, for any records and any number of months:
 
 - No comparison tenancy is used twice, in the study or in a selection.
-- A pair is an increase and a tenancy that never had one, in two units of the same type, reviewed in the same season, with stays at most two whole months apart. A nearer one that would also suit is only passed over if it's too recent to follow, or in another pair.
+- A pair is two tenancies' first reviews, one that raised the rent and one that left it alone. They're in two units of the same type, in the same season, with stays at most two whole months apart. In your own records, the reviews are at most two months apart too. A nearer one that would also suit is only passed over if it's too recent to follow, or in another pair.
 - Both sides are followed from their reviews for the same number of months, and all of those are on record.
-- Every increase is listed exactly once, in a pair or as left out. It's left out as too recent just when its months aren't all on record, and as having no match only if every tenancy that would suit it is too recent or in another pair.
-- A selection lists each increase of its sizes and unit type once, and nothing else. The counts for the tally and the bars give the pairs, and each reason for being left out, their own numbers.
-- A tenant pays their rent for a whole month, with any increase from the month of its review, and pays by the day for a part month. Both are rounded down to the cent.
+- Every increase is listed exactly once, in a pair or as left out. It's left out as "Not the first review" just when it wasn't. Any other is left out as too recent just when its months aren't all on record, and as having no match only if every tenancy that would suit it is too recent or in another pair.
+- An increase's size is against the rent just before, to the nearest percent, halves up, and at least 1.
+- A selection lists each increase of its sizes and unit type once, and nothing else. Those over 30% go with 30%. The counts for the tally and the bars give the pairs, and each reason for being left out, their own numbers.
+- A month's rent is that of the latest review that has begun, or else the rent at move-in. A tenant pays its share for the days from their move-in up to but not including their move-out, rounded down to the cent. They count as gone from the month of their move-out.
 - A side's income for a month is what all of its unit's tenants paid. So the next tenant counts, and an empty month counts as nothing. Its empty days are those that no tenant had.
 - Each group's income, empty days and their cost add up every month of every pair that they're given, and its move-outs count each reviewed tenant who has gone once. The running gain is the difference in income. "Where it paid" has one cell for each unit type and band of sizes, which is given just its own pairs.
 - The payback month is the one since which the raised side has been ahead without a break.
 - With fewer than 20 pairs there's no verdict and no margin of error. Otherwise it's "paid" just when the raised side earned more, and "lost" just when it earned less, by more than the margin for the average pair. Anything else is too close to call. Working out that margin is only tested.
 - There's a month that the gain was clear from just when the verdict is "paid". It's the earliest since which the average gain has been above each month's own margin without a break, and it's never before the payback month.
 - The scales never lean without a verdict, and never against one. With a verdict they do lean, unless their two amounts are the same to the dollar. How far, and drawing the beam and pans from that, are only tested.
+- A file's kept rows are sorted into the same list whatever order they came in, and the records are made from that. The records have as many reviews as those rows, and end with the month before the latest move-in. That each row goes to the right tenancy is only tested.
+- A refused file leaves the records that were open as they were. Which files are refused is only tested.
 
-The proofs begin at a facility's records, and stop at those lists, counts, totals and verdicts. They say nothing of a call that panics, as one would on a sum too large for 64 bits. The claims spell out "similar", the seasons and their limits for themselves, so don't merge them with the code that they judge.
+Apart from those last two, the proofs begin at a facility's records, and stop at those lists, counts, totals and verdicts. They say nothing of a call that panics, as one would on a sum too large for 64 bits. The claims spell out "similar", the seasons and their limits for themselves, so don't merge them with the code that they judge.
 
 These are **only tested**:
 
 - The order in which increases choose, and who wins a tie. `pairing.tests` pairs the records again from the words in this file, with none of the study's code, and invented and generated facilities have to come out the same.
+- Reading a file: its CSV, dates, amounts and sizes, the limit on rows, and each reason for refusing it. Generated rows are checked for clashes against a plain rule for every two of them. Generated facilities are written out, shuffled and read back, and have to come out the same. The owner's example files, the sample and files of 30,000 rows are opened on the page.
+- That opening a file leaves the address and the browser's storage alone. The compiler also bars the page from `Http` and `Storage`.
 - The margins of error. On generated pairs, the standard error is compared with another formula, and the margin with the area under the curve of Student's t.
 - The invented records: when reviews come, and that list prices stay level. One test has tenants ignore increases, and checks that the study then finds no extra move-outs.
 - That the page hands each part the right selection, turns totals into averages, weeks, dollars and sentences, and draws them. Page tests read back figures, margins, lines, bars and rows. They compare them with a slow reckoning in `audit.tests`, which takes that second pairing and goes through its records day by day.
 - The controls: that the keyboard reaches every tooltip, that one pointer or key doesn't undo another's work, that a tap keeps its month, that the records and the last facility can be returned to, and that they work from /index.html.
 
-These are **checked at run time**, where they aren't proved: that a unit is only let once it's free, that a review finds its tenant in the unit, and that pairs are added up for as many months as they were followed.
+These are **checked at run time**, where they aren't proved: that a unit is only let once it's free, that a tenancy ends after it begins, that its reviews are in order and find the tenant in the unit or gone for at most 30 days, and that pairs are added up for as many months as they were followed.
+
+These were **only tried by hand**, in Chromium. Files of 30,000 rows opened in 1 to 3.5 seconds, changing the months took nearly as long, and a step of brushing took about 60 ms. The slowest had every tenancy alike but for its rent, since each increase looks at every comparison. If two files are being read at once, the later choice stands, and Cancel stops one that's being read. A page test can't hold up a read.
 
 ## What was decided
 
@@ -79,18 +94,22 @@ The owner has settled these.
 
 The brief is loose, so the rest are this page's own choices.
 
-- Every tenancy that lasts long enough gets one rent review, which raises the rent or leaves it for good. Both clocks start at the review. Comparing with any tenancy that was never raised would pack that side with tenants who left before an increase could reach them.
-- A comparison may come from another year, since list prices are held level. Among suitable ones, the closest stay wins, then rent, then date, and a tie goes to the lowest unit number and then the earliest review. Increases choose in order of unit number and then of date.
+- Every invented tenancy that lasts long enough gets one rent review, which raises the rent or leaves it for good. Both clocks start at the review. Comparing with any tenancy that was never raised would pack that side with tenants who left before an increase could reach them.
+- An invented comparison may come from another year, since list prices are held level. In any records, among suitable ones, the closest stay wins, then rent, then date, and a tie goes to the lowest unit number and then the earliest review. Increases choose in order of unit number and then of date.
 - Following units for longer leaves more increases too recent, and pairs the rest afresh. Brushing never changes who is paired with whom.
-- Months have 30 days. Tenants leave as a month ends, and pay by the day for their first.
+- Months have 30 days. Invented tenants leave as a month ends, and pay by the day for their first.
 - A verdict takes 20 pairs and a gain that's outside its 95% margin of error, by Student's t.
 - The map's summary names the best and worst among the cells that have a verdict, so one that's too close to call may show a larger figure.
 - A tap is a press that moves 15 pixels or less, so a click outside the charts clears a finger's month too, and scrolling or dragging across the bars doesn't. A mouse chooses a month just by moving over a chart, and a pen works as a mouse does.
+- "Open my records" first shows what the file needs, with the sample, and any refusal is shown there. The months and the selection stay as they were when a file is opened or closed. "30%+" and the tally's line for later increases show for any open file.
+- A file has to be UTF-8, with commas. Spaces around a value are dropped, a size may be written 5 X 10, and an amount may have one or two decimals. Labels differ by case. Blank rows don't count toward the limit, and skipped ones do.
+- A file is also refused for two columns of one needed name, for a row with values beyond the headings, as when $1,095.50 isn't in quotes, and for the year 0000. A row may leave off blank values at its end, and a row with no review may repeat a tenancy.
+- Lines are numbered as in a text editor. A bad line is listed once, for its first fault, and a row that's bad by itself isn't checked against the others. An overlap is listed on the later tenancy's line, and names the other.
 - /index.html becomes / in the address bar, with the same choices. Any other unknown address gets the not-found screen.
 - "Lost to empty weeks" prices the extra empty days at the rent before the review. "Extra rent" is the rest of the difference, so it includes any gap in starting rents and later tenants' rents.
 
 ## The code
 
-In `site/src`, the records are in `units` and `facility`, and `invent` makes them up. `matching` and `study` pair and follow them, and `totals`, `payoff` and `survey` add them up. `app` holds the state, and `views/` draws it.
+In `site/src`, the records are in `units` and `facility`, and `invent` makes them up. For an owner's file, `cells` and `sheet` read the rows, `clashes` checks them against each other, `ledger` makes the records, and `desk` holds the file that's open. `matching` and `study` pair and follow them, and `totals`, `payoff` and `survey` add them up. `app` holds the state, and `views/` draws it.
 
-The page uses Stet's look, icons, tabs, tooltips, list keys, range slider and data table. "Where it paid" is a grid of buttons and not a data table, since it's a map whose rows and columns mustn't be sorted or turned into cards. Stet has no part for charts here, so those are drawn in SVG.
+The page uses Stet's look, icons, tabs, tooltips, list keys, range slider, dialog, file button, drop zone and data table. It leaves out the upload queue, since nothing is sent. "Where it paid" is a grid of buttons and not a data table, since it's a map whose rows and columns mustn't be sorted or turned into cards. Stet has no part for charts here, so those are drawn in SVG.

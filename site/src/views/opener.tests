@@ -1,4 +1,4 @@
-import test_tabs { BrowserTab, css, open_tab, role }
+import test_tabs { BrowserTab, css, open_tab }
 import ../files { bad_example, example, headings, short_stays, twenty_pairs, untidy_example }
 
 with test_tabs
