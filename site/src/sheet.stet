@@ -108,8 +108,7 @@ fn Sheet.add(edit self, line: Int, row: [Text], headings: Headings) {
   // Some programs leave off the blank cells at the end of a row.
   cells = headings.places.map(place => unicode.trim(row.get(place) else ""))
   _ = {
-    // An amount whose comma wasn't in quotes would otherwise be cut short.
-    if row[min(headings.width, row.size)..].any(cell => not cell.is_blank()) {
+    if has_spilled(row, headings) {
       fail BadRow {
         reason: "It has more values than there are headings. Put quotes around any that has a comma.",
       }
@@ -122,6 +121,14 @@ fn Sheet.add(edit self, line: Int, row: [Text], headings: Headings) {
   } catch bad {
     @problems.push(Problem { line, reason: bad.reason })
   }
+}
+
+// Blank cells beyond the headings are harmless, unless an amount's comma has pushed them there.
+fn has_spilled(row: [Text], headings: Headings) -> Bool {
+  if row.size <= headings.width { return false }
+  amounts = [Column.rent, Column.new_rent].map(column => headings.places[Int(column)])
+  row[headings.width..].any(cell => not cell.is_blank())
+    or amounts.any(at => read_amount("{row[at]},{row[at + 1]}".trim()) is not none)
 }
 
 // `cells` are in the order of the Columns.

@@ -68,6 +68,12 @@ test "a bad row says what's wrong with it" {
   expect said.size == 1 and said[0].starts_with("Line 3: {reason}")
 }
 
+test "an amount that's split at its comma is refused, even if it spills into a blank column" {
+  said = complaints("{headings},notes\n{ames.replace(",95", ",$1,095.50")},")
+  expect said.size == 1
+    and said[0].starts_with("Line 2: It has more values than there are headings.")
+}
+
 test "a review's month begins after the move-in, and at most 30 days after the move-out" {
   (moved_in, moved_out, is_good) = each(
     ("2024-03-30", "", true),
