@@ -18,30 +18,31 @@ It's written in Stet, whose pages are experimental, and has only been tried in C
 
 The ticket leaves these open. Each is followed by what the page does now.
 
-- **Should a date that's far ahead be refused?** It isn't. So one move-in that's booked ahead, or has a mistyped year, extends the records to then, and months that haven't happened are counted. The heading shows the last month on record.
-- **Do the checks on a file count in 30-day months too?** They do. So moving in on January 31 and out on February 1 is refused, as is a February review of that tenancy. A move-out on March 1 may have an April review.
-- **Is a unit that has one of the five sizes and some other size bad, or is that row skipped?** It's refused as having two sizes, since skipping would show it as empty. Otherwise a skipped row's values aren't checked, and its move-in doesn't extend the records.
+- **Should a marked tenancy's own increase still be listed?** It is, since every increase is listed once. It's left out as "On special terms", unless it's already "Not the first review" or "Too recent to follow". So it counts in the tally and the bars, and in no pair.
+- **Is a move-in on the 31st of this month "after this month"?** It is, since a 31st counts as the next 1st. Such a file used to run through this month, and now stops at last month, so its figures can change.
 
 ## Your own records
 
 "Open my records" takes a CSV file of up to 30,000 rows below its headings, and the whole dashboard answers for it. Include past tenants. Nothing from the file is sent, stored or put in the address, so closing it, or reloading, returns to the invented facility.
 
-The columns are `unit`, `size`, `tenant`, `moved_in`, `moved_out`, `rent`, `review` and `new_rent`, in any order or case. Others are ignored. A spreadsheet's quotes, line endings, byte-order mark and blank rows are accepted.
+The columns are `unit`, `size`, `tenant`, `moved_in`, `moved_out`, `rent`, `review` and `new_rent`, and `special` if you want it, in any order or case. Others are ignored. A spreadsheet's quotes, line endings, byte-order mark and blank rows are accepted.
 
 - A tenancy is known by its unit, which is any label, and `moved_in`.
 - The size is one of the five, written 5x10 or 5×10. Rows of other sizes are skipped, and the heading says how many.
 - Dates look like 2024-03-16. A blank `moved_out` means still there.
 - `rent` is as at move-in. Amounts look like 95 or $1,095.50, and are above zero and under $100,000.
 - `review` is a month, like 2024-03, and `new_rent` is the rent from then, even if unchanged. Both may be blank together. Each further review repeats the row.
+- `special` marks a tenancy on special terms, such as staff, family or a price lock. "yes" marks it, and "no" or a blank doesn't, in any case. Anything else is a bad line, and so is a row that disagrees with its tenancy's others on whether it's marked.
 
 A bad file is refused whole, and what was showing stays. Its first ten bad lines are listed, with numbers and reasons, and the rest are counted. Bad means too many rows, a missing column, a missing or unreadable value, no tenancies, a unit with two sizes, overlapping tenancies, a move-out that isn't after its move-in, or a tenancy's rows that disagree or repeat a review month. A review's month must begin after the move-in, and at most 30 days after the move-out.
 
 1. Months have 30 days, and a 31st counts as the next 1st. Tenants pay for their move-in day but not their move-out day. A part month is its share of that month's rent, rounded down to the cent. They count as gone from the month of their move-out.
-2. The records end with the month before the latest move-in.
+2. The records end with the month before the latest move-in, but never run past last month, by your device's date when the file is opened.
 3. Only a tenancy's first review is paired: as an increase if the rent rose, or as a comparison if it stayed, even if it's raised later. Every review, even a cut, changes income. Later increases are always left out, as "Not the first review".
 4. A pair's reviews are in the very same season, so at most two months apart.
 5. Income uses the exact new rent. An increase's size is against the rent just before, to the nearest percent, halves up, and at least 1. Those over 30% are selected with 30%, which reads "30%+", and the records show their true size.
 6. Where unit numbers set the order, shorter labels come first, and then character order.
+7. A tenancy on special terms is never in a pair. An increase that would have had it takes the nearest one that's left. Its rows are checked like any other, and still count for the heading's units and last month. The heading ends by saying how many such tenancies there are, if there are any.
 
 ## The rules that it keeps
 
@@ -91,6 +92,11 @@ The owner has settled these.
 - The payback month is when the money came back, and doesn't wait for the gain to clear its margin.
 - A "Yes", and no other answer, ends by saying when the gain was clear of its margin. That's the earliest month from which the average pair's running gain is above that month's own margin, in every month through the last. They're compared before rounding, and equal isn't above.
 - The month where a finger lifts stays in all four charts, until another is chosen by finger, mouse or keys, or there's a tap outside the charts. The arrow keys go on from it. A touch that turns into scrolling leaves the month as it was.
+- A date that's far ahead isn't refused, but the records never run past last month, by the device's date when the file is opened. The small print says so.
+- A file's checks use 30-day months too. So moving in on January 31 and out on February 1 is refused, as is a February review of that tenancy. A move-out on March 1 may have an April review.
+- A unit with one of the five sizes and some other size is refused, since skipping that row would show it as empty.
+- A file is also refused if it isn't UTF-8, for two columns of one name that the page reads, for a row with values beyond the headings, as when $1,095.50 isn't in quotes, and for the year 0000.
+- "Try a wider range of increases." is said only when some sizes of increase aren't selected.
 
 The brief is loose, so the rest are this page's own choices.
 
@@ -102,8 +108,9 @@ The brief is loose, so the rest are this page's own choices.
 - The map's summary names the best and worst among the cells that have a verdict, so one that's too close to call may show a larger figure.
 - A tap is a press that moves 15 pixels or less, so a click outside the charts clears a finger's month too, and scrolling or dragging across the bars doesn't. A mouse chooses a month just by moving over a chart, and a pen works as a mouse does.
 - "Open my records" first shows what the file needs, with the sample, and any refusal is shown there. The months and the selection stay as they were when a file is opened or closed. "30%+" and the tally's line for later increases show for any open file.
-- A file has to be UTF-8, with commas. Spaces around a value are dropped, a size may be written 5 X 10, and an amount may have one or two decimals. Labels differ by case. Blank rows don't count toward the limit, and skipped ones do.
-- A file is also refused for two columns of one needed name, for a row with values beyond the headings, as when $1,095.50 isn't in quotes, and for the year 0000. A row may leave off blank values at its end, and a row with no review may repeat a tenancy.
+- A file's values are separated by commas. Spaces around a value are dropped, a size may be written 5 X 10, and an amount may have one or two decimals. Labels differ by case. Blank rows don't count toward the limit, and skipped ones do.
+- A row may leave off blank values at its end, and a row with no review may repeat a tenancy. A skipped row's other values aren't checked, so neither its move-in nor its mark counts.
+- When a tenant on special terms is the next in a paired unit, their rent counts as any next tenant's does. The tally has a line for "On special terms" only when some increase in the file is left out for that.
 - Lines are numbered as in a text editor. A bad line is listed once, for its first fault, and a row that's bad by itself isn't checked against the others. An overlap is listed on the later tenancy's line, and names the other.
 - /index.html becomes / in the address bar, with the same choices. Any other unknown address gets the not-found screen.
 - "Lost to empty weeks" prices the extra empty days at the rent before the review. "Extra rent" is the rest of the difference, so it includes any gap in starting rents and later tenants' rents.
