@@ -44,10 +44,10 @@ pub fn twenty_pairs(last_day: Str) -> Text {
 }
 
 // Each row is a tenancy of 20 days, and every other one is raised as they go. All are paired but
-// those that are too recent.
+// those that are too recent. They begin long ago, so that 15,000 in one unit are over by today.
 pub fn short_stays(rows: Size, units: Size) -> Text {
   lines = List.filled_by(rows, i => {
-    month = 2010 * 12 + i / units
+    month = 760 * 12 + i / units
     dates = "{month_code(month)}-04,{month_code(month)}-24"
     "U{i % units},5x10,Ames,{dates},100,{month_code(month + 1)},{100 + 10 * (i % 2)}"
   })

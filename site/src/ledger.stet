@@ -1,4 +1,5 @@
 // Turns an owner's file into a facility's records, or refuses all of it.
+import time
 import ./calendar { days_in_month }
 import ./clashes { clashes }
 import ./facility { Facility }
@@ -9,13 +10,13 @@ import ./units { Tenancy, Unit }
 // `skipped` is how many rows were of other sizes.
 pub data Ledger { facility: Facility, skipped: Int }
 
-pub fn read_ledger(name: Str, text: Str) -> Ledger fails Refusal {
+pub fn read_ledger(name: Str, text: Str, today: time.Date) -> Ledger fails Refusal {
   sheet = read_sheet(text)
   problems = sheet.problems + clashes(sheet)
   if not problems.is_empty() { fail Refusal.of(problems) }
   if sheet.rows.is_empty() { fail Refusal.no_tenancies(sheet.skipped.size) }
   entries = sheet.rows.map(row => row.entry)
-  Ledger { facility: facility_of(name, in_order(entries)), skipped: sheet.skipped.size }
+  Ledger { facility: facility_of(name, in_order(entries), today), skipped: sheet.skipped.size }
 }
 
 // Shorter labels come first, so that unit 9 is before unit 10. Only entries that are the same can
@@ -52,12 +53,14 @@ pub proof fn order_never_matters(one: [Entry], other: [Entry]) {
   claim identical(in_order(one), in_order(other))
 }
 
-fn facility_of(name: Str, entries: [Entry]) -> Facility {
+fn facility_of(name: Str, entries: [Entry], today: time.Date) -> Facility {
   claim result.origin == :own
 
-  // The first month that's not on record is that of the latest move-in.
-  claim every entry in entries { entry.moved_in / 30 <= result.records_end }
-  claim any entry in entries { entry.moved_in / 30 == result.records_end }
+  // The first month that's not on record is that of the latest move-in, or this one if it's sooner.
+  spec this_month = today.year * 12 + today.month - 1
+  claim result.records_end <= this_month
+  claim every entry in entries { min(entry.moved_in / 30, this_month) <= result.records_end }
+  claim any entry in entries { min(entry.moved_in / 30, this_month) == result.records_end }
 
   // No review is lost or repeated.
   claim result.units.sum(review_count) == entries.sum(reviews_in)
@@ -72,7 +75,9 @@ fn facility_of(name: Str, entries: [Entry]) -> Facility {
     units.push(unit_of(rows))
   }
 
-  Facility { name, origin: :own, units, records_end: latest / days_in_month }
+  // Today is a real date, so its 31st doesn't count as the next 1st.
+  records_end = min(latest / days_in_month, today.year * 12 + today.month - 1)
+  Facility { name, origin: :own, units, records_end }
 }
 
 spec fn reviews_in(entry: Entry) -> Int { Int(entry.review is not none) }

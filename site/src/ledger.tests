@@ -1,4 +1,5 @@
 import random
+import time
 import ./calendar { month_code, month_name }
 import ./files { bad_example, example, headings, twenty_pairs, untidy_example }
 import ./listing { who }
@@ -6,10 +7,14 @@ import ./samples { Sketch, sketched_facility }
 import ./study { Side, Study }
 import ./units { Review, UnitType }
 
-fn facility_in(text: Str) -> Facility { read_ledger("mine.csv", text).facility }
+fn ledger_in(text: Str, today: Str = "2026-06-15") -> Ledger {
+  read_ledger("mine.csv", text, time.Date.parse(today) else panic("{today} isn't a date"))
+}
+
+fn facility_in(text: Str) -> Facility { ledger_in(text).facility }
 
 fn complaints(text: Str) -> List<Text> {
-  _ = read_ledger("mine.csv", text) catch refusal { return refusal.sentences() }
+  _ = ledger_in(text) catch refusal { return refusal.sentences() }
   []
 }
 
@@ -18,7 +23,7 @@ fn incomes(side: Side) -> List<Int> { side.months.map(month => Int(month.income)
 fn empty_days(side: Side) -> Int { side.months.sum(month => month.empty_days) }
 
 test "the owner's example has two pairs, and a later increase" {
-  ledger = read_ledger("mine.csv", each(Text(example), untidy_example()))
+  ledger = ledger_in(each(Text(example), untidy_example()))
   facility = ledger.facility
   expect facility.units.size == 6 and ledger.skipped == 1
   expect month_name(facility.records_end - 1) == "Mar 2025"
@@ -61,6 +66,20 @@ test "the records end with the month before the latest move-in that's kept" {
     each(("2025-01-05", "Dec 2024"), ("2024-12-31", "Dec 2024"), ("2024-12-30", "Nov 2024"))
   text = "{twenty_pairs(day)}\nP1,10x30,Gray,2026-05-01,,250,,"
   expect month_name(facility_in(text).records_end - 1) == last
+}
+
+test "the records never run past last month, and a 31st only counts as the next 1st in the file" {
+  (moved_in, today, last) = each(
+    ("2025-01-05", "2025-02-01", "Dec 2024"),
+    ("2025-01-30", "2025-01-01", "Dec 2024"),
+    ("2025-01-05", "2024-12-31", "Nov 2024"),
+    ("2024-12-31", "2024-12-31", "Nov 2024"),
+    ("2024-12-31", "2025-01-01", "Dec 2024"),
+    ("9999-12-31", "2026-06-15", "May 2026"),
+    ("2025-01-05", "2020-01-01", "Dec 2019"),
+  )
+  facility = ledger_in(twenty_pairs(moved_in), today: today).facility
+  expect month_name(facility.records_end - 1) == last and facility.units.size == 41
 }
 
 test "shorter labels come first, and then character order" {

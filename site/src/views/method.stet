@@ -18,7 +18,10 @@ pub view Method(months: Int, origin: Origin) {
     <Point title="The same clock">
       "Both units are followed for {months} months from their reviews. An increase with no suitable "
       "match, or without that many months on record, is counted and left out."
-      if origin == :own { " The records end with the month before the latest move-in." }
+      if origin == :own {
+        " The records end with the month before the latest move-in, but never run past last month, "
+        "by your device's date when the file is opened."
+      }
     </Point>
     <Point title="The unit's income">
       "An empty month counts as $0, and the next tenant's rent counts from the day that they move "

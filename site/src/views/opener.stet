@@ -1,5 +1,7 @@
 // The button that opens an owner's own records, with a dialog that says what the file needs.
 import icons { Icon }
+import locale
+import time
 import uploads
 import widgets/dialog
 import ../desk { Desk }
@@ -27,7 +29,11 @@ pub view Opener(edit desk: Desk, ...button) {
 
     @desk.forget_refusal()
     text = await Files.read_text(file)
-    if @desk.open(Files.name(file), text) { @is_asking = false }
+    now = Clock.now()
+
+    // A device that doesn't know its time zone keeps UTC.
+    today = locale.local_date(now) else time.date(now)
+    if @desk.open(Files.name(file), text, today) { @is_asking = false }
   }
 
   fn open_first(files: [File]) {

@@ -1,4 +1,6 @@
-import test_tabs { BrowserTab, css, open_tab }
+import clock { FakeClock }
+import test_tabs { BrowserTab, css, open_blank_tab, open_tab, wait }
+import time
 import ../files { bad_example, example, headings, short_stays, twenty_pairs, untidy_example }
 
 with test_tabs
@@ -13,6 +15,10 @@ pub fn tab_with(text: Str, address: Str = "/") -> BrowserTab {
   tab = open_tab(address)
   choose_file(tab, text)
   tab
+}
+
+fn clock_at(moment: Str) -> FakeClock {
+  FakeClock { ms: (time.parse(moment) else panic("{moment} isn't a time")).ms() }
 }
 
 fn text_of(tab: BrowserTab, selector: Str) -> Text { tab.texts(css(selector)).join(" | ") }
@@ -60,6 +66,29 @@ test "twenty pairs get a verdict, if their last month is on record" {
   expect text_of(tab, ".running") == "+$117 by month 12, give or take $6"
   choose_file(tab, twenty_pairs("2024-12-30"))
   expect text_of(tab, ".tally dd") == "20 | 0 | −20 | 0 | 0"
+}
+
+test "last month goes by the device's own time zone" {
+  (moment, zone, last) = each(
+    ("2025-01-01T03:00:00Z", "America/Chicago", "Nov 2024"),
+    ("2024-12-31T20:00:00Z", "Asia/Tokyo", "Dec 2024"),
+  )
+  with Clock = clock_at(moment) {
+    tab = open_blank_tab()
+    tab.set_time_zone(zone)
+    tab.visit("/")
+    choose_file(tab, twenty_pairs("2052-01-05"))
+    expect text_of(tab, ".masthead hgroup p") == "mine.csv · 41 units · records through {last}"
+  }
+}
+
+test "last month is as of when the file was opened" with Clock = clock_at("2024-12-31T23:59:00Z") {
+  tab = tab_with(twenty_pairs("2052-01-05"))
+  wait(2m)
+  for months in ["6", "12"] { tab.click(months) }
+  expect text_of(tab, ".tally dd") == "20 | 0 | −20 | 0 | 0"
+  choose_file(tab, twenty_pairs("2052-01-05"))
+  expect text_of(tab, ".tally dd") == "20 | 0 | 0 | 0 | 20"
 }
 
 test "a refused file is explained, and changes nothing" {
@@ -156,7 +185,13 @@ test "the small print gives the rules for an owner's records, in place of the ma
   }
 
   rules = [
-    "a 31st", "latest move-in", "first review", "very same season", "halves up", "Shorter labels",
+    "a 31st",
+    "latest move-in",
+    "never run past last month",
+    "first review",
+    "very same season",
+    "halves up",
+    "Shorter labels",
   ]
   for words in rules { expect own.contains(words) and not invented.contains(words) }
 }
