@@ -24,6 +24,7 @@ pub spec fn Facility.records(self, case: Case) -> Bool {
   tenancy = unit.tenancies.get(case.tenancy) else return false
   review = tenancy.reviews.get(case.review) else return false
   case.unit_type == unit.unit_type
+    and case.is_special == tenancy.is_special
     and case.rent
       == (if case.review == 0 { tenancy.rent } else { tenancy.reviews[case.review - 1].rent })
     and case.rent <= review.rent
@@ -69,6 +70,7 @@ fn Facility.case_at(self, unit_at: Size, tenancy_at: Size, review_at: Size) -> C
     stay: (review.month * days_in_month - tenancy.moved_in) / days_in_month,
     rent,
     increase: increase_of(rent, review.rent),
+    is_special: tenancy.is_special,
   }
 }
 

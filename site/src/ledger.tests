@@ -112,6 +112,7 @@ fn written(unit: Unit, tenancy: Tenancy) -> (List<Text>, Tenancy)? {
       moved_in: tenancy.moved_in + shift,
       moved_out: moved_out + shift,
       reviews,
+      is_special: false,
     },
   )
 }

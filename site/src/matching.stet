@@ -18,6 +18,7 @@ pub data Case {
   stay: Size,
   rent: Rent,
   increase: Increase?,
+  is_special: Bool = false,
 }
 
 pub spec fn Case.is_same_tenancy(self, other: Case) -> Bool {
@@ -34,14 +35,15 @@ pub spec fn are_distinct(cases: [Case]) -> Bool {
   }
 }
 
-// What README.md means by "similar". This and `is_nearer` share no helper or limit with the code
-// that they judge, so that one slip can't change both.
+// What README.md asks of a pair. This and `is_nearer` share no helper or limit with the code that
+// they judge, so that one slip can't change both.
 pub spec fn suits(other: Case, raised: Case, origin: Origin) -> Bool {
   other.unit != raised.unit
     and other.unit_type == raised.unit_type
     and raised.stay - 2 <= other.stay <= raised.stay + 2
     and (other.start + 1) % 12 / 3 == (raised.start + 1) % 12 / 3
     and (origin == :invented or raised.start - 2 <= other.start <= raised.start + 2)
+    and not (other.is_special or raised.is_special)
 }
 
 // The closer stay wins, then the closer rent, then the closer date.
@@ -60,7 +62,8 @@ fn season_key(month: Month, origin: Origin) -> Int {
   }
 }
 
-// Two tenancies of one unit would share its empty months, so they're never compared.
+// Two tenancies of one unit would share its empty months, so they're never compared. One on special
+// terms is like no other.
 fn are_similar(a: Case, b: Case, origin: Origin) -> Bool {
   claim result == suits(b, a, origin)
 
@@ -68,6 +71,8 @@ fn are_similar(a: Case, b: Case, origin: Origin) -> Bool {
     and (a.stay - b.stay).abs() <= stay_tolerance
     and season_key(a.start, origin) == season_key(b.start, origin)
     and a.unit != b.unit
+    and not a.is_special
+    and not b.is_special
 }
 
 // Among similar tenancies, the nearest has the closest stay, then rent, then date.

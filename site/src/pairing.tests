@@ -9,6 +9,7 @@ pub data Pairing {
   no_match: List<Case> = [],
   too_recent: List<Case> = [],
   not_first: List<Case> = [],
+  special: List<Case> = [],
 }
 
 // From January to December.
@@ -38,6 +39,7 @@ fn reviews(facility: Facility) -> List<Case> {
             stay: review.month - tenancy.moved_in.ceil_div(30),
             rent,
             increase: size_of(rent, review.rent),
+            is_special: tenancy.is_special,
           })
         }
 
@@ -63,7 +65,7 @@ pub fn pair_plainly(facility: Facility, months: Int) -> Pairing {
   // These are the comparisons that are still free, by unit type and season.
   var shelves = Map<(Int, u8), List<Case>>()
   for case in all.filter(case => case.increase is none and case.start <= last_start) {
-    if case.review > 0 { continue }
+    if case.review > 0 or case.is_special { continue }
     shelves.get_or_insert((Int(case.unit_type), seasons[case.start % 12]), []).push(case)
   }
 
@@ -76,6 +78,11 @@ pub fn pair_plainly(facility: Facility, months: Int) -> Pairing {
 
     if raised.start > last_start {
       pairing.too_recent.push(raised)
+      continue
+    }
+
+    if raised.is_special {
+      pairing.special.push(raised)
       continue
     }
 

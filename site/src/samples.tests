@@ -62,6 +62,17 @@ pub fn small_facility() -> Facility {
   Facility { name: "Small Storage", origin: :invented, units, records_end: 24 }
 }
 
+// The same facility, but each tenancy that `is_marked` picks is on special terms.
+pub fn with_marks(facility: Facility, is_marked: fn(Tenancy) -> Bool) -> Facility {
+  units = facility.units.map(plain => {
+    var marked = Unit(plain.label, plain.unit_type)
+    for held in plain.tenancies { marked.let_to(Tenancy { ..held, is_special: is_marked(held) }) }
+    marked
+  })
+
+  Facility { ..facility, units }
+}
+
 // Both tenants are reviewed in month 12, and the first gets an increase.
 pub fn two_rooms(first_moved_in: Day, second_moved_in: Day) -> Facility {
   units: List<Unit> = [
@@ -82,6 +93,7 @@ pub data Stay {
   price: Few,
   decision: Decision,
   later: List<Few>,
+  terms: Few,
 }
 
 pub data Sketch { origin: Origin, units: List<(Bool, List<Stay>)> }
@@ -100,6 +112,7 @@ pub fn sketched_facility(sketch: Sketch) -> Facility {
       }
 
       var next = tenancy("Ana", 99 + stay.price, from: from, to: month + stay.after, review: held)
+      next.is_special = stay.terms == 3
       for i, price in stay.later {
         if i == stay.after { break }
         next.reviews.push(Review { month: month + 1 + i, rent: (99 + price) * 100 })

@@ -69,9 +69,9 @@ pub fn Selection.left_out(self, study: Study) -> List<LeftOut> {
   study.left_out.filter(left => @has(left.case))
 }
 
-pub data Count { paired: Int, no_match: Int, too_recent: Int, not_first: Int = 0 }
+pub data Count { paired: Int, no_match: Int, too_recent: Int, not_first: Int = 0, special: Int = 0 }
 
-pub fn Count.left_out(self) -> Int { @no_match + @too_recent + @not_first }
+pub fn Count.left_out(self) -> Int { @no_match + @too_recent + @not_first + @special }
 
 pub fn Count.all(self) -> Int { @paired + @left_out() }
 
@@ -81,6 +81,7 @@ spec fn Selection.is_counted_by(self, count: Count, study: Study) -> Bool {
     and count.no_match == left_out.count(left => left.reason == :no_match)
     and count.too_recent == left_out.count(left => left.reason == :too_recent)
     and count.not_first == left_out.count(left => left.reason == :not_first)
+    and count.special == left_out.count(left => left.reason == :special)
 }
 
 pub fn Selection.count(self, study: Study) -> Count {
@@ -88,7 +89,8 @@ pub fn Selection.count(self, study: Study) -> Count {
 
   // The tally agrees with the lists beside it.
   claim result.paired == @pairs(study).size
-  claim result.no_match + result.too_recent + result.not_first == @left_out(study).size
+  claim result.no_match + result.too_recent + result.not_first + result.special
+    == @left_out(study).size
   claim result.all() == @pairs(study).size + @left_out(study).size
 
   Count {
@@ -96,6 +98,7 @@ pub fn Selection.count(self, study: Study) -> Count {
     no_match: study.left_out.count(left => @has(left.case) and left.reason == :no_match),
     too_recent: study.left_out.count(left => @has(left.case) and left.reason == :too_recent),
     not_first: study.left_out.count(left => @has(left.case) and left.reason == :not_first),
+    special: study.left_out.count(left => @has(left.case) and left.reason == :special),
   }
 }
 

@@ -1,9 +1,14 @@
-import ./samples { small_facility }
+import ./samples { small_facility, with_marks }
 
 fn count_of(selection: Selection) -> Count { selection.count(Study(small_facility(), 4)) }
 
 test "at first, every increase is selected" {
   expect count_of(Selection {}) == Count { paired: 3, no_match: 1, too_recent: 1 }
+}
+
+test "an increase on special terms is counted apart" {
+  count = Selection {}.count(Study(with_marks(small_facility(), held => held.tenant == "Ana"), 4))
+  expect count == Count { paired: 2, no_match: 1, too_recent: 1, special: 1 } and count.all() == 5
 }
 
 test "a band includes both of its ends" {

@@ -16,6 +16,7 @@ pub table Reason | label: Str {
   no_match       | "No suitable match"
   too_recent     | "Too recent to follow"
   not_first      | "Not the first review"
+  special        | "On special terms"
 }
 
 pub data LeftOut { case: Case, reason: Reason }
@@ -145,11 +146,20 @@ pub fn Study.new(facility: Facility, months: Size) -> Study {
     is_faithful(pair.raised, facility) and is_faithful(pair.unchanged, facility)
   }
 
+  // No pair has a tenancy on special terms.
+  claim every pair in result.pairs {
+    every case in [pair.raised.case, pair.unchanged.case] {
+      not facility.units[case.unit].tenancies[case.tenancy].is_special
+    }
+  }
+
   claim every left in result.left_out {
     facility.has_increase(left.case)
       and (left.reason == :not_first) == (left.case.review > 0)
       and (left.reason == :too_recent)
         == (left.case.review == 0 and left.case.start + months > facility.records_end)
+      and (left.reason == :special)
+        == (left.case.is_special and left.reason is not :not_first | :too_recent)
   }
 
   // "No suitable match" is only said when every tenancy that would suit is in another pair.
@@ -209,7 +219,8 @@ pub fn Study.new(facility: Facility, months: Size) -> Study {
       raised = follow(facility, increases[i], months)
       pairs.push(Pair { raised, unchanged: follow(facility, comparisons[at], months) })
     } else {
-      left_out.push(LeftOut { case: increases[i], reason: :no_match })
+      case = increases[i]
+      left_out.push(LeftOut { case, reason: if case.is_special { :special } else { :no_match } })
     }
   }
 

@@ -1,6 +1,6 @@
 import ./invent { Market, invent }
 import ./pairing { Pairing, pair_plainly }
-import ./samples { Sketch, sketched_facility, small_facility, two_rooms }
+import ./samples { Sketch, sketched_facility, small_facility, two_rooms, with_marks }
 import ./units { Review, Tenancy, Unit }
 
 fn paired_units(study: Study) -> Text {
@@ -46,6 +46,7 @@ fn pairing_of(study: Study) -> Pairing {
     no_match: study.left_out.filter(left => left.reason == :no_match).map(left => left.case),
     too_recent: study.left_out.filter(left => left.reason == :too_recent).map(left => left.case),
     not_first: study.left_out.filter(left => left.reason == :not_first).map(left => left.case),
+    special: study.left_out.filter(left => left.reason == :special).map(left => left.case),
   }
 }
 
@@ -100,4 +101,27 @@ test "a large facility is paired as README.md says of an owner's own records" {
   expected = pair_plainly(facility, 12)
   expect pairing_of(Study(facility, 12)) == expected
   expect 100 < expected.pairs.size < pair_plainly(invent(10, :steady), 12).pairs.size
+}
+
+test "a tenancy on special terms is on neither side, and its own increase is still listed" {
+  (tenant, pairs, left_out) = each(
+    ("Bea", "3&4 5&6", "8 too_recent, 1 no_match, 7 no_match"),
+    ("Ana", "3&4 5&6", "8 too_recent, 1 special, 7 no_match"),
+    ("Ivy", "1&2 3&4 5&6", "8 too_recent, 7 special"),
+    ("Jon", "1&2 3&4 5&6", "8 too_recent, 7 no_match"),
+  )
+  study = Study(with_marks(small_facility(), held => held.tenant == tenant), 4)
+  expect paired_units(study) == pairs and left_out_units(study) == left_out
+}
+
+test "a next tenant on special terms still pays their unit's rent" {
+  marked = with_marks(small_facility(), held => held.tenant == "Dee")
+  expect Study(marked, 4).pairs == Study(small_facility(), 4).pairs
+}
+
+test "a large facility with many on special terms is paired as README.md says" {
+  facility = with_marks(invent(10, :steady), held => held.moved_in % 5 == 0)
+  expected = pair_plainly(facility, 12)
+  expect pairing_of(Study(facility, 12)) == expected
+  expect expected.pairs.size > 100 and expected.special.size > 100
 }

@@ -40,13 +40,14 @@ pub fn increase_of(before: Rent, after: Rent) -> Increase? {
 }
 
 // `moved_out` is the first day without the tenant, or none if they're still there. `rent` is as at
-// the move-in.
+// the move-in. The owner marks a tenancy as special if it's on terms that few would give up.
 pub data Tenancy {
   tenant: Text,
   moved_in: Day,
   moved_out: Day?,
   rent: Rent,
   reviews: List<Review> = [],
+  is_special: Bool = false,
 } where is_after(moved_out, moved_in) and are_in_order(reviews, moved_in, moved_out)
 
 fn is_after(moved_out: Day?, day: Int) -> Bool {
