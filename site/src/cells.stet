@@ -1,4 +1,4 @@
-// Reads the dates, amounts and sizes in an owner's file. Each gives none for anything else.
+// Reads the dates, amounts, sizes and marks in an owner's file. Each gives none for anything else.
 import time
 import ./calendar { Day, Month, days_in_month }
 import ./units { Rent, UnitType }
@@ -38,4 +38,12 @@ pub fn read_amount(cell: Str) -> Rent? {
 pub fn read_size(cell: Str) -> UnitType? {
   written = cell.lower_ascii().replace(" ", "").replace("x", "×")
   UnitType.all.first_where(unit_type => unit_type.label == written)
+}
+
+pub fn read_mark(cell: Str) -> Bool? {
+  match cell.lower_ascii() {
+    "yes" => true
+    "no" => false
+    else => none
+  }
 }

@@ -46,3 +46,6 @@ test "an amount that could mean something else isn't guessed at" {
 expect read_size(each("5x10", "5×10", "5X10", "5 x 10")) == UnitType.closet
 expect UnitType.all.all(unit_type => read_size(unit_type.label) == unit_type)
 expect read_size(each("10x30", "10x5", "Parking")) is none
+expect read_mark(each("yes", "YES", "yEs")) == true
+expect read_mark(each("no", "NO", "No")) == false
+expect read_mark(each("maybe", "y", "n", "true", "1", "yes please")) is none

@@ -58,7 +58,13 @@ fn clashes_in_tenancy(rows: [Row]) -> List<Problem> {
   var problems = List<Problem>(), review_lines = Map<Month, Int>()
   for row in rows {
     if difference(row.entry, rows[0].entry) is some(column) {
-      reason = "It has the unit and move-in of line {rows[0].line}, but another {column.name}."
+      fault: Text = if column == :special {
+        "only one of them is marked special"
+      } else {
+        "another {column.name}"
+      }
+
+      reason = "It has the unit and move-in of line {rows[0].line}, but {fault}."
       problems.push(Problem { line: row.line, reason })
     }
 
@@ -76,5 +82,6 @@ fn clashes_in_tenancy(rows: [Row]) -> List<Problem> {
 fn difference(one: Entry, other: Entry) -> Column? {
   if one.tenant != other.tenant { return :tenant }
   if one.moved_out != other.moved_out { return :moved_out }
-  if one.rent != other.rent { :rent } else { none }
+  if one.rent != other.rent { return :rent }
+  if one.is_special != other.is_special { :special } else { none }
 }

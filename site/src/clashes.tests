@@ -6,7 +6,9 @@ const ames = "A1,10x10,Ames,2023-03-01,2024-06-11,89,2024-03,95"
 
 // The first of the rows is on line 2.
 fn complaints(rows: [Str]) -> List<Text> {
-  sheet = read_sheet("unit,size,tenant,moved_in,moved_out,rent,review,new_rent\n{rows.join("\n")}")
+  sheet = read_sheet(
+    "unit,size,tenant,moved_in,moved_out,rent,review,new_rent,special\n{rows.join("\n")}"
+  )
   Refusal.of(clashes(sheet)).sentences()
 }
 
@@ -34,6 +36,15 @@ test "a tenancy's rows have to agree" {
     == ["Line 3: It has the unit and move-in of line 2, but another {column}."]
 }
 
+test "a tenancy's rows agree on whether it's marked, however that's written" {
+  later = ames.replace("2024-03", "2024-04")
+  (one, other) = each(("yes", ""), ("no", "yes"))
+  expect complaints(["{ames},{one}", "{later},{other}"])
+    == ["Line 3: It has the unit and move-in of line 2, but only one of them is marked special."]
+  expect complaints(["{ames},yes", "{later},YES"]).is_empty()
+  expect complaints(["{ames},no", "{later},"]).is_empty()
+}
+
 test "a review's month isn't repeated, even at the same rent" {
   expect complaints([
     ames,
@@ -44,7 +55,7 @@ test "a review's month isn't repeated, even at the same rent" {
 
 // The makings of a row. Each part has few values, so that rows often meet.
 type Few = Int where 0 <= it <= 3
-type Twist = plain | other_size | other_tenant | other_rent
+type Twist = plain | other_size | other_tenant | other_rent | marked
 data Draft { unit: Bool, moved_in: Few, stay: Few, review: Few, twist: Twist }
 
 fn entry_of(draft: Draft) -> Entry {
@@ -56,6 +67,7 @@ fn entry_of(draft: Draft) -> Entry {
     moved_out: if draft.stay == 0 { none } else { Int(draft.moved_in) + draft.stay },
     rent: if draft.twist == :other_rent { 90 } else { 80 },
     review: if draft.review == 0 { none } else { Review { month: draft.review, rent: 99 } },
+    is_special: draft.twist == :marked,
   }
 }
 

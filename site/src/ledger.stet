@@ -29,13 +29,14 @@ fn place(entry: Entry) -> (Int, Str, Int, Int) {
   (entry.unit.char_count(), entry.unit, entry.moved_in, entry.review?.month else -1)
 }
 
-fn details(entry: Entry) -> (Int, Str, Int, Int, Int) {
+fn details(entry: Entry) -> (Int, Str, Int, Int, Int, Bool) {
   (
     Int(entry.unit_type),
     entry.tenant,
     entry.moved_out else -1,
     entry.rent,
     entry.review?.rent else 0,
+    entry.is_special,
   )
 }
 
@@ -93,9 +94,9 @@ fn unit_of(entries: [Entry]) -> Unit {
   for at, rows in by_tenancy {
     invariant review_count(unit) == by_tenancy[..at].sum(done => done.sum(reviews_in))
 
-    Entry { tenant, moved_in, moved_out, rent, .. } = rows[0]
+    Entry { tenant, moved_in, moved_out, rent, is_special, .. } = rows[0]
     reviews = rows.filter_map(entry => entry.review)
-    unit.let_to(Tenancy { tenant, moved_in, moved_out, rent, reviews })
+    unit.let_to(Tenancy { tenant, moved_in, moved_out, rent, reviews, is_special })
   }
 
   unit

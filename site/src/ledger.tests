@@ -100,8 +100,10 @@ fn amount(cents: Int) -> Text { "{cents / 100}.{(cents % 100).zero_pad(2)}" }
 fn written(unit: Unit, tenancy: Tenancy) -> (List<Text>, Tenancy)? {
   moved_out = try tenancy.moved_out
   reviews = tenancy.reviews.map(review => Review { ..review, month: review.month + 2023 * 12 })
-  start = "{unit.label},{unit.unit_type.label},{tenancy.tenant},{try date(tenancy.moved_in)},"
-    + "{try date(moved_out)},{amount(tenancy.rent)}"
+  mark = if tenancy.is_special { "yes" } else { "" }
+  start =
+    "{mark},{unit.label},{unit.unit_type.label},{tenancy.tenant},{try date(tenancy.moved_in)},"
+      + "{try date(moved_out)},{amount(tenancy.rent)}"
   var rows = reviews.map(review => Text("{start},{month_code(review.month)},{amount(review.rent)}"))
   if rows.is_empty() { rows.push("{start},,") }
   shift = 2023 * 360
@@ -112,7 +114,6 @@ fn written(unit: Unit, tenancy: Tenancy) -> (List<Text>, Tenancy)? {
       moved_in: tenancy.moved_in + shift,
       moved_out: moved_out + shift,
       reviews,
-      is_special: false,
     },
   )
 }
@@ -133,6 +134,6 @@ test "a facility that's written out comes back whole, in whatever order its rows
   if rows.is_empty() { return }
   var rng = random.new(seed)
   rng.shuffle(edit rows)
-  facility = facility_in("{headings}\n{rows.join("\n")}")
+  facility = facility_in("special,{headings}\n{rows.join("\n")}")
   expect facility.units.map(unit => (unit.label, unit.unit_type, unit.tenancies)) == expected
 }

@@ -2,7 +2,7 @@
 import csv
 import unicode
 import ./calendar { Day, days_in_month }
-import ./cells { read_amount, read_day, read_month, read_size }
+import ./cells { read_amount, read_day, read_mark, read_month, read_size }
 import ./refusal { Problem, Refusal, most_rows }
 import ./units { Rent, Review, UnitType }
 
@@ -18,6 +18,7 @@ pub table Column | form: Str {
   rent           | an_amount
   review         | "a month, written like 2024-03"
   new_rent       | an_amount
+  special        | "yes, no or blank"
 }
 
 // What one row says of a tenancy.
@@ -29,6 +30,7 @@ pub data Entry {
   moved_out: Day?,
   rent: Rent,
   review: Review?,
+  is_special: Bool = false,
 }
 
 pub data Row { line: Int, entry: Entry }
@@ -41,8 +43,9 @@ pub data Sheet {
   problems: List<Problem> = [],
 }
 
-// `places` has the position of each Column among the file's `width` columns.
-data Headings { places: List<Size>, width: Size }
+// `places` has the position of each Column among the file's `width` columns. Only `special` may
+// have none.
+data Headings { places: List<Size?>, width: Size }
 
 data BadRow { reason: Text }
 
@@ -79,13 +82,11 @@ pub fn read_sheet(text: Str) -> Sheet fails Refusal {
 
 fn read_headings(line: Int, cells: [Text]) -> Headings fails Refusal {
   names = cells.map(cell => unicode.trim(cell).lower_ascii())
-  var places = List<Size>(), faults = List<Text>()
+  var places = List<Size?>(), faults = List<Text>()
   for column in Column.all {
-    match names.find_where(name => name == column.name) {
-      some(place) => places.push(place)
-      none => faults.push("There's no {column.name} column.")
-    }
-
+    place = names.find_where(name => name == column.name)
+    places.push(place)
+    if place is none and column != :special { faults.push("There's no {column.name} column.") }
     if names.count(name => name == column.name) > 1 {
       faults.push("There's more than one {column.name} column.")
     }
@@ -106,7 +107,12 @@ fn Sheet.add_unreadable(edit self, line: Int, kind: csv.ErrorKind) {
 
 fn Sheet.add(edit self, line: Int, row: [Text], headings: Headings) {
   // Some programs leave off the blank cells at the end of a row.
-  cells = headings.places.map(place => unicode.trim(row.get(place) else ""))
+  cells = headings.places.map(place => if place is some(at) {
+    unicode.trim(row.get(at) else "")
+  } else {
+    ""
+  })
+
   _ = {
     if has_spilled(row, headings) {
       fail BadRow {
@@ -126,7 +132,7 @@ fn Sheet.add(edit self, line: Int, row: [Text], headings: Headings) {
 // Blank cells beyond the headings are harmless, unless an amount's comma has pushed them there.
 fn has_spilled(row: [Text], headings: Headings) -> Bool {
   if row.size <= headings.width { return false }
-  amounts = [Column.rent, Column.new_rent].map(column => headings.places[Int(column)])
+  amounts = [Column.rent, Column.new_rent].filter_map(column => headings.places[Int(column)])
   row[headings.width..].any(cell => not cell.is_blank())
     or amounts.any(at => read_amount("{row[at]},{row[at + 1]}".trim()) is not none)
 }
@@ -141,6 +147,7 @@ fn read_entry(cells: [Str], unit_type: UnitType) -> Entry fails BadRow {
     moved_out: if is_blank(cells, :moved_out) { none } else { value(cells, :moved_out, read_day) },
     rent: value(cells, :rent, read_amount),
     review: none,
+    is_special: not is_blank(cells, :special) and value(cells, :special, read_mark),
   }
 
   if entry.moved_out is some(day) and day <= entry.moved_in {

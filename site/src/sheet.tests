@@ -38,6 +38,25 @@ test "a move-out and a review may be blank, or left off the end" {
     == [Row { line: 4, entry: Entry { ..ames_entry, moved_out: none, review: none } }]
 }
 
+test "a special column may be anywhere, and marks a row only with a yes" {
+  (cell, is_special) = each(("yes", true), (" YES ", true), ("No", false), ("", false))
+  text = each("{headings},special\n{ames},{cell}", " Special ,{headings}\n{cell},{ames}")
+  expect read_sheet(text)
+    == Sheet { rows: [Row { line: 2, entry: Entry { ..ames_entry, is_special } }] }
+}
+
+expect read_sheet("{headings},special\n{ames}").rows == [Row { line: 2, entry: ames_entry }]
+expect read_sheet("{headings},special\nP1,10x30,,,,,,,maybe").problems.is_empty()
+
+expect complaints("{headings},special\n{ames},maybe")
+  == [`Line 2: Under special, "maybe" isn't yes, no or blank.`]
+
+expect complaints("special,{headings},SPECIAL\n,{ames},")
+  == ["Line 1: There's more than one special column."]
+
+expect complaints("{headings},special\n{ames.replace("Ames", "")},yes")
+  == ["Line 2: There's nothing under tenant."]
+
 test "a row of another size is skipped, whatever else it has" {
   expect read_sheet("{headings}\nP1,{each("10x30", "Parking")},,soon,,,,")
     == Sheet { skipped: [SkippedRow { line: 2, unit: "P1" }] }

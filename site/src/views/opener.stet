@@ -19,6 +19,7 @@ table meaning(column: Column) -> Str {
   :rent      => "The rent at move-in, like 95 or $1,095.50, above zero and under $100,000."
   :review    => "The month of a rent review, like 2024-03. It has to begin after the move-in, and at most 30 days after the move-out."
   :new_rent  => "The rent from that month, even if it was unchanged."
+  :special   => "Optional. Put yes on each row of a tenancy on special terms, such as staff, family or a price lock, and it's never in a pair. Otherwise put no, or leave it blank."
 }
 
 pub view Opener(edit desk: Desk, ...button) {

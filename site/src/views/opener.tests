@@ -160,7 +160,7 @@ test "the largest size reads 30%+ while a file is open" {
 test "the dialog explains every column, and asks for past tenants" {
   tab = open_tab("/")
   tab.click("Open my records")
-  expect tab.texts(css("dialog dt")).join(",") == headings
+  expect tab.texts(css("dialog dt")).join(",") == "{headings},special"
   expect tab.has_text(css("dialog"), "Include your past tenants too")
 }
 
