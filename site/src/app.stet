@@ -50,6 +50,7 @@ view Page(
   live pairs = @selection.pairs(@study)
   live payoff = Payoff(@pairs, @months)
   live counts_by_size = count_by_size(@study, @unit)
+  live has_special = @study.left_out.any(left => left.reason == :special)
 
   fn choose_band(band: Band) { (@low, @high) = (band.low, band.high) }
 
@@ -100,7 +101,7 @@ view Page(
           band={@selection.band}
           on.choose={choose_band(value)}
         />
-        <Tally count={@selection.count(@study)} origin={@origin}/>
+        <Tally count={@selection.count(@study)} origin={@origin} has_special={@has_special}/>
       </div>
       <Choice title="Months to follow both units" options={follow_ups} chosen={edit @months}>
         view label(option) { "{option}" }
@@ -138,9 +139,14 @@ view Page(
 }
 
 fn extent(ledger: Ledger) -> Text {
-  through = "records through {month_name(ledger.facility.records_end - 1)}"
-  if ledger.skipped == 0 { return through }
-  "{through} · {ledger.skipped.with_noun("row of another size", "rows of other sizes")} skipped"
+  var parts: List<Text> = ["records through {month_name(ledger.facility.records_end - 1)}"]
+  if ledger.skipped > 0 {
+    parts.push("{ledger.skipped.with_noun("row of another size", "rows of other sizes")} skipped")
+  }
+
+  special = ledger.facility.count_special()
+  if special > 0 { parts.push("{special.with_noun("tenancy", "tenancies")} on special terms") }
+  parts.join(" · ")
 }
 
 // This is the page's own file, so it leads to the dashboard, with no extra step for Back.

@@ -56,6 +56,10 @@ spec fn later_rises(reviews: [Review]) -> Int {
   range_list(1, reviews.size).count(at => reviews[at].rent > reviews[at - 1].rent)
 }
 
+pub fn Facility.count_special(self) -> Int {
+  @units.sum(unit => unit.tenancies.count(tenancy => tenancy.is_special))
+}
+
 fn Facility.case_at(self, unit_at: Size, tenancy_at: Size, review_at: Size) -> Case {
   unit = @units[unit_at]
   tenancy = unit.tenancies[tenancy_at]

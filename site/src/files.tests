@@ -33,6 +33,17 @@ pub fn bad_example() -> Text {
     .replace("2024-08-21", "2024-06-10")
 }
 
+// This is the owner's example of tenancies on special terms.
+pub const special_example = """
+  unit,size,tenant,moved_in,moved_out,rent,review,new_rent,special
+  A1,10x10,Ames,2023-03-01,,90,2024-03,99,
+  A2,10x10,Boyd,2023-03-01,,90,2024-03,90,yes
+  A3,10x10,Cruz,2023-02-01,2024-12-01,92,2024-04,92,no
+  B1,5x5,Diaz,2023-03-01,,40,2024-03,44,
+  B2,5x5,Egan,2023-03-01,,40,2024-03,40,YES
+  B3,5x5,Fox,2025-04-02,,45,,,
+  """
+
 // Twenty rents are raised and twenty aren't, and then C21 is first let on `last_day`.
 pub fn twenty_pairs(last_day: Str) -> Text {
   rows = List.filled_by(20, i => {

@@ -42,6 +42,11 @@ view OwnRules() {
     "if it stayed, even if it's raised later. Using only those never raised would favor early "
     "leavers. Later increases are left out, but every review, even a cut, changes income."
   </Point>
+  <Point title="Special terms">
+    "A tenancy that's marked special is never in a pair, since such tenants hardly ever leave. An "
+    "increase that would have had it takes the nearest one that's left. Its own increases are "
+    "counted and left out, but its rent still counts when it's a paired unit's next tenancy."
+  </Point>
   <Point title="Days and months">
     "Months have 30 days, and a 31st counts as the next 1st. Tenants pay for their move-in day but "
     "not their move-out day. A part month is its share of that month's rent, rounded down to the "

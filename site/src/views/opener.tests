@@ -5,7 +5,7 @@ import ../files { bad_example, example, headings, short_stays, twenty_pairs, unt
 
 with test_tabs
 
-fn choose_file(tab: BrowserTab, bytes: [u8], name: Str = "mine.csv") {
+pub fn choose_file(tab: BrowserTab, bytes: [u8], name: Str = "mine.csv") {
   if tab.count(css("dialog")) == 0 { tab.click("Open my records") }
   tab.add_file(name, "text/csv", bytes)
   tab.type(css("input[type=file]"), name)
@@ -17,11 +17,11 @@ pub fn tab_with(text: Str, address: Str = "/") -> BrowserTab {
   tab
 }
 
-fn clock_at(moment: Str) -> FakeClock {
+pub fn clock_at(moment: Str) -> FakeClock {
   FakeClock { ms: (time.parse(moment) else panic("{moment} isn't a time")).ms() }
 }
 
-fn text_of(tab: BrowserTab, selector: Str) -> Text { tab.texts(css(selector)).join(" | ") }
+pub fn text_of(tab: BrowserTab, selector: Str) -> Text { tab.texts(css(selector)).join(" | ") }
 
 test "a file opens, and the whole dashboard answers for it" {
   tab = tab_with(each(Text(example), untidy_example()))
@@ -171,7 +171,7 @@ test "the sample opens with no complaint, and has pairs however long they're fol
   [download] = tab.downloads() else panic("there should be one download")
   choose_file(tab, download.body, name: download.name)
   expect text_of(tab, ".masthead hgroup p")
-    == "sample-records.csv · 9 units · records through May 2025"
+    == "sample-records.csv · 10 units · records through May 2025 · 1 tenancy on special terms"
   expect tab.is_visible("Pairs (3)")
 }
 
@@ -192,6 +192,7 @@ test "the small print gives the rules for an owner's records, in place of the ma
     "very same season",
     "halves up",
     "Shorter labels",
+    "marked special is never in a pair",
   ]
   for words in rules { expect own.contains(words) and not invented.contains(words) }
 }

@@ -3,7 +3,8 @@ import ../origin { Origin }
 import ../selection { Count }
 import ../study { Reason }
 
-pub view Tally(count: Count, origin: Origin) {
+// `has_special` is about the whole study, so that its line doesn't come and go under the brush.
+pub view Tally(count: Count, origin: Origin, has_special: Bool) {
   <dl class="tally">
     <Line label="Increases selected" number={count.all()}/>
     <Line label={Reason.no_match.label} number={count.no_match} sign="−"/>
@@ -11,6 +12,7 @@ pub view Tally(count: Count, origin: Origin) {
     if origin == :own {
       <Line label={Reason.not_first.label} number={count.not_first} sign="−"/>
     }
+    if has_special { <Line label={Reason.special.label} number={count.special} sign="−"/> }
     <Line label="Pairs compared" number={count.paired}/>
   </dl>
 }
