@@ -2,7 +2,7 @@
 import ./figures { dollars, whole }
 import ./origin { Origin }
 import ./payoff { Payoff, fewest_pairs }
-import ./selection { Selection, every_increase }
+import ./selection { Band, Selection, every_increase }
 
 pub fn subject(selection: Selection, origin: Origin) -> Text {
   band = selection.band
@@ -28,10 +28,11 @@ pub fn headline(payoff: Payoff) -> Text {
   }
 }
 
-pub fn explanation(payoff: Payoff) -> Text {
+pub fn explanation(payoff: Payoff, band: Band = every_increase) -> Text {
   margin = payoff.margin() else {
     found = payoff.pairs.with_noun("pair")
-    return "This leaves {found}, and a verdict takes {fewest_pairs}. Try a wider range of increases."
+    advice = if band == every_increase { "" } else { " Try a wider range of increases." }
+    return "This leaves {found}, and a verdict takes {fewest_pairs}.{advice}"
   }
 
   comparison = "{income_sentence(payoff, margin)} {move_out_sentence(payoff)}"

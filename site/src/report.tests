@@ -1,5 +1,4 @@
 import ./samples { pair_gaining }
-import ./selection { Band }
 
 fn payoff_of(count: Size, gains: [Int]) -> Payoff {
   Payoff(List.filled(count, pair_gaining(gains)), gains.size)
@@ -48,7 +47,15 @@ test "a gap in move-outs that rounds to nothing isn't called a tie" {
     .ends_with(". About as many tenants moved out on one side as on the other. {clear_at_once}")
 }
 
-expect explanation(payoff_of(1, [100])).starts_with("This leaves 1 pair, and a verdict takes 20.")
+test "a wider range is only suggested when there is one" {
+  too_few = "This leaves 1 pair, and a verdict takes 20."
+  expect explanation(payoff_of(1, [100])) == too_few
+  for band in [Band.between(2, 30), Band.between(1, 29)] {
+    expect explanation(payoff_of(1, [100]), band: band)
+      == "{too_few} Try a wider range of increases."
+  }
+}
+
 expect subject(Selection {}, :invented) == "All increases, on every type of unit"
 
 expect subject(Selection { unit_type: :room, band: Band.between(5, 9) }, :invented)

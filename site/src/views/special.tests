@@ -120,6 +120,16 @@ test "a mistyped year adds no month that isn't over" with Clock = clock_at("2025
   expect text_of(tab, ".tally dd") == "2 | 0 | −2 | 0 | 0"
 }
 
+test "a wider range is suggested only when some sizes aren't selected" {
+  too_few = "This leaves 1 pair, and a verdict takes 20."
+  tab = tab_with(special_example)
+  if each(false, true) { tab.click("10×10 Room") }
+  expect tab.is_visible("Too few pairs to say.") and text_of(tab, ".explanation") == too_few
+  tab.type("Smallest increase", "5")
+  tab.type("Largest increase", "15")
+  expect text_of(tab, ".explanation") == "{too_few} Try a wider range of increases."
+}
+
 test "closing the file brings back the invented facility's figures" {
   tab = tab_with(special_example)
   tab.click("Close the file")
