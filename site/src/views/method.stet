@@ -3,7 +3,7 @@ import ../matching { stay_tolerance }
 import ../origin { Origin }
 
 pub view Method(months: Int, origin: Origin) {
-  <section class="method" aria-label="How it's worked out">
+  <section class="method {origin.name}" aria-label="How it's worked out">
     <Point title="Like for like">
       "Each increase is paired with a tenancy whose rent was reviewed and left alone: the same type "
       "of unit, "
