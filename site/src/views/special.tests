@@ -1,6 +1,6 @@
 // The owner's cases for tenancies on special terms, as the page shows them.
 import test_tabs { BrowserTab, css }
-import ../files { special_example }
+import ../files { headings, short_stays, special_example }
 import ./opener { choose_file, clock_at, tab_with, text_of }
 
 with test_tabs, Clock = clock_at("2026-06-15T12:00:00Z")
@@ -98,6 +98,17 @@ test "a bad mark, a second column or rows that disagree are refused, and change 
     expect text_of(tab, ".refusal li") == reason
     expect text_of(tab, ".masthead hgroup, .dashboard") == before
   }
+}
+
+// Of the 1,000 units, 500 are raised each month. Here 50 of those are marked, and 100 of the
+// others. The last 13 of the 30 months' reviews are too recent.
+test "a file of 30,000 rows opens with its marks" {
+  set_time_limit(120s)
+  rows = short_stays(30_000, 1_000).lines()[1..].map(row => Text(row))
+  marked = List.filled_by(rows.size, i => Text("{rows[i]},{if i % 20 < 3 { "yes" } else { "no" }}"))
+  tab = tab_with("{headings},special\n{marked.join("\n")}")
+  expect heading(tab).ends_with(" · 4,500 tenancies on special terms")
+  expect text_of(tab, ".tally dd") == "15,000 | −850 | −6,500 | 0 | −850 | 6,800"
 }
 
 test "March is on record from April 1" with Clock = clock_at("2025-04-01T00:00:00Z") {
