@@ -145,7 +145,10 @@ fn extent(ledger: Ledger) -> Text {
   }
 
   special = ledger.facility.count_special()
-  if special > 0 { parts.push("{special.with_noun("tenancy", "tenancies")} on special terms") }
+  if special > 0 {
+    parts.push("{special.with_noun("tenancy", "tenancies")} on special terms")
+  }
+
   parts.join(" · ")
 }
 

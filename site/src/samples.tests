@@ -66,7 +66,10 @@ pub fn small_facility() -> Facility {
 pub fn with_marks(facility: Facility, is_marked: fn(Tenancy) -> Bool) -> Facility {
   units = facility.units.map(plain => {
     var marked = Unit(plain.label, plain.unit_type)
-    for held in plain.tenancies { marked.let_to(Tenancy { ..held, is_special: is_marked(held) }) }
+    for held in plain.tenancies {
+      marked.let_to(Tenancy { ..held, is_special: is_marked(held) })
+    }
+
     marked
   })
 

@@ -12,7 +12,9 @@ pub view Tally(count: Count, origin: Origin, has_special: Bool) {
     if origin == :own {
       <Line label={Reason.not_first.label} number={count.not_first} sign="−"/>
     }
-    if has_special { <Line label={Reason.special.label} number={count.special} sign="−"/> }
+    if has_special {
+      <Line label={Reason.special.label} number={count.special} sign="−"/>
+    }
     <Line label="Pairs compared" number={count.paired}/>
   </dl>
 }
