@@ -1,0 +1,46 @@
+# Reviews
+
+## 2027-01-09, of 0bb0434
+
+Two bugs, both in reading a file that was typed or edited by hand. Each was seen in the built page, in Chromium, following units for 12 months. None was found in the pairing, the sums or the controls.
+
+### Bugs
+
+**1. An unquoted $1,095.50 is read as $1, with no warning, if the row leaves off a blank last column.**
+
+    unit,size,tenant,moved_in,moved_out,rent,review,new_rent,notes
+    A1,10x20,Ames,2023-03-01,,995,2024-03,1050
+    A2,10x20,Boyd,2023-03-01,,995,2024-03,995
+    A2,10x20,Boyd,2023-03-01,,995,2024-09,$1,095.50
+    B3,5x5,Fox,2025-04-02,,45
+
+- **Right:** refuse it, naming line 4. README.md lets a row leave off blank values at its end, and gives $1,095.50 without quotes as a reason for refusing a file. The dialog shows that very amount, with no word of quotes. With quotes, there are 2 increases, A2 earns $12,543, and "How soon" reads "+$57 by month 12".
+- **Seen:** it opens with no complaint. Boyd pays $1 a month from September, so A2 earns $5,976, his increase is listed nowhere, and it reads "+$6,624 by month 12". With that amount at a first review, the increase and its pair vanish. The same row is refused if it ends in one more comma.
+
+**2. A name with an unquoted comma can drop its tenancy as "another size", so a let unit counts as empty.**
+
+    tenant,unit,size,moved_in,moved_out,rent,review,new_rent
+    Ames,A1,10x10,2023-03-01,2024-06-01,90,2024-03,99
+    Cruz, Jo,A1,10x10,2024-06-01,,99,,
+    Boyd,A2,10x10,2023-03-01,,90,2024-03,90
+    Fox,B3,5x5,2025-04-02,,45,,
+
+- **Right:** refuse it, naming line 3, which has nine values under eight headings. Columns may come in any order, SPEC.md says that income always includes the next tenant's rent, and README.md refuses rows whose skipping would show a unit as empty. With quotes around "Cruz, Jo", A1 earns $1,188 and it reads "+$108 by month 12".
+- **Seen:** it opens, and the heading says "1 row of another size skipped", though the file has no other size. A1 is empty for nine months and earns $297, and it reads "−$783 by month 12". The same row is refused if it has a review.
+
+### For the owner to decide
+
+These follow the rules as they're written, but could mislead.
+
+- **A gap in starting rents can decide the verdict.** Raise 20 tenants from $80 to $88, beside 20 left at $100, and let nobody leave. Each increase brought in $96, but the answer is "No, not within 12 months.", at $144 less. Raise them from $110 to $111, and it's "Yes", at $132 more. An owner who raises the lowest rents would meet the first. README.md mentions the gap, and the page doesn't. Should a pair's rents have to be close, or the page say so?
+- **A staff rent counts when that tenant comes next.** A comparison's tenant leaves after a month, and a marked tenant takes the unit at $1. An increase from $90 to $99 then reads "+$1,087 by month 12". The small print gives this rule. Should such a pair be left out?
+- **A mistyped year in an old file adds months that the file knows nothing of.** Twenty pairs reviewed in 2024-01, with a last move-in of 2024-03-05, are all too recent. Type that as 2042-03-05, and they get "Yes, from the first month.", since nobody is seen to leave. Only the heading's "records through Dec 2026" hints at it. You settled that it isn't refused. Should there be a warning?
+- **Ditto marks in a column of notes swallow rows.** A lone `"` as the note on two rows is valid CSV for one long note, so the rows after the first, through the second, are lost and not counted. On the tenancies of bug 2, that gave "−$783" for "+$108", with nothing in the heading.
+- **Labels that nearly match are taken as different, silently.** A next tenant in "a1" leaves "A1" empty, which gave that same "−$783". So did É1 spelled in two Unicode forms that look alike. A column headed "special terms" is ignored, so its marked tenancies are paired.
+
+### What was tried
+
+- Forty generated files, each followed for 6, 12, 18 and 24 months, against a separate model written from README.md. They had marks, cuts, later reviews, 31sts, future dates, ties, shuffled rows and columns, and awkward quoted text. The tally, gain, margin, move-outs and empty weeks all agreed, but for one margin of $3,748.51 that showed as $3,748.
+- About 50 odd files: other encodings, separators and line endings, a file twice over or cut short, markup in names, and extreme dates and amounts. None panicked.
+- Files of 30,000 rows, with long notes, 200 more columns or just one tenancy, and a file with a million blank rows. Each opened in under 4 seconds, and 30,001 rows were refused.
+- Odd addresses, Back and Forward with a file open, replacing and closing a file, long drags, the slider, sorting and paging, and the layout at 1280 and 360 pixels. Touch wasn't tried.
