@@ -46,32 +46,42 @@ A bad file is refused whole, and what was showing stays. Its first ten bad lines
 
 ## The rules that it keeps
 
-These are **proved**, for any records and any number of months:
+These are **proved**, for any records and any number of months. They begin once a file has been read into records, and stop before the figures are put into words and drawn. So a row that's misread or wrongly skipped can give a wrong answer while all of these hold.
 
 - No comparison tenancy is used twice, in the study or in a selection.
-- No pair has a tenancy on special terms, on either side. Reading the marks from a file is only tested.
-- A pair is two tenancies' first reviews, one that raised the rent and one that left it alone. They're in two units of the same type, in the same season, with stays at most two whole months apart. In your own records, the reviews are at most two months apart too. A nearer one that would also suit is only passed over if it's too recent to follow, on special terms, or in another pair.
+- No pair has a tenancy on special terms, on either side.
+- A pair is two tenancies' first reviews, one that raised the rent and one that left it alone. They're in two units of the same type, in the same season, with stays at most two whole months apart. In your own records, the reviews are at most two months apart too. Their rents may differ by any amount.
+- An increase gets the nearest comparison that suits it, by stay, then rent, then date. A nearer one is only passed over if it's too recent to follow, on special terms, or in another pair.
 - Both sides are followed from their reviews for the same number of months, and all of those are on record.
-- Every increase is listed exactly once, in a pair or as left out. It's left out as "Not the first review" just when it wasn't. Any other is left out as too recent just when its months aren't all on record. Of the rest, it's left out as "On special terms" just when its tenancy is marked, and as having no match only if every tenancy that would suit it is too recent, on special terms or in another pair.
+- Every increase is listed exactly once, in a pair or as left out. It's left out for the first of these that applies, and for nothing else: it wasn't its tenancy's first review, its months aren't all on record, its tenancy is on special terms, or it has no match. No match means that every tenancy that would suit it is too recent, on special terms or in another pair.
 - An increase's size is against the rent just before, to the nearest percent, halves up, and at least 1.
-- A selection lists each increase of its sizes and unit type once, and nothing else. Those over 30% go with 30%. The counts for the tally and the bars give the pairs, and each reason for being left out, their own numbers.
+- A selection lists each increase of its sizes and unit type once, and nothing else. Those over 30% go with 30%. The tally and the bars count those that are paired, and those left out for each reason.
 - A month's rent is that of the latest review that has begun, or else the rent at move-in. A tenant pays its share for the days from their move-in up to but not including their move-out, rounded down to the cent. They count as gone from the month of their move-out.
 - A side's income for a month is what all of its unit's tenants paid. So the next tenant counts, and an empty month counts as nothing. Its empty days are those that no tenant had.
-- Each group's income, empty days and their cost add up every month of every pair that they're given, and its move-outs count each reviewed tenant who has gone once. The running gain is the difference in income. "Where it paid" has one cell for each unit type and band of sizes, which is given just its own pairs.
+- Each group's totals of income, empty days and the cost of those days take in every month of every pair. A reviewed tenant who has gone counts as one move-out. The running gain is the difference in the two groups' income.
+- "Where it paid" has one cell for each unit type and band of sizes, which adds up just its own pairs.
 - The payback month is the one since which the raised side has been ahead without a break.
-- With fewer than 20 pairs there's no verdict and no margin of error. Otherwise it's "paid" just when the raised side earned more, and "lost" just when it earned less, by more than the margin for the average pair. Anything else is too close to call. Working out that margin is only tested.
-- There's a month that the gain was clear from just when the verdict is "paid". It's the earliest since which the average gain has been above each month's own margin without a break, and it's never before the payback month.
-- The scales never lean without a verdict, and never against one. With a verdict they do lean, unless their two amounts are the same to the dollar. How far, and drawing the beam and pans from that, are only tested.
-- A file's kept rows are sorted into the same list whatever order they came in, and the records are made from that. The records have as many reviews as those rows, and end with the month before the latest move-in, or with last month if that's sooner. That each row goes to the right tenancy, and getting today's date from the device, are only tested.
-- A refused file leaves the records that were open as they were. Which files are refused is only tested.
+- With fewer than 20 pairs there's no verdict and no margin of error. Otherwise the answer is "Yes" just when the average pair's gain is more than the margin, and "No" just when its loss is. Anything else is too close to call. Working out that margin is only tested.
+- Every "Yes", and no other answer, has a month when the gain became clear. That's the earliest since which the average gain has stayed above each month's own margin, and it's never before the payback month.
+- The scales never lean without a verdict, and never against one. With a verdict they do lean, unless their two amounts are the same to the dollar. How far they lean is only tested.
 
-Apart from those last two, the proofs begin at a facility's records, and stop at those lists, counts, totals and verdicts. They say nothing of a call that panics, as one would on a sum too large for 64 bits. The claims spell out "similar", the seasons and their limits for themselves, so don't merge them with the code that they judge.
+Opening a file is only partly **proved**:
+
+- A refused file leaves the records that were open as they were.
+- An open file's records never run past last month.
+- Sorting a file's rows gives the same list, whatever order they came in.
+- Records that are made from a list of rows have as many reviews as it does. They end with the month before its latest move-in, or with last month if that's sooner.
+
+That those last two steps are joined up, and are given every row that's kept, is only tested. So the whole rule, that the order of a file's rows never changes a figure, rests on a test too.
+
+The proofs say nothing of a call that panics, as one would on a sum too large for 64 bits. The claims spell out "similar", the seasons and their limits for themselves, so don't merge them with the code that they judge.
 
 These are **only tested**:
 
 - The order in which increases choose, and who wins a tie. `pairing.tests` pairs the records again from the words in this file, with none of the study's code, and invented and generated facilities have to come out the same.
 - Reading a file: its CSV, dates, amounts, sizes and marks, the limit on rows, and each reason for refusing it. Generated rows are checked for clashes against a plain rule for every two of them. Generated facilities are written out, shuffled and read back, and have to come out the same. The owner's example files, the sample and files of 30,000 rows are opened on the page.
-- That last month goes by the device's own time zone, as of when the file is opened, and the heading's count of tenancies on special terms.
+- That each row goes to the right tenancy, with its own dates, rents and mark.
+- That last month goes by the device's own date and time zone, as of when the file is opened, and the heading's count of tenancies on special terms.
 - That opening a file leaves the address and the browser's storage alone. The compiler also bars the page from `Http` and `Storage`.
 - The margins of error. On generated pairs, the standard error is compared with another formula, and the margin with the area under the curve of Student's t.
 - The invented records: when reviews come, and that list prices stay level. One test has tenants ignore increases, and checks that the study then finds no extra move-outs.
