@@ -44,3 +44,43 @@ These follow the rules as they're written, but could mislead.
 - About 50 odd files: other encodings, separators and line endings, a file twice over or cut short, markup in names, and extreme dates and amounts. None panicked.
 - Files of 30,000 rows, with long notes, 200 more columns or just one tenancy, and a file with a million blank rows. Each opened in under 4 seconds, and 30,001 rows were refused.
 - Odd addresses, Back and Forward with a file open, replacing and closing a file, long drags, the slider, sorting and paging, and the layout at 1280 and 360 pixels. Touch wasn't tried.
+
+## 2027-01-09, a second review, of 91b5827
+
+This one looked where the first didn't: touch, controls used one after another, and the figures that it hadn't checked. It found two bugs, both in the controls, and no wrong sum. Each was seen in the built page, in Chromium, whose touch was emulated. The code hasn't changed since the first review, so that one's bugs are still open.
+
+### Bugs
+
+**1. On a phone, a scroll that begins on the slider changes the selection, and can change the verdict.**
+
+At `/`, 390 pixels wide, put a finger on the slider's track under the bars, 30% of the way across, and swipe straight up to scroll.
+
+- **Right:** the page scrolls, and still says "Yes, from month 8." of all increases, at +$42. Scrolling isn't choosing. The same swipe on the bars just above changes nothing, and the owner asked for that of the charts.
+- **Seen:** the page scrolls, and the selection becomes 10–30%, which is "Too close to call.", at +$23. Begun 60% of the way across, it becomes 1–18%, and "Yes, from the first month.", at +$79. The answer can be off the screen by then, and the charts further down don't name the selection. The track runs the width of the panel, so it's easy to land on. A plain `<input type="range">` does the same in this browser.
+
+**2. The charts stick on a month, if a selection with no pairs hides them while it's being read.**
+
+Open the sample. Click the Move-outs chart, move the mouse off it, and press the left arrow eight times, to month 4. Click the last bar, "30%+", which has "Nothing to compare." Click "All sizes", and then "Close the file".
+
+- **Right:** "How soon" reads "+$42 by month 12", with no cursor, since nothing points at a chart and none has the focus. That's what happens if the bar clicked is 9%, which has a pair. README.md lets only a finger's month stay, and only until a click outside the charts.
+- **Seen:** all four charts stay on month 4, so "How soon" reads a red "−$19 by month 4" under "Yes, from month 8." That outlasts clicks outside the charts, the mouse crossing one, and inventing another facility. Clicking a chart and then elsewhere clears it. The figures are right for the month that they name.
+- A mouse's month sticks too. With the sample, rest the mouse on month 3, press End on the slider's left thumb, move the mouse away, and press Home. That lasts until the mouse next crosses a chart.
+
+### For the owner to decide
+
+- **A harmless comma at the end of a row can get a good file refused.** With the headings `unit,size,tenant,moved_in,moved_out,review,rent,new_rent`, the row `A1,10x10,Ames,2023-03-01,,2024-03,95,105,` is told to "Put quotes around any that has a comma", though no value has one. It's accepted with 99 or $105 for 105, or with review between the two rents. Should a blank beyond the headings always be allowed, or never?
+- **Your own sizes, written another way, are skipped.** A unit whose rows say `10x5` or `5'x5'` is "another size". The heading counts such rows, but doesn't say which sizes they were. If one has the latest move-in, the records end sooner: in one file, May 2024 for Mar 2025, which made its only pair too recent. Should the heading name the sizes?
+- **A comparison that's raised a month later can turn the verdict.** Raise 20 tenants from $100 to $105. Leave 20 others alone at that review, raise them to $110 the next month, and let nobody leave. It's "No, not within 12 months.", at $50 less. That's your rule, and the small print gives it, but their side is still labeled "Unchanged". Should the page say how many comparisons were raised while they were followed?
+- **A phone can't read a month in "The records".** Neither a tap nor a long press on a month shows what the unit earned. README.md promises only pointing and keys.
+- **In high-contrast mode, the bars and the records' months are blank.** So are the keys' colors, and nothing says which line is which group.
+- **A file dropped on the dialog's outer 25 pixels isn't opened.** The dialog says "drop one here", but the browser takes the file, and saves a copy in its downloads.
+
+### What was tried
+
+- Twelve generated files of 500 units, against a new model written from README.md. Every cell of the map, the scales' amounts, the payback month, the month that the gain was clear, every pair's months and gain, and every left-out row agreed.
+- 420 random steps by mouse, keys and touch, with files opened, refused and closed, and Back. After every fifth, the page matched a fresh one at the same address with the same file.
+- Taps, slides, scrolls and two fingers on the charts, brushing by finger, the slider's keys at its ends, and double clicks.
+- The month's turn in four time zones, and six locales, some with other calendars.
+- Dropping one file, two and a folder, choosing a mended file again, and holding up a read while choosing another or cancelling.
+- A 100 MB file, refused in 6 seconds, and 30,000 bad rows. With 30,000 good rows, 24 months and 100 pairs to a page, a step of brushing took about 260 ms.
+- Dark mode, tablets, and 320 pixels, where the scales' labels overflow by 8. No other browser, real phone or screen reader was tried.
