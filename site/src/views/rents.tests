@@ -1,0 +1,52 @@
+// The owner's cases for how close a pair's rents have to be, as the page shows them.
+import test_tabs { BrowserTab, css }
+import ../files { headings }
+import ./opener { tab_with, text_of }
+
+with test_tabs
+
+// Twenty rooms that are reviewed in March 2024, and that nobody leaves.
+fn rooms(letter: Str, rent: Str, new_rent: Str, let_on: Str = "2023-03-01") -> Text {
+  rows = List.filled_by(20, i => {
+    Text("{letter}{i + 1},10x10,{letter},{let_on},,{rent},2024-03,{new_rent}")
+  })
+
+  rows.join("\n")
+}
+
+fn tab_with_rooms(groups: [Text]) -> BrowserTab {
+  tab_with("{headings}\n{groups.join("\n")}\nB3,5x5,Fox,2025-04-02,,45,,")
+}
+
+fn expect_no_matches(tab: BrowserTab) {
+  expect text_of(tab, ".tally dd") == "20 | −20 | 0 | 0 | 0"
+  expect tab.is_visible("Nothing to compare.")
+}
+
+test "the lowest rents aren't compared with higher ones, nor the highest with lower ones" {
+  raised = each(rooms("R", "80", "88"), rooms("R", "110", "111"))
+  expect_no_matches(tab_with_rooms([raised, rooms("C", "100", "100")]))
+}
+
+test "an increase passes over a nearer stay for a rent that suits" {
+  tab = tab_with_rooms([
+    rooms("R", "80", "88"),
+    rooms("C", "100", "100"),
+    rooms("D", "80", "80", let_on: "2023-01-01"),
+  ])
+  expect tab.is_visible("Pairs (20)") and tab.is_visible("Yes, from the first month.")
+  expect tab.texts(css(".tenant.unchanged span")).count(who => who.contains("#D")) == 10
+  expect text_of(tab, ".running") == "+$96 by month 12, give or take $0"
+}
+
+test "a rent that's exactly 3% away suits, and the gap counts in the gain" {
+  (rent, gain) = each(("97", "+$156"), ("103", "+$84"))
+  tab = tab_with_rooms([rooms("R", "100", "110"), rooms("C", rent, rent)])
+  expect tab.is_visible("Pairs (20)")
+  expect text_of(tab, ".running") == "{gain} by month 12, give or take $0"
+}
+
+test "a rent that's a cent further doesn't" {
+  rent = each("96.99", "103.01")
+  expect_no_matches(tab_with_rooms([rooms("R", "100", "110"), rooms("C", rent, rent)]))
+}
