@@ -43,6 +43,7 @@ pub spec fn suits(other: Case, raised: Case, origin: Origin) -> Bool {
     and raised.stay - 2 <= other.stay <= raised.stay + 2
     and (other.start + 1) % 12 / 3 == (raised.start + 1) % 12 / 3
     and (origin == :invented or raised.start - 2 <= other.start <= raised.start + 2)
+    and (origin == :invented or 97 * raised.rent <= 100 * other.rent <= 103 * raised.rent)
     and not (other.is_special or raised.is_special)
 }
 

@@ -91,6 +91,8 @@ pub fn pair_plainly(facility: Facility, months: Int) -> Pairing {
       case.unit != raised.unit
         and (case.stay - raised.stay) is -2..=2
         and (facility.origin == :invented or (case.start - raised.start) is -2..=2)
+        and (facility.origin == :invented
+          or (case.rent - raised.rent).abs() <= raised.rent * 3 / 100)
     })
 
     if suitable.min_by(case => gaps(case, raised)) is some(nearest) {

@@ -153,6 +153,14 @@ pub fn Study.new(facility: Facility, months: Size) -> Study {
     }
   }
 
+  // In an owner's records, no gain rests on a gap of more than 3% in what the two already paid.
+  claim every pair in result.pairs {
+    (raised, unchanged) = (pair.raised.case, pair.unchanged.case)
+    rent = facility.units[raised.unit].tenancies[raised.tenancy].rent
+    gap = facility.units[unchanged.unit].tenancies[unchanged.tenancy].rent - rent
+    facility.origin == :invented or 100 * gap.abs() <= 3 * rent
+  }
+
   claim every left in result.left_out {
     facility.has_increase(left.case)
       and (left.reason == :not_first) == (left.case.review > 0)
