@@ -39,7 +39,7 @@ A bad file is refused whole, and what was showing stays. Its first ten bad lines
 1. Months have 30 days, and a 31st counts as the next 1st. Tenants pay for their move-in day but not their move-out day. A part month is its share of that month's rent, rounded down to the cent. They count as gone from the month of their move-out.
 2. The records end with the month before the latest move-in, but never run past last month, by your device's date when the file is opened.
 3. Only a tenancy's first review is paired: as an increase if the rent rose, or as a comparison if it stayed, even if it's raised later. Every review, even a cut, changes income. Later increases are always left out, as "Not the first review".
-4. A pair's reviews are in the very same season, so at most two months apart.
+4. A pair's reviews are in the very same season, so at most two months apart. The comparison's rent is within 3% of the increase's rent just before the review, either way and unrounded, and exactly 3% suits. A smaller gap still counts in the gain.
 5. Income uses the exact new rent. An increase's size is against the rent just before, to the nearest percent, halves up, and at least 1. Those over 30% are selected with 30%, which reads "30%+", and the records show their true size.
 6. Where unit numbers set the order, shorter labels come first, and then character order.
 7. A tenancy on special terms is never in a pair. An increase that would have had it takes the nearest one that's left. Its rows are checked like any other, and still count for the heading's units and last month. The heading ends by saying how many such tenancies there are, if there are any.
@@ -50,7 +50,7 @@ These are **proved**, for any records and any number of months. They begin once 
 
 - No comparison tenancy is used twice, in the study or in a selection.
 - No pair has a tenancy on special terms, on either side.
-- A pair is two tenancies' first reviews, one that raised the rent and one that left it alone. They're in two units of the same type, in the same season, with stays at most two whole months apart. In your own records, the reviews are at most two months apart too. Their rents may differ by any amount.
+- A pair is two tenancies' first reviews, one that raised the rent and one that left it alone. They're in two units of the same type, in the same season, with stays at most two whole months apart. In your own records, the reviews are at most two months apart too, and the comparison's rent is within 3% of the increase's rent before the review. Invented rents may differ by any amount.
 - An increase gets the nearest comparison that suits it, by stay, then rent, then date. A nearer one is only passed over if it's too recent to follow, on special terms, or in another pair.
 - Both sides are followed from their reviews for the same number of months, and all of those are on record.
 - Every increase is listed exactly once, in a pair or as left out. It's left out for the first of these that applies, and for nothing else: it wasn't its tenancy's first review, its months aren't all on record, its tenancy is on special terms, or it has no match. No match means that every tenancy that would suit it is too recent, on special terms or in another pair.

@@ -26,6 +26,9 @@ pub fn untidy_example() -> Text {
   "\u{feff}{lines[0].upper_ascii()},NOTES\r\n{quoted}"
 }
 
+// Fox pays $41 here, which is near enough to Egan's $40 for them to be paired.
+pub fn two_pair_example() -> Text { example.replace(",42", ",41") }
+
 pub fn bad_example() -> Text {
   example
     .replace("2022-03-01", "2022-02-30")

@@ -1,7 +1,7 @@
 import random
 import time
 import ./calendar { month_code, month_name }
-import ./files { bad_example, example, headings, twenty_pairs, untidy_example }
+import ./files { bad_example, example, headings, twenty_pairs, two_pair_example, untidy_example }
 import ./listing { who }
 import ./samples { Sketch, sketched_facility }
 import ./study { Side, Study }
@@ -22,25 +22,30 @@ fn incomes(side: Side) -> List<Int> { side.months.map(month => Int(month.income)
 
 fn empty_days(side: Side) -> Int { side.months.sum(month => month.empty_days) }
 
-test "the owner's example has two pairs, and a later increase" {
+test "the owner's example has a pair, a later increase and one with no match" {
   ledger = ledger_in(each(Text(example), untidy_example()))
   facility = ledger.facility
   expect facility.units.size == 6 and ledger.skipped == 1
   expect month_name(facility.records_end - 1) == "Mar 2025"
 
   study = Study(facility, 12)
-  [ames, egan] = study.pairs else panic("there are {study.pairs.size} pairs")
+  [ames] = study.pairs else panic("there are {study.pairs.size} pairs")
   expect who(facility, ames.unchanged.case) == "Cruz, 10×10 #A2" and ames.raised.case.increase == 7
   expect incomes(ames.raised) == [9_500, 9_500, 9_500, 3_166, 0, 3_300] + List.filled(6, 9_900)
   expect empty_days(ames.raised) == 70 and incomes(ames.unchanged).sum() == 113_400
   expect ames.raised.months.find_where(month => month.has_left) == 3
 
+  [cruz, egan] = study.left_out else panic("{study.left_out.size} are left out")
+  expect cruz.reason == :not_first and cruz.case.increase == 10
+  expect egan.reason == :no_match and egan.case.increase == 35
+}
+
+test "a tenant who leaves on notice of an increase is paired, and pays none of it" {
+  facility = facility_in(two_pair_example())
+  egan = Study(facility, 12).pairs[1]
   expect who(facility, egan.unchanged.case) == "Fox, 5×5 #B8"
   expect egan.raised.case.increase == 35 and egan.raised.case.stay == 13
   expect egan.raised.months[0].has_left and incomes(egan.raised).sum() == 0
-
-  [cruz] = study.left_out else panic("{study.left_out.size} are left out")
-  expect cruz.reason == :not_first and cruz.case.increase == 10
 }
 
 test "a unit that changes hands in a day has no empty days" {

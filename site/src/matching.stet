@@ -7,6 +7,10 @@ import ./units { Increase, Rent, UnitType }
 // The most by which two tenants' lengths of stay may differ, in months.
 pub const stay_tolerance = 2
 
+// In an owner's own records, the most by which a comparison's rent may differ from an increase's
+// rent before the review, as a percentage of that.
+pub const rent_tolerance = 3
+
 // A tenancy as it stood just before a rent review. `unit`, `tenancy` and `review` are its position
 // in the records.
 pub data Case {
@@ -65,15 +69,17 @@ fn season_key(month: Month, origin: Origin) -> Int {
 
 // Two tenancies of one unit would share its empty months, so they're never compared. One on special
 // terms is like no other.
-fn are_similar(a: Case, b: Case, origin: Origin) -> Bool {
-  claim result == suits(b, a, origin)
+fn are_similar(raised: Case, other: Case, origin: Origin) -> Bool {
+  claim result == suits(other, raised, origin)
 
-  a.unit_type == b.unit_type
-    and (a.stay - b.stay).abs() <= stay_tolerance
-    and season_key(a.start, origin) == season_key(b.start, origin)
-    and a.unit != b.unit
-    and not a.is_special
-    and not b.is_special
+  raised.unit_type == other.unit_type
+    and (raised.stay - other.stay).abs() <= stay_tolerance
+    and season_key(raised.start, origin) == season_key(other.start, origin)
+    and (origin == :invented
+      or 100 * (raised.rent - other.rent).abs() <= rent_tolerance * raised.rent)
+    and raised.unit != other.unit
+    and not raised.is_special
+    and not other.is_special
 }
 
 // Among similar tenancies, the nearest has the closest stay, then rent, then date.

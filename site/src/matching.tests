@@ -30,6 +30,11 @@ test "in an owner's own records, it has to be the very same season" {
   expect partner_among([Case { ..twin, start: each(6, 16, 20, 30) }], origin: :own) is none
 }
 
+test "in an owner's own records, a rent may differ by 3% of the increase's, and no more" {
+  expect partner_among([Case { ..twin, rent: each(9_700, 10_300) }], origin: :own) == 0
+  expect partner_among([Case { ..twin, rent: each(9_699, 10_301) }], origin: :own) is none
+}
+
 test "a December goes with the February after it, and not the one before" {
   (february, expected) = each((25, true), (13, false))
   partners = find_partners([Case { ..raised, start: 23 }], [Case { ..twin, start: february }], :own)

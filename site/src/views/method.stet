@@ -1,5 +1,5 @@
 // The small print.
-import ../matching { stay_tolerance }
+import ../matching { rent_tolerance, stay_tolerance }
 import ../origin { Origin }
 
 pub view Method(months: Int, origin: Origin) {
@@ -12,6 +12,10 @@ pub view Method(months: Int, origin: Origin) {
         :own => "the very same season, so at most two months apart, "
       }
       "and a stay within {stay_tolerance} months of its own. "
+      if origin == :own {
+        "Its rent has to be within {rent_tolerance}% of the increase's rent just before the review, "
+        "either way, and a smaller gap still counts in the gain. "
+      }
       "No comparison is used twice, so \"No suitable match\" includes increases whose matches were "
       "all in other pairs."
     </Point>

@@ -1,7 +1,9 @@
 import clock { FakeClock }
 import test_tabs { BrowserTab, css, open_blank_tab, open_tab, wait }
 import time
-import ../files { bad_example, example, headings, short_stays, twenty_pairs, untidy_example }
+import ../files {
+  bad_example, example, headings, short_stays, twenty_pairs, two_pair_example, untidy_example,
+}
 
 with test_tabs
 
@@ -27,15 +29,16 @@ test "a file opens, and the whole dashboard answers for it" {
   tab = tab_with(each(Text(example), untidy_example()))
   expect text_of(tab, ".masthead hgroup p")
     == "mine.csv · 6 units · records through Mar 2025 · 1 row of another size skipped"
-  expect text_of(tab, ".tally dd") == "3 | 0 | 0 | −1 | 2"
+  expect text_of(tab, ".tally dd") == "3 | −1 | 0 | −1 | 1"
   expect tab.texts(css(".tally dt"))[3] == "Not the first review"
   expect tab.is_visible("Too few pairs to say.")
-  expect text_of(tab, ".running") == "−$347 by month 12"
-  tab.click("Left out (1)")
+  expect text_of(tab, ".running") == "−$190 by month 12"
+  tab.click("Left out (2)")
   expect text_of(tab, "tbody tr > *")
-    == "Cruz, 10×10 #A2 | Oct 2024 | 18 | 10% | Not the first review"
+    == "Egan, 5×5 #B7 | Mar 2024 | 13 | 35% | No suitable match | "
+      + "Cruz, 10×10 #A2 | Oct 2024 | 18 | 10% | Not the first review"
 
-  tab.click("Pairs (2)")
+  tab.click("Pairs (1)")
   tab.click("10×10 Room")
   expect tab.texts(css(".tenant span"))[0].starts_with("Ames, ")
   expect tab.texts(css(".tenant span"))[1] == "Cruz, 10×10 #A2"
@@ -47,16 +50,19 @@ test "a file opens, and the whole dashboard answers for it" {
   expect text_of(tab, ".move_outs .note") == "0 of 1 | 0 of 1"
 
   tab.click("All types")
+  tab.click("18")
+  expect text_of(tab, ".tally dd") == "3 | 0 | −2 | −1 | 0"
+    and tab.is_visible("Nothing to compare.")
+}
+
+test "an increase of over 30% is selected with 30%, and its pair shows its true size" {
+  tab = tab_with(two_pair_example())
+  expect text_of(tab, ".running") == "−$341 by month 12"
   tab.type("Smallest increase", "30")
   expect text_of(tab, ".tenant span") == "Egan, 5×5 #B7 | Fox, 5×5 #B8"
   expect tab.texts(css(".tenant small"))[0] == "Mar 2024 · 13 months in · $40"
   expect tab.texts(css("tbody td")).has("35%")
-  expect text_of(tab, ".earned") == "$0 | $504" and text_of(tab, ".gain") == "−$504"
-
-  tab.click("All sizes")
-  tab.click("18")
-  expect text_of(tab, ".tally dd") == "3 | 0 | −2 | −1 | 0"
-    and tab.is_visible("Nothing to compare.")
+  expect text_of(tab, ".earned") == "$0 | $492" and text_of(tab, ".gain") == "−$492"
 }
 
 test "twenty pairs get a verdict, if their last month is on record" {
@@ -116,7 +122,7 @@ test "each kind of refusal has its own reason, and the file can be mended and ch
   choose_file(tab, concat([example, [0xe9]]))
   expect tab.has_text(css(".refusal"), "save it as CSV UTF-8")
   choose_file(tab, example)
-  expect tab.count(css("dialog")) == 0 and tab.is_visible("Pairs (2)")
+  expect tab.count(css("dialog")) == 0 and tab.is_visible("Pairs (1)")
 }
 
 test "nothing is invented while a file is open, and closing it or reloading goes back" {
@@ -165,7 +171,8 @@ test "the dialog explains every column, and asks for past tenants" {
 }
 
 test "the sample opens with no complaint, and has pairs however long they're followed" {
-  tab = open_tab("/?months={each(6, 24)}")
+  months = each(6, 12, 24)
+  tab = open_tab("/?months={months}")
   tab.click("Open my records")
   tab.click("Download a sample")
   [download] = tab.downloads() else panic("there should be one download")
@@ -173,6 +180,7 @@ test "the sample opens with no complaint, and has pairs however long they're fol
   expect text_of(tab, ".masthead hgroup p")
     == "sample-records.csv · 10 units · records through May 2025 · 1 tenancy on special terms"
   expect tab.is_visible("Pairs (3)")
+  if months == 12 { expect text_of(tab, ".running") == "+$4 by month 12" }
 }
 
 test "the small print gives the rules for an owner's records, in place of the make-believe" {
@@ -190,6 +198,8 @@ test "the small print gives the rules for an owner's records, in place of the ma
     "never run past last month",
     "first review",
     "very same season",
+    "within 3% of the increase's rent just before the review",
+    "a smaller gap still counts in the gain",
     "halves up",
     "Shorter labels",
     "marked special is never in a pair",
@@ -229,9 +239,9 @@ test "a dropped file opens, whatever page of the records was showing, and leaves
   tab.click("Page 223")
   address = tab.address()
   tab.click("Open my records")
-  tab.add_file("mine.csv", "text/csv", example)
+  tab.add_file("mine.csv", "text/csv", two_pair_example())
   tab.drop_files(css("dialog .drop-zone"), ["mine.csv"])
-  expect text_of(tab, ".gain") == "−$190 | −$504" and tab.is_focused("Open my records")
+  expect text_of(tab, ".gain") == "−$190 | −$492" and tab.is_focused("Open my records")
   expect tab.address() == address
   expect tab.stored_keys(:local).is_empty() and tab.stored_keys(:session).is_empty()
 }
