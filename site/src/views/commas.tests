@@ -1,0 +1,41 @@
+// The owner's cases for commas that aren't in quotes, as the page shows them.
+import test_tabs { BrowserTab, css }
+import ./opener { choose_file, tab_with, text_of }
+
+with test_tabs
+
+// Returns the one reason that's given.
+fn refusal_of(tab: BrowserTab, text: Str) -> Text {
+  before = text_of(tab, ".masthead hgroup, .dashboard")
+  choose_file(tab, text)
+  expect tab.count(css(".refusal li")) == 1
+  expect text_of(tab, ".masthead hgroup, .dashboard") == before
+  text_of(tab, ".refusal li")
+}
+
+fn boyd_raised_to(ending: Str) -> Text {
+  """
+    unit,size,tenant,moved_in,moved_out,rent,review,new_rent,notes
+    A1,10x20,Ames,2023-03-01,,995,2024-03,1050
+    A2,10x20,Boyd,2023-03-01,,995,2024-03,995
+    A2,10x20,Boyd,2023-03-01,,995,2024-09,{ending}
+    B3,5x5,Fox,2025-04-02,,45
+    """
+}
+
+test "an amount with a comma opens in quotes, and is refused without them" {
+  quoted = boyd_raised_to(`"$1,095.50"`)
+  tab = tab_with(quoted)
+  expect tab.texts(css(".tally dd"))[0] == "2" and text_of(tab, ".running") == "+$57 by month 12"
+
+  advice = "Put quotes around an amount with a comma, or write a real $1 as 1.00."
+  expect refusal_of(tab, boyd_raised_to("$1,095.50"))
+    == "Line 4: Under new_rent, \"$1,095.50\" looks split at its comma. {advice}"
+  expect refusal_of(tab, quoted.replace("1050", "1,050"))
+    == "Line 2: Under new_rent, \"1,050\" looks split at its comma. {advice}"
+}
+
+test "three digits may follow a larger amount, or a real $1 that has its cents" {
+  (ending, gain) = each(("995,120", "+$660"), ("1.00,120", "+$6,624"))
+  expect text_of(tab_with(boyd_raised_to(ending)), ".running") == "{gain} by month 12"
+}
