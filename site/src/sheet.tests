@@ -1,3 +1,5 @@
+import random
+
 const headings = "unit,size,tenant,moved_in,moved_out,rent,review,new_rent"
 const ames = "A1,10x10,Ames,2023-03-01,2024-06-11,89,2024-03,95"
 
@@ -91,6 +93,44 @@ test "an amount that's split at its comma is refused, even if it spills into a b
   said = complaints("{headings},notes\n{ames.replace(",95", ",$1,095.50")},")
   expect said.size == 1
     and said[0].starts_with("Line 2: It has more values than there are headings.")
+}
+
+// How a file was typed: the seed for its columns' order, how many of them are blank notes, and
+// whether its row leaves off the blanks at its end.
+type Few = Int where 0 <= it <= 3
+data Typing { order: Int, notes: Few, leaves_off_blanks: Bool }
+
+// Writes a file of one row. It's Ames's, but for the changes, which are headings and their values.
+fn typed(typing: Typing, changes: [(Str, Str)]) -> Text {
+  var columns = Map<Text, Text>()
+  for at, heading in headings.split(',').list() { columns[heading] = ames.split(',').list()[at] }
+  for at in 0..typing.notes { columns["note {at}"] = "" }
+  for (heading, cell) in changes { columns[heading] = cell }
+
+  var names = columns.keys(), rng = random.new(typing.order)
+  rng.shuffle(edit names)
+  var cells = names.map(name => columns[name])
+  while typing.leaves_off_blanks and cells.last() == "" { _ = cells.pop() }
+  "{names.join(",")}\n{cells.join(",")}"
+}
+
+fn expect_told_to_quote(text: Str) {
+  said = complaints(text)
+  expect said.size == 1 and said[0].starts_with("Line 2: ") and said[0].contains("quotes")
+}
+
+type Thousands = Int where 1_000 <= it < 10_000
+
+test "an amount under $10,000 is read whole in quotes, and refused without, wherever it is" (
+  typing: Typing,
+  dollars: Thousands,
+) {
+  (fraction, cents) = each(("", 0), (".5", 50), (".05", 5))
+  amount = "{each("", "$")}{dollars.with_commas()}{fraction}"
+  column = each("rent", "new_rent")
+  entry = read_sheet(typed(typing, [(column, "\"{amount}\"")])).rows[0].entry
+  expect (if column == "rent" { entry.rent } else { entry.review?.rent }) == dollars * 100 + cents
+  expect_told_to_quote(typed(typing, [(column, amount)]))
 }
 
 test "a review's month begins after the move-in, and at most 30 days after the move-out" {
