@@ -30,7 +30,7 @@ The columns are `unit`, `size`, `tenant`, `moved_in`, `moved_out`, `rent`, `revi
 - A tenancy is known by its unit, which is any label, and `moved_in`.
 - The size is one of the five, written 5x10 or 5×10. Rows of other sizes are skipped, and the heading says how many.
 - Dates look like 2024-03-16. A blank `moved_out` means still there.
-- `rent` is as at move-in. Amounts look like 95 or $1,095.50, and are above zero and under $100,000.
+- `rent` is as at move-in. Amounts look like 95 or $1,095.50, and are above zero and under $100,000. Put quotes around one with a comma. A line is bad if its `rent` or `new_rent` is one digit, with or without $, and the very next value is three digits, with or without cents. So write a real $1 as 1.00.
 - `review` is a month, like 2024-03, and `new_rent` is the rent from then, even if unchanged. Both may be blank together. Each further review repeats the row.
 - `special` marks a tenancy on special terms, such as staff, family or a price lock. "yes" marks it, and "no" or a blank doesn't, in any case. Anything else is a bad line, and so is a row that disagrees with its tenancy's others on whether it's marked.
 

@@ -35,6 +35,18 @@ pub fn read_amount(cell: Str) -> Rent? {
   Rent.of(dollars * 100 + try digits.pad_end(2, fill: '0').parse_digits(10))
 }
 
+// Says whether two values look like the halves of $1,095.50. With more digits before the comma,
+// they could as well be a rent and its new rent.
+pub fn is_split_amount(first: Str, second: Str) -> Bool {
+  thousands = first.strip_prefix("$") else first
+  (dollars, fraction) = second.cut('.')
+  cents = fraction else "00"
+  thousands.size == 1
+    and dollars.size == 3
+    and cents.size is 1 | 2
+    and "{thousands}{dollars}{cents}".bytes.all(byte => byte.is_digit())
+}
+
 pub fn read_size(cell: Str) -> UnitType? {
   written = cell.lower_ascii().replace(" ", "").replace("x", "×")
   UnitType.all.first_where(unit_type => unit_type.label == written)

@@ -43,6 +43,12 @@ test "an amount that could mean something else isn't guessed at" {
   expect read_amount(cell) is none
 }
 
+test "a split amount is one digit, and then three with or without cents" {
+  expect is_split_amount(each("1", "$9"), each("000", "120", "095.50", "095.5"))
+  expect not is_split_amount(each("", "$", "12", "1.00", "A"), "120")
+  expect not is_split_amount("1", each("", "12", "1200", "$120", "A12", "120.", "120.505", "120.a"))
+}
+
 expect read_size(each("5x10", "5×10", "5X10", "5 x 10")) == UnitType.closet
 expect UnitType.all.all(unit_type => read_size(unit_type.label) == unit_type)
 expect read_size(each("10x30", "10x5", "Parking")) is none

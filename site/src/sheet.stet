@@ -2,7 +2,7 @@
 import csv
 import unicode
 import ./calendar { Day, days_in_month }
-import ./cells { read_amount, read_day, read_mark, read_month, read_size }
+import ./cells { is_split_amount, read_amount, read_day, read_mark, read_month, read_size }
 import ./refusal { Problem, Refusal, most_rows }
 import ./units { Rent, Review, UnitType }
 
@@ -120,6 +120,7 @@ fn Sheet.add(edit self, line: Int, row: [Text], headings: Headings) {
       }
     }
 
+    for column in [Column.rent, Column.new_rent] { check_unsplit(row, headings, column) }
     match read_size(needed(cells, :size)) {
       some(unit_type) => @rows.push(Row { line, entry: read_entry(cells, unit_type) })
       none => @skipped.push(SkippedRow { line, unit: cells[Int(Column.unit)] })
@@ -135,6 +136,19 @@ fn has_spilled(row: [Text], headings: Headings) -> Bool {
   amounts = [Column.rent, Column.new_rent].filter_map(column => headings.places[Int(column)])
   row[headings.width..].any(cell => not cell.is_blank())
     or amounts.any(at => read_amount("{row[at]},{row[at + 1]}".trim()) is not none)
+}
+
+// An amount that's split at its comma may only fill a blank that the row left off, so counting the
+// row's values isn't enough.
+fn check_unsplit(row: [Text], headings: Headings, column: Column) fails BadRow {
+  at = headings.places[Int(column)] else return
+  (amount, next) = (unicode.trim(row.get(at) else ""), unicode.trim(row.get(at + 1) else ""))
+  if is_split_amount(amount, next) {
+    fail BadRow {
+      reason: "Under {column.name}, \"{amount},{next}\" looks split at its comma. "
+        + "Put quotes around an amount with a comma, or write a real $1 as 1.00.",
+    }
+  }
 }
 
 // `cells` are in the order of the Columns.

@@ -59,7 +59,7 @@ expect complaints("special,{headings},SPECIAL\n,{ames},")
 expect complaints("{headings},special\n{ames.replace("Ames", "")},yes")
   == ["Line 2: There's nothing under tenant."]
 
-test "a row of another size is skipped, whatever else it has" {
+test "a row of another size is skipped, though its other values couldn't be read" {
   expect read_sheet("{headings}\nP1,{each("10x30", "Parking")},,soon,,,,")
     == Sheet { skipped: [SkippedRow { line: 2, unit: "P1" }] }
 }
@@ -93,6 +93,10 @@ test "an amount that's split at its comma is refused, even if it spills into a b
   said = complaints("{headings},notes\n{ames.replace(",95", ",$1,095.50")},")
   expect said.size == 1
     and said[0].starts_with("Line 2: It has more values than there are headings.")
+}
+
+test "a split amount is refused with spaces around its halves, and in a row of another size" {
+  expect_told_to_quote("{headings}\nA1,{each("10x10", "10x30")},Gray,2020-05-01,, $1 , 250 ")
 }
 
 // How a file was typed: the seed for its columns' order, how many of them are blank notes, and

@@ -16,7 +16,7 @@ table meaning(column: Column) -> Str {
   :tenant    => "Their name, or anything else that you know them by."
   :moved_in  => "A date, like 2024-03-16."
   :moved_out => "A date, or blank if they're still there."
-  :rent      => "The rent at move-in, like 95 or $1,095.50, above zero and under $100,000."
+  :rent      => "The rent at move-in, like 95 or $1,095.50, above zero and under $100,000. Put quotes around an amount with a comma."
   :review    => "The month of a rent review, like 2024-03. It has to begin after the move-in, and at most 30 days after the move-out."
   :new_rent  => "The rent from that month, even if it was unchanged."
   :special   => "Optional. Put yes on each row of a tenancy on special terms, such as staff, family or a price lock, and it's never in a pair. Otherwise put no, or leave it blank."

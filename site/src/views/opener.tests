@@ -168,6 +168,7 @@ test "the dialog explains every column, and asks for past tenants" {
   tab.click("Open my records")
   expect tab.texts(css("dialog dt")).join(",") == "{headings},special"
   expect tab.has_text(css("dialog"), "Include your past tenants too")
+  expect tab.has_text(css("dialog"), "Put quotes around an amount with a comma.")
 }
 
 test "the sample opens with no complaint, and has pairs however long they're followed" {
