@@ -39,3 +39,36 @@ test "three digits may follow a larger amount, or a real $1 that has its cents" 
   (ending, gain) = each(("995,120", "+$660"), ("1.00,120", "+$6,624"))
   expect text_of(tab_with(boyd_raised_to(ending)), ".running") == "{gain} by month 12"
 }
+
+fn followed_by(row: Str) -> Text {
+  """
+    tenant,unit,size,moved_in,moved_out,rent,review,new_rent
+    Ames,A1,10x10,2023-03-01,2024-06-01,90,2024-03,99
+    {row}
+    Boyd,A2,10x10,2023-03-01,,90,2024-03,90
+    Fox,B3,5x5,2025-04-02,,45,,
+    """
+}
+
+const cruz = `"Cruz, Jo",A1,10x10,2024-06-01,,99,,`
+const comma_advice = "Remove any extra comma, and put quotes around any value that has one."
+const too_wide = "It has more values than there are headings. {comma_advice}"
+
+test "a name with a comma opens in quotes, and is refused without them" {
+  tab = tab_with(followed_by(cruz))
+  expect text_of(tab, ".masthead hgroup p") == "mine.csv · 3 units · records through Mar 2025"
+  expect text_of(tab, ".running") == "+$108 by month 12"
+
+  expect refusal_of(tab, followed_by("Cruz, Jo,A1,10x10,2024-06-01,,99,,")) == "Line 3: {too_wide}"
+  expect refusal_of(tab, followed_by("Cruz, Jo,A1,10x10,2024-06-01,,99"))
+    == "Line 3: It has 10×10 in another column, and not under size. {comma_advice}"
+}
+
+test "another size is still skipped, and only a blank row may have more values than headings" {
+  text = "{followed_by(cruz)}\nGray,P1,10x30,2020-05-01,,250\n{",".repeat(12)}"
+  tab = tab_with(text)
+  expect text_of(tab, ".masthead hgroup p")
+    == "mine.csv · 3 units · records through Mar 2025 · 1 row of another size skipped"
+  expect text_of(tab, ".running") == "+$108 by month 12"
+  expect refusal_of(tab, text.replace("2024-03,90", "2024-03,90,")) == "Line 4: {too_wide}"
+}
