@@ -137,6 +137,28 @@ test "an amount under $10,000 is read whole in quotes, and refused without, wher
   expect_told_to_quote(typed(typing, [(column, amount)]))
 }
 
+test "a stray comma in any value never gets a tenancy skipped, and is refused in a full row" (
+  typing: Typing,
+  size: UnitType,
+  has_review: Bool,
+) {
+  var changes: List<(Str, Str)> = [("size", size.label)]
+  if not has_review {
+    changes += [("moved_out", ""), ("review", ""), ("new_rent", "")]
+  }
+
+  [names, row] = typed(typing, changes).lines() else panic("a typed file has one row")
+  cells = row.split(',').list()
+  for at, cell in cells {
+    for stray in [",{cell}", "{cell},", "Jo, {cell}", "{cell}, Jo"] {
+      damaged = List.filled_by(cells.size, i => Text(if i == at { stray } else { cells[i] }))
+      text = "{names}\n{damaged.join(",")}"
+      expect read_sheet(text).skipped.is_empty()
+      if not typing.leaves_off_blanks { expect_told_to_quote(text) }
+    }
+  }
+}
+
 test "a review's month begins after the move-in, and at most 30 days after the move-out" {
   (moved_in, moved_out, is_good) = each(
     ("2024-03-30", "", true),
