@@ -28,11 +28,13 @@ The ticket leaves these open. Each is followed by what the page does now.
 The columns are `unit`, `size`, `tenant`, `moved_in`, `moved_out`, `rent`, `review` and `new_rent`, and `special` if you want it, in any order or case. Others are ignored. A spreadsheet's quotes, line endings, byte-order mark and blank rows are accepted.
 
 - A tenancy is known by its unit, which is any label, and `moved_in`.
-- The size is one of the five, written 5x10 or 5×10. Rows of other sizes are skipped, and the heading says how many.
+- The size is one of the five, written 5x10 or 5×10. Rows of other sizes are skipped, and the heading says how many. But such a row is a bad line if any of its other values is one of the five, since a stray comma may have moved it.
 - Dates look like 2024-03-16. A blank `moved_out` means still there.
 - `rent` is as at move-in. Amounts look like 95 or $1,095.50, and are above zero and under $100,000. Put quotes around one with a comma. A line is bad if its `rent` or `new_rent` is one digit, with or without $, and the very next value is three digits, with or without cents. So write a real $1 as 1.00.
 - `review` is a month, like 2024-03, and `new_rent` is the rent from then, even if unchanged. Both may be blank together. Each further review repeats the row.
 - `special` marks a tenancy on special terms, such as staff, family or a price lock. "yes" marks it, and "no" or a blank doesn't, in any case. Anything else is a bad line, and so is a row that disagrees with its tenancy's others on whether it's marked.
+
+Put quotes around any value that has a comma. A row with more values than headings is a bad line, even if they're blank, unless it's all blank. A row may leave off blank values at its end, so a stray comma can't always be caught. For one, $12,095.50 without quotes is read as $12 if only a blank note follows it, and that's left off.
 
 A bad file is refused whole, and what was showing stays. Its first ten bad lines are listed, with numbers and reasons, and the rest are counted. Bad means too many rows, a missing column, a missing or unreadable value, no tenancies, a unit with two sizes, overlapping tenancies, a move-out that isn't after its move-in, or a tenancy's rows that disagree or repeat a review month. A review's month must begin after the move-in, and at most 30 days after the move-out.
 
@@ -79,7 +81,7 @@ The proofs say nothing of a call that panics, as one would on a sum too large fo
 These are **only tested**:
 
 - The order in which increases choose, and who wins a tie. `pairing.tests` pairs the records again from the words in this file, with none of the study's code, and invented and generated facilities have to come out the same.
-- Reading a file: its CSV, dates, amounts, sizes and marks, the limit on rows, and each reason for refusing it. Generated rows are checked for clashes against a plain rule for every two of them. Generated facilities are written out, shuffled and read back, and have to come out the same. The owner's example files, the sample and files of 30,000 rows are opened on the page.
+- Reading a file: its CSV, dates, amounts, sizes and marks, the limit on rows, and each reason for refusing it. Generated rows are checked for clashes against a plain rule for every two of them. Generated rows, with their columns in any order, are given stray commas and amounts without quotes. Generated facilities are written out, shuffled and read back, and have to come out the same. The owner's example files, the sample and files of 30,000 rows are opened on the page.
 - That each row goes to the right tenancy, with its own dates, rents and mark.
 - That last month goes by the device's own date and time zone, as of when the file is opened, and the heading's count of tenancies on special terms.
 - That opening a file leaves the address and the browser's storage alone. The compiler also bars the page from `Http` and `Storage`.
@@ -107,7 +109,7 @@ The owner has settled these.
 - A date that's far ahead isn't refused, but the records never run past last month, by the device's date when the file is opened. The small print says so.
 - A file's checks use 30-day months too. So moving in on January 31 and out on February 1 is refused, as is a February review of that tenancy. A move-out on March 1 may have an April review.
 - A unit with one of the five sizes and some other size is refused, since skipping that row would show it as empty.
-- A file is also refused if it isn't UTF-8, for two columns of one name that the page reads, for a row with values beyond the headings, as when $1,095.50 isn't in quotes, and for the year 0000.
+- A file is also refused if it isn't UTF-8, for two columns of one name that the page reads, and for the year 0000.
 - "Try a wider range of increases." is said only when some sizes of increase aren't selected.
 
 The brief is loose, so the rest are this page's own choices.
@@ -121,7 +123,7 @@ The brief is loose, so the rest are this page's own choices.
 - A tap is a press that moves 15 pixels or less, so a click outside the charts clears a finger's month too, and scrolling or dragging across the bars doesn't. A mouse chooses a month just by moving over a chart, and a pen works as a mouse does.
 - "Open my records" first shows what the file needs, with the sample, and any refusal is shown there. The months and the selection stay as they were when a file is opened or closed. "30%+" and the tally's line for later increases show for any open file.
 - A file's values are separated by commas. Spaces around a value are dropped, a size may be written 5 X 10, and an amount may have one or two decimals. Labels differ by case. Blank rows don't count toward the limit, and skipped ones do.
-- A row may leave off blank values at its end, and a row with no review may repeat a tenancy. A skipped row's other values aren't checked, so neither its move-in nor its mark counts.
+- A row with no review may repeat a tenancy. A row of another size is checked for stray commas, split amounts included, and its values aren't otherwise read, so neither its move-in nor its mark counts.
 - When a tenant on special terms is the next in a paired unit, their rent counts as any next tenant's does. The tally has a line for "On special terms" only when some increase in the file is left out for that.
 - Lines are numbered as in a text editor. A bad line is listed once, for its first fault, and a row that's bad by itself isn't checked against the others. An overlap is listed on the later tenancy's line, and names the other.
 - /index.html becomes / in the address bar, with the same choices. Any other unknown address gets the not-found screen.

@@ -8,6 +8,7 @@ import ./units { Rent, Review, UnitType }
 
 const a_date = "a real date, written like 2024-03-16"
 const an_amount = "an amount like 95 or $1,095.50, above zero and under $100,000"
+const mend_commas = "Remove any extra comma, and put quotes around any value that has one."
 
 pub table Column | form: Str {
   unit           | "any label"
@@ -114,28 +115,28 @@ fn Sheet.add(edit self, line: Int, row: [Text], headings: Headings) {
   })
 
   _ = {
-    if has_spilled(row, headings) {
-      fail BadRow {
-        reason: "It has more values than there are headings. Put quotes around any that has a comma.",
-      }
+    if row.size > headings.width {
+      fail BadRow { reason: "It has more values than there are headings. {mend_commas}" }
     }
 
     for column in [Column.rent, Column.new_rent] { check_unsplit(row, headings, column) }
     match read_size(needed(cells, :size)) {
       some(unit_type) => @rows.push(Row { line, entry: read_entry(cells, unit_type) })
-      none => @skipped.push(SkippedRow { line, unit: cells[Int(Column.unit)] })
+      none => {
+        check_has_no_size(row)
+        @skipped.push(SkippedRow { line, unit: cells[Int(Column.unit)] })
+      }
     }
   } catch bad {
     @problems.push(Problem { line, reason: bad.reason })
   }
 }
 
-// Blank cells beyond the headings are harmless, unless an amount's comma has pushed them there.
-fn has_spilled(row: [Text], headings: Headings) -> Bool {
-  if row.size <= headings.width { return false }
-  amounts = [Column.rent, Column.new_rent].filter_map(column => headings.places[Int(column)])
-  row[headings.width..].any(cell => not cell.is_blank())
-    or amounts.any(at => read_amount("{row[at]},{row[at + 1]}".trim()) is not none)
+// A stray comma moves another value under size, and skipping that row would show its unit as empty.
+fn check_has_no_size(row: [Text]) fails BadRow {
+  if row.filter_map(cell => read_size(unicode.trim(cell))).first() is some(size) {
+    fail BadRow { reason: "It has {size.label} in another column, and not under size. {mend_commas}" }
+  }
 }
 
 // An amount that's split at its comma may only fill a blank that the row left off, so counting the

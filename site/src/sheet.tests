@@ -35,7 +35,7 @@ test "a spreadsheet's mark, quotes and blank rows are accepted, and lines keep t
 }
 
 test "a move-out and a review may be blank, or left off the end" {
-  sheet = read_sheet("\n,,\n{headings}\nA1,10x10,Ames,2023-03-01,,89{each(",,", "", ",,,")}")
+  sheet = read_sheet("\n,,\n{headings}\nA1,10x10,Ames,2023-03-01,,89{each(",,", "", ",")}")
   expect sheet.rows
     == [Row { line: 4, entry: Entry { ..ames_entry, moved_out: none, review: none } }]
 }
@@ -64,6 +64,14 @@ test "a row of another size is skipped, though its other values couldn't be read
     == Sheet { skipped: [SkippedRow { line: 2, unit: "P1" }] }
 }
 
+test "it's refused if it has too many values, or one of the five sizes even as a note" {
+  expect_told_to_quote("{headings},notes\nP1,10x30,Gray,,,,,,{each(",", " 5 X 10 ")}")
+}
+
+test "a row that's kept may have another size as a note" {
+  expect read_sheet("{headings},notes\n{ames},5x5").rows == [Row { line: 2, entry: ames_entry }]
+}
+
 test "a bad row says what's wrong with it" {
   (old_text, new_text, reason) = each(
     ("A1", "", "There's nothing under unit."),
@@ -79,6 +87,7 @@ test "a bad row says what's wrong with it" {
     ("2024-03", "2024-03-01", `Under review, "2024-03-01" isn't a month`),
     ("95", "100000", `Under new_rent, "100000" isn't an amount`),
     ("95", "$1,095.50", "It has more values than there are headings."),
+    ("95", "95,", "It has more values than there are headings."),
     ("2024-06-11", "2023-03-01", "The move-out isn't after the move-in."),
     ("2024-03", "2023-03", "The review's month doesn't begin after the move-in."),
     ("2024-03", "2024-08", "The review's month begins more than 30 days after the move-out."),
