@@ -3,11 +3,11 @@ import test_tabs { BrowserTab, css, open_blank_tab, open_tab }
 
 with test_tabs
 
-fn open_on_phone() -> BrowserTab {
+pub fn open_on_phone(address: Str = "/") -> BrowserTab {
   tab = open_blank_tab()
   tab.add_touch_screen()
   tab.resize(390, 800)
-  tab.visit("/")
+  tab.visit(address)
   tab
 }
 

@@ -1,0 +1,73 @@
+import test_tabs { BrowserTab, css }
+import ./chart { open_on_phone }
+
+with test_tabs
+
+// The selection, as the heading, the two thumbs and the address have it.
+fn chosen(tab: BrowserTab) -> Text {
+  thumbs = "{tab.value("Smallest increase")} to {tab.value("Largest increase")}"
+  "{tab.texts(css("output"))[0]}, {thumbs}, {tab.address()}"
+}
+
+// Returns the point that's this fraction of the way across a control, and halfway down it.
+fn point_in(tab: BrowserTab, control: Str, across: F64) -> (F64, F64) {
+  box = tab.bounding_box(css(control))
+  (box.width * across, box.height / 2.0)
+}
+
+// With 10–20% selected, the left thumb is this far across the slider.
+const left_thumb = 0.31
+
+// This goes `down` pixels, or up if that's negative, and expects the page to scroll.
+fn swipe(tab: BrowserTab, control: Str, across: F64, right: F64, down: F64) {
+  (x, y) = point_in(tab, control, across)
+  tab.finger_down(css(control), x, y)
+  top = tab.bounding_box(css("h1")).y
+  tab.finger_move(css(control), x + right, y + down)
+  tab.finger_up()
+  expect tab.bounding_box(css("h1")).y != top
+}
+
+test "a scroll that begins on the slider's track changes nothing" {
+  tab = open_on_phone()
+  swipe(tab, ".thumbs", each(0.3, 0.6), 0.0, -200.0)
+  expect chosen(tab) == "1–30%, 1 to 30, /" and tab.is_visible("Yes, from month 8.")
+}
+
+test "nor does one that begins on a thumb, even if it drifts" {
+  tab = open_on_phone("/?low=10&high=20")
+  swipe(tab, ".thumbs", left_thumb, each(12.0, 200.0), -200.0)
+  expect chosen(tab) == "10–20%, 10 to 20, /?low=10&high=20"
+}
+
+test "a tap on the slider chooses, and so do the keys and the mouse, even just after a scroll" {
+  tab = open_on_phone()
+  (x, y) = point_in(tab, ".thumbs", 0.3)
+  swipe(tab, ".thumbs", 0.6, 0.0, -200.0)
+  tab.finger_down(css(".thumbs"), x, y)
+  tab.finger_up()
+  expect chosen(tab) == "10–30%, 10 to 30, /?low=10"
+
+  swipe(tab, ".thumbs", 0.1, 0.0, -200.0)
+  tab.press_in("Smallest increase", "right")
+  expect chosen(tab) == "11–30%, 11 to 30, /?low=11"
+
+  swipe(tab, ".thumbs", 0.1, 0.0, -200.0)
+  tab.point_at(css(".thumbs"), x, y)
+  tab.pointer_down()
+  expect chosen(tab) == "10–30%, 10 to 30, /?low=10"
+  tab.point_at(css(".thumbs"), x + 60.0, y)
+  expect chosen(tab) == "16–30%, 16 to 30, /?low=16"
+}
+
+test "a sideways slide chooses as it goes, and is undone if the browser takes it over" {
+  tab = open_on_phone("/?low=10&high=20")
+  (x, y) = point_in(tab, ".thumbs", left_thumb)
+  tab.finger_down(css(".thumbs"), x, y)
+  tab.finger_move(css(".thumbs"), x + 60.0, y - 20.0)
+  slid = "16–20%, 16 to 20, /?low=16&high=20"
+  expect chosen(tab) == slid
+  lifts = each(true, false)
+  if lifts { tab.finger_up() } else { tab.cancel_touch() }
+  expect chosen(tab) == if lifts { slid } else { "10–20%, 10 to 20, /?low=10&high=20" }
+}
