@@ -71,3 +71,31 @@ test "a sideways slide chooses as it goes, and is undone if the browser takes it
   if lifts { tab.finger_up() } else { tab.cancel_touch() }
   expect chosen(tab) == if lifts { slid } else { "10–20%, 10 to 20, /?low=10&high=20" }
 }
+
+// Whatever is under the finger, it goes as far sideways as a scroll can, or not at all.
+test "scrolling never changes the selection, wherever among the controls it begins" {
+  set_time_limit(240s)
+  tab = open_on_phone("/?unit=room&low=10&high=20")
+  before = chosen(tab)
+  for control in [".doors", ".bars", ".thumbs", ".choice:last-child", ".cells"] {
+    for across in [0.05, left_thumb, 0.5, 0.68, 0.95] {
+      inward = if across < 0.5 { 60.0 } else { -60.0 }
+      for (right, down) in [(0.0, -60.0), (inward, 60.0)] {
+        swipe(tab, control, across, right, down)
+        expect chosen(tab) == before
+      }
+    }
+  }
+}
+
+test "nor does a second finger that lands on the slider while the page is scrolling" {
+  tab = open_on_phone("/?low=10&high=20")
+  before = chosen(tab)
+  first = each(".thumbs", ".bars", ".tally")
+  (x, y) = point_in(tab, ".thumbs", 0.1)
+  tab.finger_down(css(first), x, y)
+  tab.finger_move(css(first), x, y - 60.0)
+  tab.finger_down(css(".thumbs"), x + 260.0, y, finger: 2)
+  for finger in each([1, 2], [2, 1]) { tab.finger_up(finger: finger) }
+  expect chosen(tab) == before
+}
