@@ -135,7 +135,9 @@ fn Sheet.add(edit self, line: Int, row: [Text], headings: Headings) {
 // A stray comma moves another value under size, and skipping that row would show its unit as empty.
 fn check_has_no_size(row: [Text]) fails BadRow {
   if row.filter_map(cell => read_size(unicode.trim(cell))).first() is some(size) {
-    fail BadRow { reason: "It has {size.label} in another column, and not under size. {mend_commas}" }
+    fail BadRow {
+      reason: "It has {size.label} in another column, and not under size. {mend_commas}",
+    }
   }
 }
 
