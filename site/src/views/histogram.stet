@@ -1,4 +1,5 @@
 // How many increases there were of each size, with a brush for choosing among them.
+import browser
 import widgets/range_slider
 import ../brush { Drag, can_slide, percent_at }
 import ../origin { Origin }
@@ -75,17 +76,64 @@ view Bars(counts: [Count], band: Band, on.choose: Band) {
   </div>
 }
 
-// The slider has to be tied to a var, so it keeps a copy of the band.
+// A press that has gone this far, and more across than down, won't turn into scrolling.
+const slide_pixels = 15.0
+
+// `before` is the band as it was when the slider was pressed.
+data Press { pointer: Int, x: F64, y: F64, before: Band, is_sliding: Bool = false }
+
+// The slider has to be tied to a var, so it keeps a copy of the band. The browser moves a thumb for
+// any finger, even one that's scrolling, so a finger's copy is only chosen by a tap or a slide.
 view Thumbs(band: Band, on.choose: Band) {
   var range = range_slider.Range { low: band.low, high: band.high }
+  var press: Press? = none
+  var is_touched = false
+
+  // After an interrupted touch, a thumb no longer follows `range`, so the slider starts over.
+  var interruptions = 0
+
+  // A finger sends no pointer events once the page is scrolling, so this goes by touch events.
+  // They're passive, so that they can't hold up a scroll.
+  task watch_fingers {
+    document.on_touchstart(event => @is_touched = is_on_slider(event.touches), passive: true)
+    document.on_touchend(event => @is_touched = is_on_slider(event.touches), passive: true)
+    document.on_touchcancel(_ => {
+      if @is_touched { @interruptions += 1 }
+      @is_touched = false
+    }, passive: true)
+
+    await until false
+  }
 
   task follow_band {
+    run while not @is_touched
     restart on band
 
     @range = range_slider.Range { low: band.low, high: band.high }
   }
 
+  fn choose_range() { on.choose(Band.between(@range.low, @range.high)) }
+
+  fn begin(event: PointerEvent) {
+    @press = Press { pointer: event.id, x: event.client_x, y: event.client_y, before: band }
+  }
+
+  fn move(event: PointerEvent) {
+    held = @press else return
+    if not @is_touched or held.is_sliding or event.id != held.pointer { return }
+    (across, down) = (event.client_x - held.x, event.client_y - held.y)
+    if across.hypot(down) > slide_pixels and across.abs() > down.abs() {
+      @press = Press { ..held, is_sliding: true }
+      choose_range()
+    }
+  }
+
+  fn cancel() {
+    if @press.take() is some(held) and held.is_sliding { on.choose(held.before) }
+  }
+
   <range_slider.Slider
+    key={@interruptions}
     class="thumbs"
     aria-label="Range of increases"
     low_label="Smallest increase"
@@ -93,6 +141,17 @@ view Thumbs(band: Band, on.choose: Band) {
     min={least_increase}
     max={most_increase}
     value={edit @range}
-    on.input={on.choose(Band.between(@range.low, @range.high))}
+    on.input={if not @is_touched or @press?.is_sliding == true { choose_range() }}
+    on.pointerdown={begin(event)}
+    on.pointermove={move(event)}
+    on.pointerup={
+      if @is_touched { choose_range() }
+      @press = none
+    }
+    on.pointercancel={cancel()}
   />
+}
+
+fn is_on_slider(fingers: [Touch]) -> Bool {
+  fingers.any(finger => finger.target.as<Element>()?.closest(".thumbs") is not none)
 }

@@ -58,6 +58,9 @@ test "a tap on the slider chooses, and so do the keys and the mouse, even just a
   expect chosen(tab) == "10–30%, 10 to 30, /?low=10"
   tab.point_at(css(".thumbs"), x + 60.0, y)
   expect chosen(tab) == "16–30%, 16 to 30, /?low=16"
+  tab.pointer_up()
+  tab.point_at(css(".thumbs"), x, y)
+  expect chosen(tab) == "16–30%, 16 to 30, /?low=16"
 }
 
 test "a sideways slide chooses as it goes, and is undone if the browser takes it over" {
@@ -80,7 +83,7 @@ test "scrolling never changes the selection, wherever among the controls it begi
   for control in [".doors", ".bars", ".thumbs", ".choice:last-child", ".cells"] {
     for across in [0.05, left_thumb, 0.5, 0.68, 0.95] {
       inward = if across < 0.5 { 60.0 } else { -60.0 }
-      for (right, down) in [(0.0, -60.0), (inward, 60.0)] {
+      for (right, down) in [(0.0, -120.0), (inward, 60.0)] {
         swipe(tab, control, across, right, down)
         expect chosen(tab) == before
       }
