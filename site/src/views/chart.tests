@@ -1,7 +1,10 @@
 import random
 import test_tabs { BrowserTab, css, open_blank_tab, open_tab }
+import ./opener { choose_file }
 
 with test_tabs
+
+const sample: [u8] = embed "../sample.csv"
 
 pub fn open_on_phone(address: Str = "/") -> BrowserTab {
   tab = open_blank_tab()
@@ -174,4 +177,39 @@ test "fingers, the mouse and the keys can be mixed, and the latest choice is rea
 
     expect_month(tab, choices.last()?.1)
   }
+}
+
+fn open_sample() -> BrowserTab {
+  tab = open_tab("/")
+  tab.resize(1280, 1100)
+  choose_file(tab, sample)
+  tab
+}
+
+test "a month that the keys chose ends when a selection with no pairs hides the charts" {
+  tab = open_sample()
+  tab.click(css(".move_outs .area"))
+  tab.hover(css("h1"))
+  for _ in 0..8 { tab.press("left") }
+  expect_month(tab, 4)
+  tab.click(css(".bar:last-child"))
+  expect tab.is_visible("Nothing to compare.")
+  tab.click("All sizes")
+  expect tab.texts(css(".running")) == ["+$4 by month 12"]
+  expect_month(tab, none)
+  tab.click("Close the file")
+  expect tab.texts(css(".running")) == ["+$42 by month 12, give or take $23"]
+}
+
+test "so does the month that the mouse was resting on" {
+  tab = open_sample()
+  tab.focus("Smallest increase")
+  tab.point_at(css(".income .area"), x_in(tab, ".income", 3), 20.0)
+  expect_month(tab, 3)
+  tab.press("end")
+  expect tab.is_visible("Nothing to compare.")
+  tab.hover(css("h1"))
+  tab.press("home")
+  expect tab.texts(css(".running")) == ["+$4 by month 12"]
+  expect_month(tab, none)
 }
