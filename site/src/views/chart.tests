@@ -213,3 +213,50 @@ test "so does the month that the mouse was resting on" {
   expect tab.texts(css(".running")) == ["+$4 by month 12"]
   expect_month(tab, none)
 }
+
+type Reading = by_mouse | by_keys | finger_held | finger_lifted
+type Hiding = by_back | by_bars | by_slider
+
+// This facility has no pairs of lockers at 1%.
+const no_pairs = "/?seed=25&unit=locker&high=1"
+
+// Hides the charts and brings them back. Meanwhile, whatever was on them moves off.
+fn hide_and_show(tab: BrowserTab, hiding: Hiding, is_finger_held: Bool) {
+  match hiding {
+    :by_back => tab.back()
+    :by_bars => tab.finger_down(css(".bars"), 2.0, 40.0, finger: 2)
+    :by_slider => tab.type("Largest increase", "1")
+  }
+
+  expect tab.count(css(".chart")) == 0
+  tab.hover(css("h1"))
+  if hiding == :by_bars { tab.finger_move(css(".bars"), 200.0, 40.0, finger: 2) }
+  if is_finger_held { tab.finger_up() }
+  match hiding {
+    :by_back => tab.forward()
+    :by_bars => tab.finger_up(finger: 2)
+    :by_slider => tab.type("Largest increase", "30")
+  }
+}
+
+test "only a lifted finger's month outlasts the charts, however it was chosen and they went" {
+  set_time_limit(240s)
+  (reading, hiding) = (each(Reading.all), each(Hiding.all))
+  tab = open_tab(no_pairs)
+  tab.resize(1280, 1100)
+  if hiding == :by_back { tab.click("Invent another facility") }
+  tab.click("All sizes")
+  for chart in [".income", ".payback"] {
+    area = css("{chart} .area")
+    match reading {
+      :by_mouse => tab.point_at(area, x_in(tab, chart, 11), 20.0)
+      :by_keys => tab.press_in(area, "left")
+      :finger_held => touch(tab, chart, 11)
+      :finger_lifted => tap(tab, chart, 11)
+    }
+
+    expect_month(tab, 11)
+    hide_and_show(tab, hiding, reading == :finger_held)
+    expect_month(tab, if reading == :finger_lifted { 11 } else { none })
+  }
+}
