@@ -88,7 +88,7 @@ These are **only tested**:
 - The margins of error. On generated pairs, the standard error is compared with another formula, and the margin with the area under the curve of Student's t.
 - The invented records: when reviews come, and that list prices stay level. One test has tenants ignore increases, and checks that the study then finds no extra move-outs.
 - That the page hands each part the right selection, turns totals into averages, weeks, dollars and sentences, and draws them. Page tests read back figures, margins, lines, bars and rows. They compare them with a slow reckoning in `audit.tests`, which takes that second pairing and goes through its records day by day.
-- The controls: that the keyboard reaches every tooltip, that one pointer or key doesn't undo another's work, that scrolling from any of them leaves the selection alone, that a tap keeps its month, that the records and the last facility can be returned to, and that they work from /index.html.
+- The controls: that the keyboard reaches every tooltip, that one pointer or key doesn't undo another's work, that scrolling from any of them leaves the selection alone, that a tap keeps its month and that no other month outlasts the charts, that the records and the last facility can be returned to, and that they work from /index.html.
 
 These are **checked at run time**, where they aren't proved: that a unit is only let once it's free, that a tenancy ends after it begins, that its reviews are in order and find the tenant in the unit or gone for at most 30 days, and that pairs are added up for as many months as they were followed.
 
@@ -105,7 +105,7 @@ The owner has settled these.
 - The scales tip only for "Yes" or "No". Beside any other answer they're level and muted, and keep their two amounts.
 - The payback month is when the money came back, and doesn't wait for the gain to clear its margin.
 - A "Yes", and no other answer, ends by saying when the gain was clear of its margin. That's the earliest month from which the average pair's running gain is above that month's own margin, in every month through the last. They're compared before rounding, and equal isn't above.
-- The month where a finger lifts stays in all four charts, until another is chosen by finger, mouse or keys, or there's a tap outside the charts. The arrow keys go on from it. A touch that turns into scrolling leaves the month as it was.
+- The month where a finger lifts stays in all four charts, until another is chosen by finger, mouse or keys, or there's a tap outside the charts. The arrow keys go on from it. A touch that turns into scrolling leaves the month as it was. A month that the mouse or the keys chose ends when the charts go, as they do for a selection with no pairs.
 - A touch on the slider or the bars that turns into scrolling leaves the selection as it was. On the slider, a finger chooses when it lifts from a tap, or once it has slid sideways.
 - A date that's far ahead isn't refused, but the records never run past last month, by the device's date when the file is opened. The small print says so.
 - A file's checks use 30-day months too. So moving in on January 31 and out on February 1 is refused, as is a February review of that tenancy. A move-out on March 1 may have an April review.

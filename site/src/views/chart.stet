@@ -41,6 +41,12 @@ pub view Chart(
 ) {
   live month = month_to_read(months)
 
+  // A chart that's removed hears nothing of the mouse, the focus or a finger leaving it.
+  task end_months_with_chart {
+    on_exit(() => (@touched_month, @pointed_month, @keyed_month) = (none, none, none))
+    await until false
+  }
+
   fn step(by: Int) {
     @keyed_month = (@month + by).clamp(1, months)
     (@touched_month, @pointed_month, @kept_month) = (none, none, none)

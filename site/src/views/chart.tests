@@ -230,11 +230,13 @@ fn hide_and_show(tab: BrowserTab, hiding: Hiding, is_finger_held: Bool) {
 
   expect tab.count(css(".chart")) == 0
   tab.hover(css("h1"))
-  if hiding == :by_bars { tab.finger_move(css(".bars"), 200.0, 40.0, finger: 2) }
   if is_finger_held { tab.finger_up() }
   match hiding {
     :by_back => tab.forward()
-    :by_bars => tab.finger_up(finger: 2)
+    :by_bars => {
+      tab.finger_move(css(".bars"), 320.0, 40.0, finger: 2)
+      tab.finger_up(finger: 2)
+    }
     :by_slider => tab.type("Largest increase", "30")
   }
 }
@@ -251,7 +253,11 @@ test "only a lifted finger's month outlasts the charts, however it was chosen an
     match reading {
       :by_mouse => tab.point_at(area, x_in(tab, chart, 11), 20.0)
       :by_keys => tab.press_in(area, "left")
-      :finger_held => touch(tab, chart, 11)
+      :finger_held => {
+        // It slides, so that lifting it isn't a tap on whatever has taken the chart's place.
+        touch(tab, chart, 7)
+        tab.finger_move(area, x_in(tab, chart, 11), 60.0)
+      }
       :finger_lifted => tap(tab, chart, 11)
     }
 
