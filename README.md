@@ -14,13 +14,6 @@ It's written in Stet, whose pages are experimental, and has only been tried in C
     stet test           # runs the tests, some of them in Chromium
     stet release        # writes the site to site/dist, to be served at the top of a site
 
-## Questions for the owner
-
-The ticket leaves these open. Each is followed by what the page does now.
-
-- **Should a marked tenancy's own increase still be listed?** It is, since every increase is listed once. It's left out as "On special terms", unless it's already "Not the first review" or "Too recent to follow". So it counts in the tally and the bars, and in no pair.
-- **Is a move-in on the 31st of this month "after this month"?** It is, since a 31st counts as the next 1st. Such a file used to run through this month, and now stops at last month, so its figures can change.
-
 ## Your own records
 
 "Open my records" takes a CSV file of up to 30,000 rows below its headings, and the whole dashboard answers for it. Include past tenants. Nothing from the file is sent, stored or put in the address, so closing it, or reloading, returns to the invented facility.
@@ -34,7 +27,7 @@ The columns are `unit`, `size`, `tenant`, `moved_in`, `moved_out`, `rent`, `revi
 - `review` is a month, like 2024-03, and `new_rent` is the rent from then, even if unchanged. Both may be blank together. Each further review repeats the row.
 - `special` marks a tenancy on special terms, such as staff, family or a price lock. "yes" marks it, and "no" or a blank doesn't, in any case. Anything else is a bad line, and so is a row that disagrees with its tenancy's others on whether it's marked.
 
-Put quotes around any value that has a comma. A row with more values than headings is a bad line, even if they're blank, unless it's all blank. A row may leave off blank values at its end, so a stray comma can't always be caught. For one, $12,095.50 without quotes is read as $12 if only a blank note follows it, and that's left off.
+Put quotes around any value that has a comma. A row with more values than headings is a bad line, even if they're blank, unless it's all blank. A row may leave off blank values at its end, so a stray comma can't always be caught.
 
 A bad file is refused whole, and what was showing stays. Its first ten bad lines are listed, with numbers and reasons, and the rest are counted. Bad means too many rows, a missing column, a missing or unreadable value, no tenancies, a unit with two sizes, overlapping tenancies, a move-out that isn't after its move-in, or a tenancy's rows that disagree or repeat a review month. A review's month must begin after the move-in, and at most 30 days after the move-out.
 
@@ -107,11 +100,14 @@ The owner has settled these.
 - A "Yes", and no other answer, ends by saying when the gain was clear of its margin. That's the earliest month from which the average pair's running gain is above that month's own margin, in every month through the last. They're compared before rounding, and equal isn't above.
 - The month where a finger lifts stays in all four charts, until another is chosen by finger, mouse or keys, or there's a tap outside the charts. The arrow keys go on from it. A touch that turns into scrolling leaves the month as it was. A month that the mouse or the keys chose ends when the charts go, as they do for a selection with no pairs.
 - A touch on the slider or the bars that turns into scrolling leaves the selection as it was. On the slider, a finger chooses when it lifts from a tap, or once it has slid sideways.
-- A date that's far ahead isn't refused, but the records never run past last month, by the device's date when the file is opened. The small print says so.
+- A date that's far ahead, such as a mistyped year, isn't refused and gets no warning, but the records never run past last month, by the device's date when the file is opened. The small print says so.
 - A file's checks use 30-day months too. So moving in on January 31 and out on February 1 is refused, as is a February review of that tenancy. A move-out on March 1 may have an April review.
 - A unit with one of the five sizes and some other size is refused, since skipping that row would show it as empty.
 - A file is also refused if it isn't UTF-8, for two columns of one name that the page reads, and for the year 0000.
 - "Try a wider range of increases." is said only when some sizes of increase aren't selected.
+- A marked tenancy's own increase is listed, as "On special terms" unless it's already "Not the first review" or "Too recent to follow". A marked next tenant's rent counts, as any next tenant's does.
+- A move-in on the 31st of this month is next month's.
+- A comparison that's raised later is still "Unchanged".
 
 The brief is loose, so the rest are this page's own choices.
 
@@ -123,12 +119,22 @@ The brief is loose, so the rest are this page's own choices.
 - The map's summary names the best and worst among the cells that have a verdict, so one that's too close to call may show a larger figure.
 - A tap is a press that moves 15 pixels or less, so a click outside the charts clears a finger's month too, and scrolling or dragging across the bars doesn't. A mouse chooses a month just by moving over a chart, and a pen works as a mouse does.
 - "Open my records" first shows what the file needs, with the sample, and any refusal is shown there. The months and the selection stay as they were when a file is opened or closed. "30%+" and the tally's line for later increases show for any open file.
-- A file's values are separated by commas. Spaces around a value are dropped, a size may be written 5 X 10, and an amount may have one or two decimals. Labels differ by case. Blank rows don't count toward the limit, and skipped ones do.
+- A file's values are separated by commas. Spaces around a value are dropped, a size may be written 5 X 10, and an amount may have one or two decimals. Blank rows don't count toward the limit, and skipped ones do.
 - A row with no review may repeat a tenancy. A row of another size is checked for stray commas, split amounts included, and its values aren't otherwise read, so neither its move-in nor its mark counts.
-- When a tenant on special terms is the next in a paired unit, their rent counts as any next tenant's does. The tally has a line for "On special terms" only when some increase in the file is left out for that.
+- The tally has a line for "On special terms" only when some increase in the file is left out for that.
 - Lines are numbered as in a text editor. A bad line is listed once, for its first fault, and a row that's bad by itself isn't checked against the others. An overlap is listed on the later tenancy's line, and names the other.
 - /index.html becomes / in the address bar, with the same choices. Any other unknown address gets the not-found screen.
 - "Lost to empty weeks" prices the extra empty days at the rent before the review. "Extra rent" is the rest of the difference, so it includes any gap in starting rents and later tenants' rents.
+
+## Limits
+
+- A stray comma can go unnoticed in a row that leaves off blanks. So a `new_rent` of $12,095.50 without quotes is read as $12, if its second half lands in a column of notes.
+- Lone quotes that are used as ditto marks join rows into one note.
+- Unit labels must match exactly, even in case, and a column headed "special terms" is ignored.
+- 10x5 is another size, and the heading doesn't name the sizes that were skipped.
+- A finger can't read a month in "The records".
+- High-contrast mode hides the bars and the keys.
+- A file that's dropped on the dialog's rim isn't opened.
 
 ## The code
 

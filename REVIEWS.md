@@ -1,5 +1,7 @@
 # Reviews
 
+Each review is as it was written. Their four bugs have since been fixed, and their questions settled, so go by README.md for what holds today.
+
 ## 2027-01-09, of 0bb0434
 
 Two bugs, both in reading a file that was typed or edited by hand. Each was seen in the built page, in Chromium, following units for 12 months. None was found in the pairing, the sums or the controls.
