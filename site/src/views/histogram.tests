@@ -102,3 +102,21 @@ test "nor does a second finger that lands on the slider while the page is scroll
   for finger in each([1, 2], [2, 1]) { tab.finger_up(finger: finger) }
   expect chosen(tab) == before
 }
+
+// A busy page can hear of a whole swipe, and its lift, before it hears that it was a scroll. Here
+// that word never comes, because another finger's slide has stopped the browser from scrolling.
+test "a swipe up chooses nothing, even if the browser hasn't said that it's a scroll" {
+  tab = open_on_phone("/?low=10&high=20")
+  tab.resize(390, 1800)
+  before = chosen(tab)
+  tab.finger_down(css(".move_outs .area"), 20.0, 20.0, finger: 2)
+  tab.finger_move(css(".move_outs .area"), 120.0, 20.0, finger: 2)
+
+  control = each(".bars", ".thumbs")
+  (x, y) = point_in(tab, control, 0.1)
+  tab.finger_down(css(control), x, y)
+  tab.finger_move(css(control), x, y - 200.0)
+  if each(false, true) { tab.finger_move(css(control), x + 60.0, y) }
+  tab.finger_up()
+  expect chosen(tab) == before
+}
