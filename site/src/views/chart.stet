@@ -2,9 +2,7 @@
 // pointing at a month in any of them reads it off in each.
 import browser
 import ../plot { Axis, month_at, x_of }
-
-// A press that moves further than this is a drag, and not a tap.
-const tap_pixels = 15.0
+import ../press { tap_pixels }
 
 // Each way of choosing has its own month, so that one that ends doesn't clear another's. A finger's
 // is `touched_month` while it's down and may yet be scrolling, and `kept_month` once it has lifted.

@@ -3,6 +3,7 @@ import browser
 import widgets/range_slider
 import ../brush { Drag, can_slide, percent_at }
 import ../origin { Origin }
+import ../press { Press }
 import ../selection { Band, Count, every_increase, size_label }
 import ../units { least_increase, most_increase }
 
@@ -37,7 +38,7 @@ view Bars(counts: [Count], band: Band, on.choose: Band) {
   var drag: Drag? = none
 
   // Only the pointer that began a drag can move or end it.
-  var pointer = 0
+  var press = Press {}
   live tallest = F64(max(1, counts.map(count => count.all()).max() else 0))
 
   fn drag_to(fraction: F64) {
@@ -60,12 +61,20 @@ view Bars(counts: [Count], band: Band, on.choose: Band) {
     on.pointerdown={
       if event.button != 0 or @drag is not none { return }
       @drag = Drag { from: percent_at(event.x / event.width), before: band }
-      @pointer = event.id
+      @press = press_of(event)
       drag_to(event.x / event.width)
     }
-    on.pointermove={if event.id == @pointer { drag_to(event.x / event.width) }}
-    on.pointerup={if event.id == @pointer { @drag = none }}
-    on.pointercancel={if event.id == @pointer { cancel_drag() }}
+    on.pointermove={
+      if event.id != @press.pointer { return }
+      @press.move_to(event.client_x, event.client_y)
+      if event.touch and @press.gesture == :scroll {
+        cancel_drag()
+      } else {
+        drag_to(event.x / event.width)
+      }
+    }
+    on.pointerup={if event.id == @press.pointer { @drag = none }}
+    on.pointercancel={if event.id == @press.pointer { cancel_drag() }}
   >
     for i, count in counts key i {
       <div class="bar" class.chosen={band.has(least_increase + i)}>
@@ -76,17 +85,12 @@ view Bars(counts: [Count], band: Band, on.choose: Band) {
   </div>
 }
 
-// A press that has gone this far, and more across than down, won't turn into scrolling.
-const slide_pixels = 15.0
-
-// `before` is the band as it was when the slider was pressed.
-data Press { pointer: Int, x: F64, y: F64, before: Band, is_sliding: Bool = false }
-
 // The slider has to be tied to a var, so it keeps a copy of the band. The browser moves a thumb for
 // any finger, even one that's scrolling, so a finger's copy is only chosen by a tap or a slide.
 view Thumbs(band: Band, on.choose: Band) {
   var range = range_slider.Range { low: band.low, high: band.high }
-  var press: Press? = none
+  var press = Press {}
+  var before = band
   var is_touched = false
 
   // After an interrupted touch, a thumb no longer follows `range`, so the slider starts over.
@@ -114,22 +118,15 @@ view Thumbs(band: Band, on.choose: Band) {
 
   fn choose_range() { on.choose(Band.between(@range.low, @range.high)) }
 
-  fn begin(event: PointerEvent) {
-    @press = Press { pointer: event.id, x: event.client_x, y: event.client_y, before: band }
-  }
-
   fn move(event: PointerEvent) {
-    held = @press else return
-    if not @is_touched or held.is_sliding or event.id != held.pointer { return }
-    (across, down) = (event.client_x - held.x, event.client_y - held.y)
-    if across.hypot(down) > slide_pixels and across.abs() > down.abs() {
-      @press = Press { ..held, is_sliding: true }
-      choose_range()
-    }
+    if not @is_touched or event.id != @press.pointer or @press.gesture != :tap { return }
+    @press.move_to(event.client_x, event.client_y)
+    if @press.gesture == :slide { choose_range() }
   }
 
   fn cancel() {
-    if @press.take() is some(held) and held.is_sliding { on.choose(held.before) }
+    if @press.gesture == :slide { on.choose(@before) }
+    @press.gesture = :scroll
   }
 
   <range_slider.Slider
@@ -141,12 +138,12 @@ view Thumbs(band: Band, on.choose: Band) {
     min={least_increase}
     max={most_increase}
     value={edit @range}
-    on.input={if not @is_touched or @press?.is_sliding == true { choose_range() }}
-    on.pointerdown={begin(event)}
+    on.input={if not @is_touched or @press.gesture == :slide { choose_range() }}
+    on.pointerdown={(@press, @before) = (press_of(event), band)}
     on.pointermove={move(event)}
     on.pointerup={
-      if @is_touched { choose_range() }
-      @press = none
+      if @is_touched and @press.gesture == :tap { choose_range() }
+      @press = Press {}
     }
     on.pointercancel={cancel()}
   />
@@ -154,4 +151,8 @@ view Thumbs(band: Band, on.choose: Band) {
 
 fn is_on_slider(fingers: [Touch]) -> Bool {
   fingers.any(finger => finger.target.as<Element>()?.closest(".thumbs") is not none)
+}
+
+fn press_of(event: PointerEvent) -> Press {
+  Press { pointer: event.id, x: event.client_x, y: event.client_y }
 }
