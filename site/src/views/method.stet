@@ -13,8 +13,8 @@ pub view Method(months: Int, origin: Origin) {
       }
       "and a stay within {stay_tolerance} months of its own. "
       if origin == :own {
-        "Its rent has to be within {rent_tolerance}% of the increase's rent just before the review, "
-        "either way, and a smaller gap still counts in the gain. "
+        "The comparison's rent has to be within {rent_tolerance}% of the increase's rent just before "
+        "the review, either way, and a smaller gap still counts in the gain. "
       }
       "No comparison is used twice, so \"No suitable match\" includes increases whose matches were "
       "all in other pairs."
