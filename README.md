@@ -85,7 +85,7 @@ These are **only tested**:
 
 These are **checked at run time**, where they aren't proved: that a unit is only let once it's free, that a tenancy ends after it begins, that its reviews are in order and find the tenant in the unit or gone for at most 30 days, and that pairs are added up for as many months as they were followed.
 
-These were **only tried by hand**, in Chromium. Files of 30,000 rows opened in 1 to 3.5 seconds, changing the months took nearly as long, and a step of brushing took about 60 ms. The slowest had every tenancy alike but for its rent, since each increase looks at every comparison. If two files are being read at once, the later choice stands, and Cancel stops one that's being read. A page test can't hold up a read.
+These were **only tried by hand**, in Chromium. Files of 30,000 rows opened in 1 to 3.5 seconds, changing the months took nearly as long, and a step of brushing took about 60 ms. The slowest had every tenancy alike but for its rent, since each increase looks at every comparison. If two files are being read at once, the later choice stands, and Cancel stops one that's being read. A page test can't hold up a read. Swipes on the slider were also tried while the page was busy. Touch has only ever been emulated.
 
 ## What was decided
 
@@ -138,6 +138,6 @@ The brief is loose, so the rest are this page's own choices.
 
 ## The code
 
-In `site/src`, the records are in `units` and `facility`, and `invent` makes them up. For an owner's file, `cells` and `sheet` read the rows, `clashes` checks them against each other, `ledger` makes the records, and `desk` holds the file that's open. `matching` and `study` pair and follow them, and `totals`, `payoff` and `survey` add them up. `app` holds the state, and `views/` draws it.
+In `site/src`, the records are in `units` and `facility`, and `invent` makes them up. For an owner's file, `cells` and `sheet` read the rows, `clashes` checks them against each other, `ledger` makes the records, and `desk` holds the file that's open. `matching` and `study` pair and follow them, and `totals`, `payoff` and `survey` add them up. `app` holds the state, `views/` draws it, and `press` tells a tap or a slide from a scroll.
 
 The page uses Stet's look, icons, tabs, tooltips, list keys, range slider, dialog, file button, drop zone and data table. It leaves out the upload queue, since nothing is sent. "Where it paid" is a grid of buttons and not a data table, since it's a map whose rows and columns mustn't be sorted or turned into cards. Stet has no part for charts here, so those are drawn in SVG.
