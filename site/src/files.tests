@@ -3,6 +3,17 @@ import ./calendar { month_code }
 
 pub const headings = "unit,size,tenant,moved_in,moved_out,rent,review,new_rent"
 
+// Ames's rent is raised, and Boyd's isn't. Boyd leaves six months later.
+pub const one_pair = """
+  {headings}
+  A9,10x10,Ames,2023-03-01,,100,2024-03,110
+  C1,10x10,Boyd,2023-03-01,2024-09-01,100,2024-03,100
+  Z1,5x5,Fox,2025-04-02,,45,,
+  """
+
+// Cruz takes Boyd's unit on the day that it's free.
+pub const next_tenant = "C1,10x10,Cruz,2024-09-01,,150,,"
+
 // This is the owner's own example.
 pub const example = """
   unit,size,tenant,moved_in,moved_out,rent,review,new_rent

@@ -2,7 +2,8 @@ import clock { FakeClock }
 import test_tabs { BrowserTab, css, open_blank_tab, open_tab, wait }
 import time
 import ../files {
-  bad_example, example, headings, short_stays, twenty_pairs, two_pair_example, untidy_example,
+  bad_example, example, headings, next_tenant, one_pair, short_stays, twenty_pairs,
+  two_pair_example, untidy_example,
 }
 
 with test_tabs
@@ -65,6 +66,17 @@ test "an increase of over 30% is selected with 30%, and its pair shows its true 
   expect text_of(tab, ".earned") == "$0 | $492" and text_of(tab, ".gain") == "−$492"
 }
 
+test "a unit's label has to match in case, and 10x5 is another size" {
+  (row, units, skipped) = each(
+    (next_tenant.replace("C1", "c1"), 4, ""),
+    (next_tenant.replace("C1,10x10", "C2,10x5"), 3, " · 1 row of another size skipped"),
+  )
+  tab = tab_with("{one_pair}\n{row}")
+  expect text_of(tab, ".masthead hgroup p")
+    == "mine.csv · {units} units · records through Mar 2025{skipped}"
+  expect text_of(tab, ".running") == "+$720 by month 12"
+}
+
 test "twenty pairs get a verdict, if their last month is on record" {
   tab = tab_with(twenty_pairs(each("2025-01-05", "2024-12-31")))
   expect text_of(tab, ".masthead hgroup p") == "mine.csv · 41 units · records through Dec 2024"
@@ -123,6 +135,26 @@ test "each kind of refusal has its own reason, and the file can be mended and ch
   expect tab.has_text(css(".refusal"), "save it as CSV UTF-8")
   choose_file(tab, example)
   expect tab.count(css("dialog")) == 0 and tab.is_visible("Pairs (1)")
+}
+
+test "missing columns share one line, and a long value is cut short in its reason" {
+  tab = tab_with(one_pair.replace("tenant", "name").replace(",rent", ",price"))
+  expect text_of(tab, ".refusal li") == "Line 1: There's no tenant column. There's no rent column."
+  choose_file(tab, one_pair.replace("2025-04-02", "W".repeat(50)))
+  expect text_of(tab, ".refusal li")
+    == "Line 4: Under moved_in, \"{"W".repeat(40)}…\" isn't a real date, written like 2024-03-16."
+}
+
+test "the address and its choices stay as they were when a file is opened and closed" {
+  address = "/?market=slack&months=6&unit=room&low=5&high=15"
+  tab = open_tab(address)
+  before = tab.screen()
+  choose_file(tab, one_pair)
+  expect tab.is_visible("Increases of 5–15%, on 10×10 units")
+  expect text_of(tab, ".running") == "+$60 by month 6" and tab.address() == address
+  tab.click("Close the file")
+  expect text_of(tab, ".choice [aria-pressed=true]") == "6 | Slack"
+  expect tab.is_visible("Pairs (279)") and tab.screen() == before
 }
 
 test "nothing is invented while a file is open, and closing it or reloading goes back" {

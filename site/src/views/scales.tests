@@ -1,6 +1,8 @@
 import test_tabs { BrowserTab, css, open_tab }
 import ../audit { audit, money }
+import ../files { next_tenant, one_pair }
 import ../units { UnitType }
+import ./opener { tab_with, text_of }
 
 with test_tabs
 
@@ -50,4 +52,18 @@ test "with a verdict the beam tips by how uneven the amounts are" {
   tab = open_tab(address)
   expect tab.is_visible(headline) and tab.texts(css(".scales dd")).join(" and ") == amounts
   expect beam_degrees(tab).is_near(degrees, 0.001) and not tab.is_visible(css(".scales.undecided"))
+}
+
+test "an amount that goes the other way has other words, and a next tenant's rent is in it" {
+  (text, gain, amounts) = each(
+    (Text(one_pair), "+$720", "Extra rent while occupied | +$120 | Saved on empty weeks | +$600"),
+    (
+      "{one_pair}\n{next_tenant}",
+      "−$180",
+      "Less rent while occupied | −$180 | Saved on empty weeks | $0",
+    ),
+  )
+  tab = tab_with(text)
+  expect tab.is_visible("Pairs (1)") and text_of(tab, ".running") == "{gain} by month 12"
+  expect text_of(tab, ".scales dt, .scales dd") == amounts
 }

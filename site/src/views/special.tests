@@ -1,6 +1,6 @@
 // The owner's cases for tenancies on special terms, as the page shows them.
 import test_tabs { BrowserTab, css }
-import ../files { headings, short_stays, special_example }
+import ../files { headings, one_pair, short_stays, special_example }
 import ./opener { choose_file, clock_at, tab_with, text_of }
 
 with test_tabs, Clock = clock_at("2026-06-15T12:00:00Z")
@@ -50,6 +50,15 @@ test "with no marks, or no column, nothing is passed over" {
   expect text_of(tab, ".tenant span")
     == "Ames, 10×10 #A1 | Boyd, 10×10 #A2 | Diaz, 5×5 #B1 | Egan, 5×5 #B2"
   expect text_of(tab, ".running") == "+$78 by month 12"
+}
+
+test "only a column that's headed special marks a tenancy" {
+  marked = one_pair.replace("2024-03,100", "2024-03,100,yes")
+  tab = tab_with(marked.replace("new_rent", "new_rent,special terms"))
+  expect text_of(tab, ".running") == "+$720 by month 12"
+  expect heading(tab) == "mine.csv · 3 units · records through Mar 2025"
+  choose_file(tab, marked.replace("new_rent", "new_rent,special"))
+  expect tab.is_visible("Nothing to compare.")
 }
 
 test "one mark is one tenancy" {

@@ -1,6 +1,6 @@
-// The owner's cases for how close a pair's rents have to be, as the page shows them.
+// Who is paired with whom in an owner's records, as the page shows it.
 import test_tabs { BrowserTab, css }
-import ../files { headings }
+import ../files { headings, one_pair }
 import ./opener { tab_with, text_of }
 
 with test_tabs
@@ -49,4 +49,37 @@ test "a rent that's exactly 3% away suits, and the gap counts in the gain" {
 test "a rent that's a cent further doesn't" {
   rent = each("96.99", "103.01")
   expect_no_matches(tab_with_rooms([rooms("R", "100", "110"), rooms("C", rent, rent)]))
+}
+
+test "of two increases with one match, the unit with the shorter label gets it" {
+  (unit, paired, gain, left_out) = each(
+    ("A9", "Ames, 10×10 #A9", "+$720", "Diaz, 10×10 #A10 | Mar 2024 | 12 | 5%"),
+    ("A99", "Diaz, 10×10 #A10", "+$660", "Ames, 10×10 #A99 | Mar 2024 | 12 | 10%"),
+  )
+  tab = tab_with("{one_pair.replace("A9", unit)}\nA10,10x10,Diaz,2023-03-01,,100,2024-03,105")
+  expect text_of(tab, ".tenant span") == "{paired} | Boyd, 10×10 #C1"
+  expect text_of(tab, ".running") == "{gain} by month 12"
+  tab.click("Left out (1)")
+  expect text_of(tab, "tbody tr > *") == "{left_out} | No suitable match"
+}
+
+test "a rent that's cut is no comparison, and putting it back is a later increase" {
+  cut = one_pair.replace("2024-03,100", "2024-03,90")
+  tab = tab_with("{cut}\nC1,10x10,Boyd,2023-03-01,2024-09-01,100,2024-06,100")
+  expect text_of(tab, ".tally dd") == "2 | −1 | 0 | −1 | 0"
+  tab.click("Left out (2)")
+  expect text_of(tab, "tbody tr > *")
+    == "Ames, 10×10 #A9 | Mar 2024 | 12 | 10% | No suitable match | "
+      + "Boyd, 10×10 #C1 | Jun 2024 | 15 | 11% | Not the first review"
+}
+
+test "one move-out in twenty pairs can make them too close to call" {
+  raised =
+    rooms("R", "100", "110").replace("R1,10x10,R,2023-03-01,", "R1,10x10,R,2023-03-01,2024-03-01")
+  tab = tab_with_rooms([raised, rooms("C", "100", "100")])
+  expect tab.is_visible("Too close to call.")
+  expect text_of(tab, ".running") == "+$54 by month 12, give or take $138"
+  expect text_of(tab, ".explanation")
+    .ends_with("For every 100 increases, 5 more tenants moved out.")
+  expect text_of(tab, ".scales dd") == "+$114 | −$60"
 }
