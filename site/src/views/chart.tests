@@ -95,6 +95,16 @@ test "the page's margin and a disabled button are outside the charts too" {
   }
 }
 
+test "a press outside the charts is a tap if it lifts within 15 pixels, wherever it has been" {
+  tab = open_on_phone()
+  tap(tab, ".payback", 4)
+  (end, month) = each((55.0, none), (56.0, some(4)))
+  tab.finger_down(css(".bars"), 40.0, 40.0)
+  for x in [200.0, end] { tab.finger_move(css(".bars"), x, 40.0) }
+  tab.finger_up()
+  expect_month(tab, month)
+}
+
 test "the tapped month outlasts a drag on the bars, and a key in another control" {
   tab = open_on_phone()
   tap(tab, ".payback", 9)

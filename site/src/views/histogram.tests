@@ -120,3 +120,16 @@ test "a swipe up chooses nothing, even if the browser hasn't said that it's a sc
   tab.finger_up()
   expect chosen(tab) == before
 }
+
+test "a finger that's left on the slider when another lifts chooses when it lifts too" {
+  tab = open_on_phone("/?low=10&high=20")
+  (x, y) = point_in(tab, ".thumbs", left_thumb)
+  tab.finger_down(css(".thumbs"), x, y)
+  tab.finger_move(css(".thumbs"), x + 30.0, y)
+  tab.finger_down(css(".thumbs"), point_in(tab, ".thumbs", 0.68).0, y, finger: 2)
+  tab.finger_up(finger: 2)
+  tab.finger_move(css(".thumbs"), x + 60.0, y)
+  expect chosen(tab) == "13–21%, 16 to 21, /?low=13&high=21"
+  tab.finger_up()
+  expect chosen(tab) == "16–21%, 16 to 21, /?low=16&high=21"
+}
