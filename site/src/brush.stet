@@ -1,9 +1,10 @@
 // What a drag across the sizes of increase does to the band that's selected.
+import ./press { Pointer, Press }
 import ./selection { Band, every_increase }
 import ./units { least_increase, most_increase }
 
 // `from` is the size that was pressed on, and `before` is the band as it was then.
-pub data Drag { from: Int, before: Band }
+pub data Drag { press: Press, from: Int, before: Band }
 
 // Returns the size of increase that's drawn at this fraction of the way across.
 pub fn percent_at(fraction: F64) -> Int {
@@ -24,14 +25,18 @@ pub fn Drag.band_at(self, percent: Int) -> Band {
   Band { low: @before.low + shift, high: @before.high + shift }
 }
 
+fn drag_from(from: Int, before: Band) -> Drag {
+  Drag { press: Press(Pointer { id: 1, x: 0.0, y: 0.0 }), from, before }
+}
+
 test "a drag outside the band draws a new one, in either direction" {
-  drag = Drag { from: 20, before: each(every_increase, Band.between(5, 9), Band.between(20, 20)) }
+  drag = drag_from(20, each(every_increase, Band.between(5, 9), Band.between(20, 20)))
   expect drag.band_at(24) == Band.between(20, 24)
   expect drag.band_at(3) == Band.between(3, 20)
 }
 
 test "a drag inside the band slides it, as far as the edge" {
-  drag = Drag { from: 6, before: Band.between(5, 9) }
+  drag = drag_from(6, Band.between(5, 9))
   expect drag.band_at(8) == Band.between(7, 11)
   expect drag.band_at(1) == Band.between(1, 5)
   expect drag.band_at(30) == Band.between(26, 30)

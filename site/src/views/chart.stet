@@ -2,7 +2,7 @@
 // pointing at a month in any of them reads it off in each.
 import browser
 import ../plot { Axis, month_at, x_of }
-import ../press { tap_pixels }
+import ../press { Pointer, Press }
 
 // Each way of choosing has its own month, so that one that ends doesn't clear another's. A finger's
 // is `touched_month` while it's down and may yet be scrolling, and `kept_month` once it has lifted.
@@ -12,18 +12,27 @@ var keyed_month: Int? = none
 var kept_month: Int? = none
 live chosen_month = @touched_month else @pointed_month else @keyed_month else @kept_month
 
-var pressed_at = (0.0, 0.0)
+// The latest press anywhere on the page.
+var press: Press? = none
 
-// This doesn't wait for a click, since a tap on a disabled button makes none.
+// This doesn't wait for a click, since a tap on a disabled button makes none. The bars and the
+// slider follow a press as it moves, because they choose before it lifts. Nothing here happens
+// until then, so a tap goes only by where it lifts, and the page needn't hear every move of every
+// pointer.
 task clear_at_tap_outside {
-  document.on_pointerdown(press => @pressed_at = (press.client_x, press.client_y), capture: true)
+  document.on_pointerdown(down => @press = Press(pointer_of(down)), capture: true)
   document.on_pointerup(lift => {
-    moved = (lift.client_x - @pressed_at.0).hypot(lift.client_y - @pressed_at.1)
-    if moved <= tap_pixels and lift.target_element?.closest(".chart") is none { @kept_month = none }
+    is_tap = @press is some(latest) and latest.began_near(pointer_of(lift))
+    if is_tap and lift.target_element?.closest(".chart") is none { @kept_month = none }
   }, capture: true)
 
   // The listeners last only as long as this task.
   await until false
+}
+
+// The document's listeners get the browser's own events, and not those that a handler does.
+fn pointer_of(event: browser.PointerEvent) -> Pointer {
+  Pointer { id: event.pointer_id, x: event.client_x, y: event.client_y }
 }
 
 pub fn month_to_read(months: Int) -> Int { min(@chosen_month else months, months) }

@@ -2,8 +2,9 @@
 import browser
 import widgets/range_slider
 import ../brush { Drag, can_slide, percent_at }
+import ../grip { Grip, Signal }
 import ../origin { Origin }
-import ../press { Press }
+import ../press { Pointer, Press }
 import ../selection { Band, Count, every_increase, size_label }
 import ../units { least_increase, most_increase }
 
@@ -36,19 +37,34 @@ pub view Histogram(counts: [Count], origin: Origin, band: Band, on.choose: Band)
 
 view Bars(counts: [Count], band: Band, on.choose: Band) {
   var drag: Drag? = none
-
-  // Only the pointer that began a drag can move or end it.
-  var press = Press {}
   live tallest = F64(max(1, counts.map(count => count.all()).max() else 0))
 
-  fn drag_to(fraction: F64) {
-    held = @drag else return
-    on.choose(held.band_at(percent_at(fraction)))
+  fn begin(event: PointerEvent) {
+    if event.button != 0 or @drag is not none { return }
+    from = percent_at(event.x / event.width)
+    begun = Drag { press: Press(Pointer.of(event)), from, before: band }
+    @drag = begun
+    on.choose(begun.band_at(from))
+  }
+
+  // Only the pointer that began a drag can move or end it.
+  fn drag_by(event: PointerEvent) -> Drag? {
+    if @drag is some(held) and held.press.is_by(Pointer.of(event)) { held } else { none }
+  }
+
+  fn move(event: PointerEvent) {
+    held = drag_by(event) else return
+    press = held.press.moved_to(Pointer.of(event))
+    if event.touch and press.gesture == :scroll {
+      undo(held)
+    } else {
+      @drag = Drag { ..held, press }
+      on.choose(held.band_at(percent_at(event.x / event.width)))
+    }
   }
 
   // A finger that turns out to be scrolling the page shouldn't have changed anything.
-  fn cancel_drag() {
-    held = @drag else return
+  fn undo(held: Drag) {
     on.choose(held.before)
     @drag = none
   }
@@ -58,23 +74,10 @@ view Bars(counts: [Count], band: Band, on.choose: Band) {
     class.slides={can_slide(band)}
     role="img"
     aria-label="Increases by size"
-    on.pointerdown={
-      if event.button != 0 or @drag is not none { return }
-      @drag = Drag { from: percent_at(event.x / event.width), before: band }
-      @press = press_of(event)
-      drag_to(event.x / event.width)
-    }
-    on.pointermove={
-      if event.id != @press.pointer { return }
-      @press.move_to(event.client_x, event.client_y)
-      if event.touch and @press.gesture == :scroll {
-        cancel_drag()
-      } else {
-        drag_to(event.x / event.width)
-      }
-    }
-    on.pointerup={if event.id == @press.pointer { @drag = none }}
-    on.pointercancel={if event.id == @press.pointer { cancel_drag() }}
+    on.pointerdown={begin(event)}
+    on.pointermove={move(event)}
+    on.pointerup={if drag_by(event) is not none { @drag = none }}
+    on.pointercancel={if drag_by(event) is some(held) { undo(held) }}
   >
     for i, count in counts key i {
       <div class="bar" class.chosen={band.has(least_increase + i)}>
@@ -85,13 +88,11 @@ view Bars(counts: [Count], band: Band, on.choose: Band) {
   </div>
 }
 
-// The slider has to be tied to a var, so it keeps a copy of the band. The browser moves a thumb for
-// any finger, even one that's scrolling, so a finger's copy is only chosen by a tap or a slide.
+// The slider has to be tied to a var, so it keeps a copy of the band. `Grip.hear` says when that
+// copy is chosen, and it goes back to following the band once no finger is on it.
 view Thumbs(band: Band, on.choose: Band) {
   var range = range_slider.Range { low: band.low, high: band.high }
-  var press = Press {}
-  var before = band
-  var is_touched = false
+  var grip = Grip()
 
   // After an interrupted touch, a thumb no longer follows `range`, so the slider starts over.
   var interruptions = 0
@@ -99,34 +100,26 @@ view Thumbs(band: Band, on.choose: Band) {
   // A finger sends no pointer events once the page is scrolling, so this goes by touch events.
   // They're passive, so that they can't hold up a scroll.
   task watch_fingers {
-    document.on_touchstart(event => @is_touched = is_on_slider(event.touches), passive: true)
-    document.on_touchend(event => @is_touched = is_on_slider(event.touches), passive: true)
+    document.on_touchstart(event => @grip.is_touched = is_on_slider(event.touches), passive: true)
+    document.on_touchend(event => @grip.is_touched = is_on_slider(event.touches), passive: true)
     document.on_touchcancel(_ => {
-      if @is_touched { @interruptions += 1 }
-      @is_touched = false
+      if @grip.is_touched { @interruptions += 1 }
+      @grip.is_touched = false
     }, passive: true)
 
     await until false
   }
 
   task follow_band {
-    run while not @is_touched
+    run while not @grip.is_touched
     restart on band
 
     @range = range_slider.Range { low: band.low, high: band.high }
   }
 
-  fn choose_range() { on.choose(Band.between(@range.low, @range.high)) }
-
-  fn move(event: PointerEvent) {
-    if not @is_touched or event.id != @press.pointer or @press.gesture != :tap { return }
-    @press.move_to(event.client_x, event.client_y)
-    if @press.gesture == :slide { choose_range() }
-  }
-
-  fn cancel() {
-    if @press.gesture == :slide { on.choose(@before) }
-    @press.gesture = :scroll
+  fn hear(signal: Signal) {
+    thumbs = Band.between(@range.low, @range.high)
+    if @grip.hear(signal, band, thumbs) is some(chosen) { on.choose(chosen) }
   }
 
   <range_slider.Slider
@@ -138,21 +131,14 @@ view Thumbs(band: Band, on.choose: Band) {
     min={least_increase}
     max={most_increase}
     value={edit @range}
-    on.input={if not @is_touched or @press.gesture == :slide { choose_range() }}
-    on.pointerdown={(@press, @before) = (press_of(event), band)}
-    on.pointermove={move(event)}
-    on.pointerup={
-      if @is_touched and @press.gesture == :tap { choose_range() }
-      @press = Press {}
-    }
-    on.pointercancel={cancel()}
+    on.input={hear(:input)}
+    on.pointerdown={hear(:down(Pointer.of(event)))}
+    on.pointermove={hear(:move(Pointer.of(event)))}
+    on.pointerup={hear(:up)}
+    on.pointercancel={hear(:cancel)}
   />
 }
 
 fn is_on_slider(fingers: [Touch]) -> Bool {
   fingers.any(finger => finger.target.as<Element>()?.closest(".thumbs") is not none)
-}
-
-fn press_of(event: PointerEvent) -> Press {
-  Press { pointer: event.id, x: event.client_x, y: event.client_y }
 }
