@@ -98,6 +98,20 @@ test "a bad row says what's wrong with it" {
   expect said.size == 1 and said[0].starts_with("Line 3: {reason}")
 }
 
+test "a row with two faults is refused for the first" {
+  (row, reason) = each(
+    ("A1,10x10,Ames,2023-03-01,,1,095,2024-03,95", "It has more values than there are headings."),
+    ("A1,10x30,5x5,2023-03-01,,1,095", `Under rent, "1,095" looks split`),
+    ("A1,,Ames,2023-03-01,,1,095", `Under rent, "1,095" looks split`),
+    (",,5x5,2023-03-01,,89", "There's nothing under size."),
+    ("A1,10x10,Ames,2023-03-01,2023-02-01,0", `Under rent, "0" isn't an amount`),
+    ("A1,10x10,Ames,2023-03-01,2023-02-01,89,soon,95", "The move-out isn't after the move-in."),
+    ("A1,10x10,Ames,2023-03-01,,89,2023-02,0", `Under new_rent, "0" isn't an amount`),
+  )
+  said = complaints("{headings}\n{row}")
+  expect said.size == 1 and said[0].starts_with("Line 2: {reason}")
+}
+
 test "an amount that's split at its comma is refused, even if it spills into a blank column" {
   said = complaints("{headings},notes\n{ames.replace(",95", ",$1,095.50")},")
   expect said.size == 1
