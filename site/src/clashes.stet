@@ -1,8 +1,10 @@
 // Finds the rows of a file that can't be true together. Each problem is on one line, and names the
 // other.
 import ./calendar { Day, Month, month_code }
+import ./columns { Column }
+import ./entry { Entry }
 import ./refusal { Problem }
-import ./sheet { Column, Entry, Row, Sheet }
+import ./sheet { Row, Sheet }
 
 pub fn clashes(sheet: Sheet) -> List<Problem> {
   var problems = List<Problem>()

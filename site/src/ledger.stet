@@ -2,9 +2,10 @@
 import time
 import ./calendar { days_in_month }
 import ./clashes { clashes }
+import ./entry { Entry }
 import ./facility { Facility }
 import ./refusal { Refusal }
-import ./sheet { Entry, read_sheet }
+import ./sheet { read_sheet }
 import ./units { Tenancy, Unit }
 
 // `skipped` is how many rows were of other sizes.

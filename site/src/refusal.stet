@@ -3,6 +3,9 @@
 pub const most_rows = 30_000
 const most_listed = 10
 
+// What's wrong with a row by itself.
+pub data BadRow { reason: Text }
+
 // `line` counts from 1, at the top of the file.
 pub data Problem { line: Int, reason: Text }
 

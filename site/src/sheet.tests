@@ -1,4 +1,5 @@
 import random
+import ./units { Review, UnitType }
 
 const headings = "unit,size,tenant,moved_in,moved_out,rent,review,new_rent"
 const ames = "A1,10x10,Ames,2023-03-01,2024-06-11,89,2024-03,95"

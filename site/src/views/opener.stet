@@ -4,9 +4,9 @@ import locale
 import time
 import uploads
 import widgets/dialog
+import ../columns { Column }
 import ../desk { Desk }
 import ../refusal { most_rows }
-import ../sheet { Column }
 
 const sample: [u8] = embed "../sample.csv"
 
