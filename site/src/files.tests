@@ -28,13 +28,19 @@ pub const example = """
   B9,5x5,Hill,2025-04-02,,45,,
   """
 
-// The same records, backward and as a spreadsheet might save them.
+// Turns a file's columns and rows around, and puts its headings in capitals.
+pub fn backward(text: Str) -> Text {
+  lines = text.lines().map(line => line.split(',').list().reversed().join(","))
+  "{lines[0].upper_ascii()}\n{lines[1..].reversed().join("\n")}"
+}
+
+// The owner's example, backward and as a spreadsheet might save it.
 pub fn untidy_example() -> Text {
-  lines = example.lines().map(line => line.split(',').list().reversed().join(","))
-  rows = lines[1..].reversed().map(line => Text("{line},\"Paid late, once\"\r\n")).join("")
+  text = backward(example)
+  rows = text.lines()[1..].map(line => Text("{line},\"Paid late, once\"\r\n")).join("")
   quoted =
     rows.replace("Ames", `"Ames, ""Jo"""`).replace(",99,,2024-08-21", `,"$99.00",,2024-08-21`)
-  "\u{feff}{lines[0].upper_ascii()},NOTES\r\n{quoted}"
+  "\u{feff}{text.lines()[0]},NOTES\r\n{quoted}"
 }
 
 // Fox pays $41 here, which is near enough to Egan's $40 for them to be paired.

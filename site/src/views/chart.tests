@@ -1,21 +1,14 @@
 import random
-import test_tabs { BrowserTab, css, open_blank_tab, open_tab }
-import ./opener { choose_file }
+import test_tabs { BrowserTab, css, open_tab }
+import ./fingers { point_in, swipe }
+import ./visit { choose_file, open_on_phone }
 
 with test_tabs
 
 const sample: [u8] = embed "../sample.csv"
 
-pub fn open_on_phone(address: Str = "/") -> BrowserTab {
-  tab = open_blank_tab()
-  tab.add_touch_screen()
-  tab.resize(390, 800)
-  tab.visit(address)
-  tab
-}
-
 fn x_in(tab: BrowserTab, chart: Str, month: Int) -> F64 {
-  tab.bounding_box(css("{chart} .area")).width * F64(month) / 12.0
+  point_in(tab, "{chart} .area", F64(month) / 12.0).0
 }
 
 fn touch(tab: BrowserTab, chart: Str, month: Int, finger: Int = 1) {
@@ -31,14 +24,6 @@ fn slide(tab: BrowserTab, chart: Str, from: Int, to: Int) {
   touch(tab, chart, from)
   tab.finger_move(css("{chart} .area"), x_in(tab, chart, to), 60.0)
   tab.finger_up()
-}
-
-fn scroll_from(tab: BrowserTab, target: Str, x: F64) {
-  top = tab.bounding_box(css("h1")).y
-  tab.finger_down(css(target), x, 10.0)
-  tab.finger_move(css(target), x, -60.0)
-  tab.finger_up()
-  expect tab.bounding_box(css("h1")).y != top
 }
 
 // With no month chosen, the four charts read the last one, and have no cursor.
@@ -63,9 +48,9 @@ test "a tap keeps its month, and the arrow keys go on from it" {
 test "scrolling leaves the tapped month, and a tap outside the charts clears it" {
   tab = open_on_phone()
   tap(tab, ".payback", 4)
-  scroll_from(tab, ".payback .area", x_in(tab, ".payback", 10))
+  swipe(tab, ".payback .area", 10.0 / 12.0, 0.0, -70.0)
   expect_month(tab, 4)
-  scroll_from(tab, ".payback h2", 20.0)
+  swipe(tab, ".payback h2", 0.05, 0.0, -70.0)
   expect_month(tab, 4)
   tab.tap(css(".answer h2"))
   expect tab.texts(css(".running")) == ["+$42 by month 12, give or take $23"]

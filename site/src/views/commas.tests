@@ -1,17 +1,8 @@
 // The owner's cases for commas that aren't in quotes, as the page shows them.
-import test_tabs { BrowserTab, css }
-import ./opener { choose_file, tab_with, text_of }
+import test_tabs { css }
+import ./visit { heading, refusal_of, tab_with, text_of }
 
 with test_tabs
-
-// Returns the one reason that's given.
-fn refusal_of(tab: BrowserTab, text: Str) -> Text {
-  before = text_of(tab, ".masthead hgroup, .dashboard")
-  choose_file(tab, text)
-  expect tab.count(css(".refusal li")) == 1
-  expect text_of(tab, ".masthead hgroup, .dashboard") == before
-  text_of(tab, ".refusal li")
-}
 
 fn boyd_raised_to(ending: Str) -> Text {
   """
@@ -30,9 +21,9 @@ test "an amount with a comma opens in quotes, and is refused without them" {
 
   advice = "Put quotes around an amount with a comma, or write a real $1 as 1.00."
   expect refusal_of(tab, boyd_raised_to("$1,095.50"))
-    == "Line 4: Under new_rent, \"$1,095.50\" looks split at its comma. {advice}"
+    == ["Line 4: Under new_rent, \"$1,095.50\" looks split at its comma. {advice}"]
   expect refusal_of(tab, quoted.replace("1050", "1,050"))
-    == "Line 2: Under new_rent, \"1,050\" looks split at its comma. {advice}"
+    == ["Line 2: Under new_rent, \"1,050\" looks split at its comma. {advice}"]
 }
 
 test "three digits may follow a larger amount, or a real $1 that has its cents" {
@@ -56,19 +47,20 @@ const too_wide = "It has more values than there are headings. {comma_advice}"
 
 test "a name with a comma opens in quotes, and is refused without them" {
   tab = tab_with(followed_by(cruz))
-  expect text_of(tab, ".masthead hgroup p") == "mine.csv · 3 units · records through Mar 2025"
+  expect heading(tab) == "mine.csv · 3 units · records through Mar 2025"
   expect text_of(tab, ".running") == "+$108 by month 12"
 
-  expect refusal_of(tab, followed_by("Cruz, Jo,A1,10x10,2024-06-01,,99,,")) == "Line 3: {too_wide}"
+  expect refusal_of(tab, followed_by("Cruz, Jo,A1,10x10,2024-06-01,,99,,"))
+    == ["Line 3: {too_wide}"]
   expect refusal_of(tab, followed_by("Cruz, Jo,A1,10x10,2024-06-01,,99"))
-    == "Line 3: It has 10×10 in another column, and not under size. {comma_advice}"
+    == ["Line 3: It has 10×10 in another column, and not under size. {comma_advice}"]
 }
 
 test "another size is still skipped, and only a blank row may have more values than headings" {
   text = "{followed_by(cruz)}\nGray,P1,10x30,2020-05-01,,250\n{",".repeat(12)}"
   tab = tab_with(text)
-  expect text_of(tab, ".masthead hgroup p")
+  expect heading(tab)
     == "mine.csv · 3 units · records through Mar 2025 · 1 row of another size skipped"
   expect text_of(tab, ".running") == "+$108 by month 12"
-  expect refusal_of(tab, text.replace("2024-03,90", "2024-03,90,")) == "Line 4: {too_wide}"
+  expect refusal_of(tab, text.replace("2024-03,90", "2024-03,90,")) == ["Line 4: {too_wide}"]
 }

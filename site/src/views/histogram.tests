@@ -1,5 +1,6 @@
 import test_tabs { BrowserTab, css }
-import ./chart { open_on_phone }
+import ./fingers { point_in, swipe }
+import ./visit { open_on_phone }
 
 with test_tabs
 
@@ -9,24 +10,8 @@ fn chosen(tab: BrowserTab) -> Text {
   "{tab.texts(css("output"))[0]}, {thumbs}, {tab.address()}"
 }
 
-// Returns the point that's this fraction of the way across a control, and halfway down it.
-fn point_in(tab: BrowserTab, control: Str, across: F64) -> (F64, F64) {
-  box = tab.bounding_box(css(control))
-  (box.width * across, box.height / 2.0)
-}
-
 // With 10–20% selected, the left thumb is this far across the slider.
 const left_thumb = 0.31
-
-// This goes `down` pixels, or up if that's negative, and expects the page to scroll.
-fn swipe(tab: BrowserTab, control: Str, across: F64, right: F64, down: F64) {
-  (x, y) = point_in(tab, control, across)
-  tab.finger_down(css(control), x, y)
-  top = tab.bounding_box(css("h1")).y
-  tab.finger_move(css(control), x + right, y + down)
-  tab.finger_up()
-  expect tab.bounding_box(css("h1")).y != top
-}
 
 test "a scroll that begins on the slider's track changes nothing" {
   tab = open_on_phone()

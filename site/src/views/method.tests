@@ -1,6 +1,6 @@
 import test_tabs { BrowserTab, css, open_tab }
 import ../files { example }
-import ./opener { tab_with }
+import ./visit { tab_with }
 
 with test_tabs
 

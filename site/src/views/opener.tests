@@ -1,34 +1,15 @@
-import clock { FakeClock }
 import test_tabs { BrowserTab, css, open_blank_tab, open_tab, wait }
-import time
 import ../files {
   bad_example, example, headings, next_tenant, one_pair, short_stays, twenty_pairs,
   two_pair_example, untidy_example,
 }
+import ./visit { choose_file, clock_at, dashboard, heading, refusal_of, tab_with, text_of }
 
 with test_tabs
 
-pub fn choose_file(tab: BrowserTab, bytes: [u8], name: Str = "mine.csv") {
-  if tab.count(css("dialog")) == 0 { tab.click("Open my records") }
-  tab.add_file(name, "text/csv", bytes)
-  tab.type(css("input[type=file]"), name)
-}
-
-pub fn tab_with(text: Str, address: Str = "/") -> BrowserTab {
-  tab = open_tab(address)
-  choose_file(tab, text)
-  tab
-}
-
-pub fn clock_at(moment: Str) -> FakeClock {
-  FakeClock { ms: (time.parse(moment) else panic("{moment} isn't a time")).ms() }
-}
-
-pub fn text_of(tab: BrowserTab, selector: Str) -> Text { tab.texts(css(selector)).join(" | ") }
-
 test "a file opens, and the whole dashboard answers for it" {
   tab = tab_with(each(Text(example), untidy_example()))
-  expect text_of(tab, ".masthead hgroup p")
+  expect heading(tab)
     == "mine.csv · 6 units · records through Mar 2025 · 1 row of another size skipped"
   expect text_of(tab, ".tally dd") == "3 | −1 | 0 | −1 | 1"
   expect tab.texts(css(".tally dt"))[3] == "Not the first review"
@@ -72,14 +53,13 @@ test "a unit's label has to match in case, and 10x5 is another size" {
     (next_tenant.replace("C1,10x10", "C2,10x5"), 3, " · 1 row of another size skipped"),
   )
   tab = tab_with("{one_pair}\n{row}")
-  expect text_of(tab, ".masthead hgroup p")
-    == "mine.csv · {units} units · records through Mar 2025{skipped}"
+  expect heading(tab) == "mine.csv · {units} units · records through Mar 2025{skipped}"
   expect text_of(tab, ".running") == "+$720 by month 12"
 }
 
 test "twenty pairs get a verdict, if their last month is on record" {
   tab = tab_with(twenty_pairs(each("2025-01-05", "2024-12-31")))
-  expect text_of(tab, ".masthead hgroup p") == "mine.csv · 41 units · records through Dec 2024"
+  expect heading(tab) == "mine.csv · 41 units · records through Dec 2024"
   expect tab.is_visible("Yes, from the first month.")
   expect text_of(tab, ".running") == "+$117 by month 12, give or take $6"
   choose_file(tab, twenty_pairs("2024-12-30"))
@@ -96,7 +76,7 @@ test "last month goes by the device's own time zone" {
     tab.set_time_zone(zone)
     tab.visit("/")
     choose_file(tab, twenty_pairs("2052-01-05"))
-    expect text_of(tab, ".masthead hgroup p") == "mine.csv · 41 units · records through {last}"
+    expect heading(tab) == "mine.csv · 41 units · records through {last}"
   }
 }
 
@@ -112,37 +92,32 @@ test "last month is as of when the file was opened" with Clock = clock_at("2024-
 test "a refused file is explained, and changes nothing" {
   tab = open_tab("/")
   if each(false, true) { choose_file(tab, example) }
-  before = text_of(tab, ".masthead hgroup, .dashboard")
-  choose_file(tab, bad_example(), name: "copy.csv")
-  expect tab.is_visible("copy.csv wasn't opened.")
-  expect tab.texts(css(".refusal li")).map(line => line.first_bytes(7))
+  before = dashboard(tab)
+  expect refusal_of(tab, bad_example(), name: "copy.csv").map(line => line.first_bytes(7))
     == ["Line 3:", "Line 6:", "Line 7:"]
-  expect text_of(tab, ".masthead hgroup, .dashboard") == before
 
   tab.click("Cancel")
-  expect text_of(tab, ".masthead hgroup, .dashboard") == before
+  expect dashboard(tab) == before
   tab.click("Open my records")
   expect tab.count(css(".refusal")) == 0
 }
 
 test "each kind of refusal has its own reason, and the file can be mended and chosen again" {
   tab = open_tab("/")
-  choose_file(tab, "")
-  expect text_of(tab, ".refusal li") == "The file is empty."
-  choose_file(tab, example.replace(",rent,", ",price,"))
-  expect text_of(tab, ".refusal li") == "Line 1: There's no rent column."
-  choose_file(tab, concat([example, [0xe9]]))
-  expect tab.has_text(css(".refusal"), "save it as CSV UTF-8")
+  expect refusal_of(tab, "") == ["The file is empty."]
+  expect refusal_of(tab, example.replace(",rent,", ",price,"))
+    == ["Line 1: There's no rent column."]
+  expect refusal_of(tab, concat([example, [0xe9]]))[0].contains("save it as CSV UTF-8")
   choose_file(tab, example)
   expect tab.count(css("dialog")) == 0 and tab.is_visible("Pairs (1)")
 }
 
 test "missing columns share one line, and a long value is cut short in its reason" {
-  tab = tab_with(one_pair.replace("tenant", "name").replace(",rent", ",price"))
-  expect text_of(tab, ".refusal li") == "Line 1: There's no tenant column. There's no rent column."
-  choose_file(tab, one_pair.replace("2025-04-02", "W".repeat(50)))
-  expect text_of(tab, ".refusal li")
-    == "Line 4: Under moved_in, \"{"W".repeat(40)}…\" isn't a real date, written like 2024-03-16."
+  tab = open_tab("/")
+  expect refusal_of(tab, one_pair.replace("tenant", "name").replace(",rent", ",price"))
+    == ["Line 1: There's no tenant column. There's no rent column."]
+  expect refusal_of(tab, one_pair.replace("2025-04-02", "W".repeat(50)))
+    == ["Line 4: Under moved_in, \"{"W".repeat(40)}…\" isn't a real date, written like 2024-03-16."]
 }
 
 test "the address and its choices stay as they were when a file is opened and closed" {
@@ -210,7 +185,7 @@ test "the sample opens with no complaint, and has pairs however long they're fol
   tab.click("Download a sample")
   [download] = tab.downloads() else panic("there should be one download")
   choose_file(tab, download.body, name: download.name)
-  expect text_of(tab, ".masthead hgroup p")
+  expect heading(tab)
     == "sample-records.csv · 10 units · records through May 2025 · 1 tenancy on special terms"
   expect tab.is_visible("Pairs (3)")
   if months == 12 { expect text_of(tab, ".running") == "+$4 by month 12" }
@@ -250,8 +225,8 @@ test "a file of 30,000 rows opens and can be brushed, and one of 30,001 is refus
   tab.type("Smallest increase", "11")
   expect tab.is_visible("Nothing to compare.")
   tab.type("Smallest increase", "10")
-  choose_file(tab, short_stays(30_001, units))
-  expect text_of(tab, ".refusal li") == "It has more than 30,000 rows, which is the limit."
+  expect refusal_of(tab, short_stays(30_001, units))
+    == ["It has more than 30,000 rows, which is the limit."]
   expect text_of(tab, ".tally dd") == tally
 }
 

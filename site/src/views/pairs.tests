@@ -1,7 +1,7 @@
 // Who is paired with whom in an owner's records, as the page shows it.
 import test_tabs { BrowserTab, css }
 import ../files { headings, one_pair }
-import ./opener { tab_with, text_of }
+import ./visit { tab_with, text_of }
 
 with test_tabs
 

@@ -2,7 +2,7 @@ import test_tabs { BrowserTab, css, open_tab }
 import ../audit { audit, money }
 import ../files { next_tenant, one_pair }
 import ../units { UnitType }
-import ./opener { tab_with, text_of }
+import ./visit { tab_with, text_of }
 
 with test_tabs
 

@@ -1,14 +1,12 @@
 // The owner's cases for tenancies on special terms, as the page shows them.
 import test_tabs { BrowserTab, css }
-import ../files { headings, one_pair, short_stays, special_example }
-import ./opener { choose_file, clock_at, tab_with, text_of }
+import ../files { backward, headings, one_pair, short_stays, special_example }
+import ./visit { choose_file, clock_at, heading, refusal_of, tab_with, text_of }
 
 with test_tabs, Clock = clock_at("2026-06-15T12:00:00Z")
 
 const through_march = "mine.csv · 6 units · records through Mar 2025"
 const two_marked = "2 tenancies on special terms"
-
-fn heading(tab: BrowserTab) -> Text { text_of(tab, ".masthead hgroup p") }
 
 fn expect_ames_with_cruz(tab: BrowserTab) {
   expect text_of(tab, ".tenant span") == "Ames, 10×10 #A1 | Cruz, 10×10 #A3"
@@ -19,18 +17,13 @@ fn expect_ames_with_cruz(tab: BrowserTab) {
   expect text_of(tab, "tbody tr > *") == "Diaz, 5×5 #B1 | Mar 2024 | 12 | 10% | No suitable match"
 }
 
-fn reversed_example() -> Text {
-  lines = special_example.lines().map(line => line.split(',').list().reversed().join(","))
-  "{lines[0].upper_ascii()}\n{lines[1..].reversed().join("\n")}"
-}
-
 const boyd_again = "A2,10x10,Boyd,2023-03-01,,90,2024-09,90,"
 
 test "an increase passes over a marked tenancy, and takes the nearest that's left" {
   tab = tab_with(
     each(
       Text(special_example),
-      reversed_example(),
+      backward(special_example),
       "{special_example}\n{boyd_again}Yes",
       "{special_example}\nA3,10x10,Cruz,2023-02-01,2024-12-01,92,2024-09,92,",
     )
@@ -87,7 +80,6 @@ test "a marked tenancy's increase is counted and left out, and frees its compari
 
 test "a bad mark, a second column or rows that disagree are refused, and change nothing" {
   tab = tab_with(special_example)
-  before = text_of(tab, ".masthead hgroup, .dashboard")
   refusals: List<(Text, Text)> = [
     (
       special_example.replace("yes", "maybe"),
@@ -102,11 +94,7 @@ test "a bad mark, a second column or rows that disagree are refused, and change 
       "Line 8: It has the unit and move-in of line 3, but only one of them is marked special.",
     ),
   ]
-  for (text, reason) in refusals {
-    choose_file(tab, text)
-    expect text_of(tab, ".refusal li") == reason
-    expect text_of(tab, ".masthead hgroup, .dashboard") == before
-  }
+  for (text, reason) in refusals { expect refusal_of(tab, text) == [reason] }
 }
 
 // Of the 1,000 units, 500 are raised each month. Here 50 of those are marked, and 100 of the
