@@ -1,60 +1,52 @@
-import ./refusal { Refusal }
-import ./sheet { read_sheet }
+import ./files { ames, complaints, headings }
+import ./samples { Few }
 import ./units { Review }
 
-const ames = "A1,10x10,Ames,2023-03-01,2024-06-11,89,2024-03,95"
-
 // The first of the rows is on line 2.
-fn complaints(rows: [Str]) -> List<Text> {
-  sheet = read_sheet(
-    "unit,size,tenant,moved_in,moved_out,rent,review,new_rent,special\n{rows.join("\n")}"
-  )
-  Refusal.of(clashes(sheet)).sentences()
-}
+fn file_of(rows: [Str]) -> Text { "{headings},special\n{rows.join("\n")}" }
 
 test "a unit has one size, even if the other would be skipped" {
-  expect complaints([ames, "A1,{each("5x5", "10x30")},Boyd,2024-08-21,,99,,"])
+  expect complaints(file_of([ames, "A1,{each("5x5", "10x30")},Boyd,2024-08-21,,99,,"]))
     == ["Line 3: This unit has two sizes, since it's 10×10 on line 2."]
 }
 
 test "a tenant may come on the day that another goes, and not before" {
-  expect complaints([ames, "A1,10x10,Boyd,2024-06-11,,99,,"]).is_empty()
-  expect complaints([ames, "A1,10x10,Boyd,2024-06-10,,99,,"])
+  expect complaints(file_of([ames, "A1,10x10,Boyd,2024-06-11,,99,,"])).is_empty()
+  expect complaints(file_of([ames, "A1,10x10,Boyd,2024-06-10,,99,,"]))
     == ["Line 3: This tenancy overlaps the one on line 2."]
 }
 
 test "a long tenancy overlaps all those inside it" {
   long = "A1,10x10,Cruz,2020-01-01,{each("", "2030-01-01")},99,,"
-  expect complaints([ames, "A1,10x10,Boyd,2024-08-21,,99,,", long])
+  expect complaints(file_of([ames, "A1,10x10,Boyd,2024-08-21,,99,,", long]))
     == [2, 3].map(line => Text("Line {line}: This tenancy overlaps the one on line 4."))
 }
 
 test "a tenancy's rows have to agree" {
   (from, to, column) =
     each(("Ames", "Amis", "tenant"), ("2024-06-11", "", "moved_out"), ("89", "95", "rent"))
-  expect complaints([ames, ames.replace("2024-03", "2024-04").replace(from, to)])
+  expect complaints(file_of([ames, ames.replace("2024-03", "2024-04").replace(from, to)]))
     == ["Line 3: It has the unit and move-in of line 2, but another {column}."]
 }
 
 test "a tenancy's rows agree on whether it's marked, however that's written" {
   later = ames.replace("2024-03", "2024-04")
   (one, other) = each(("yes", ""), ("no", "yes"))
-  expect complaints(["{ames},{one}", "{later},{other}"])
+  expect complaints(file_of(["{ames},{one}", "{later},{other}"]))
     == ["Line 3: It has the unit and move-in of line 2, but only one of them is marked special."]
-  expect complaints(["{ames},yes", "{later},YES"]).is_empty()
-  expect complaints(["{ames},no", "{later},"]).is_empty()
+  expect complaints(file_of(["{ames},yes", "{later},YES"])).is_empty()
+  expect complaints(file_of(["{ames},no", "{later},"])).is_empty()
 }
 
 test "a review's month isn't repeated, even at the same rent" {
-  expect complaints([
+  expect complaints(file_of([
     ames,
     ames.replace("2024-03", "2024-04"),
     ames.replace("95", each("95", "96")),
-  ]) == ["Line 4: The review in 2024-03 is already on line 2."]
+  ])) == ["Line 4: The review in 2024-03 is already on line 2."]
 }
 
 // The makings of a row. Each part has few values, so that rows often meet.
-type Few = Int where 0 <= it <= 3
 type Twist = plain | other_size | other_tenant | other_rent | marked
 data Draft { unit: Bool, moved_in: Few, stay: Few, review: Few, twist: Twist }
 

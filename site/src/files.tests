@@ -1,7 +1,10 @@
-// Files for tests to open.
+// Files for tests to open, and what comes of reading one.
+import time
 import ./calendar { month_code }
+import ./ledger { Ledger, read_ledger }
 
 pub const headings = "unit,size,tenant,moved_in,moved_out,rent,review,new_rent"
+pub const ames = "A1,10x10,Ames,2023-03-01,2024-06-11,89,2024-03,95"
 
 // Ames's rent is raised, and Boyd's isn't. Boyd leaves six months later.
 pub const one_pair = """
@@ -16,8 +19,8 @@ pub const next_tenant = "C1,10x10,Cruz,2024-09-01,,150,,"
 
 // This is the owner's own example.
 pub const example = """
-  unit,size,tenant,moved_in,moved_out,rent,review,new_rent
-  A1,10x10,Ames,2023-03-01,2024-06-11,89,2024-03,95
+  {headings}
+  {ames}
   A1,10x10,Boyd,2024-08-21,,99,,
   A2,10x10,Cruz,2023-03-10,,90,2024-04,90
   A2,10x10,Cruz,2023-03-10,,90,2024-10,99
@@ -55,7 +58,7 @@ pub fn bad_example() -> Text {
 
 // This is the owner's example of tenancies on special terms.
 pub const special_example = """
-  unit,size,tenant,moved_in,moved_out,rent,review,new_rent,special
+  {headings},special
   A1,10x10,Ames,2023-03-01,,90,2024-03,99,
   A2,10x10,Boyd,2023-03-01,,90,2024-03,90,yes
   A3,10x10,Cruz,2023-02-01,2024-12-01,92,2024-04,92,no
@@ -84,4 +87,14 @@ pub fn short_stays(rows: Size, units: Size) -> Text {
   })
 
   "{headings}\n{lines.join("\n")}"
+}
+
+pub fn ledger_in(text: Str, today: Str = "2026-06-15") -> Ledger {
+  read_ledger("mine.csv", text, time.Date.parse(today) else panic("{today} isn't a date"))
+}
+
+// Returns the reasons that a file is refused for, of which there are none if it opens.
+pub fn complaints(text: Str) -> List<Text> {
+  _ = ledger_in(text) catch refusal { return refusal.sentences() }
+  []
 }

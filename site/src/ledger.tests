@@ -1,22 +1,15 @@
 import random
-import time
 import ./calendar { month_code, month_name }
-import ./files { bad_example, example, headings, twenty_pairs, two_pair_example, untidy_example }
+import ./files {
+  bad_example, complaints, example, headings, ledger_in, twenty_pairs, two_pair_example,
+  untidy_example,
+}
 import ./listing { who }
 import ./samples { Sketch, sketched_facility }
 import ./study { Side, Study }
 import ./units { Review, UnitType }
 
-fn ledger_in(text: Str, today: Str = "2026-06-15") -> Ledger {
-  read_ledger("mine.csv", text, time.Date.parse(today) else panic("{today} isn't a date"))
-}
-
 fn facility_in(text: Str) -> Facility { ledger_in(text).facility }
-
-fn complaints(text: Str) -> List<Text> {
-  _ = ledger_in(text) catch refusal { return refusal.sentences() }
-  []
-}
 
 fn incomes(side: Side) -> List<Int> { side.months.map(month => Int(month.income)) }
 

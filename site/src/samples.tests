@@ -85,8 +85,10 @@ pub fn two_rooms(first_moved_in: Day, second_moved_in: Day) -> Facility {
   Facility { name: "Two Rooms", origin: :invented, units, records_end: 24 }
 }
 
-// The makings of a generated facility. Each part has few values, so that tenancies are often alike.
+// With so few values, things that are generated often come out alike.
 pub type Few = Int where 0 <= it <= 3
+
+// The makings of a generated facility.
 pub type Decision = no_review | unchanged | raised(Percent)
 
 pub data Stay {

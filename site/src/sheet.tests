@@ -1,8 +1,7 @@
 import random
+import ./files { ames, complaints, headings }
+import ./samples { Few }
 import ./units { Review, UnitType }
-
-const headings = "unit,size,tenant,moved_in,moved_out,rent,review,new_rent"
-const ames = "A1,10x10,Ames,2023-03-01,2024-06-11,89,2024-03,95"
 
 const ames_entry = Entry {
   unit: "A1",
@@ -12,11 +11,6 @@ const ames_entry = Entry {
   moved_out: 2024 * 360 + 160,
   rent: 8_900,
   review: Review { month: 2024 * 12 + 2, rent: 9_500 },
-}
-
-fn complaints(text: Str) -> List<Text> {
-  sheet = read_sheet(text) catch refusal { return refusal.sentences() }
-  Refusal.of(sheet.problems).sentences()
 }
 
 test "a row is read by its headings, whatever their order and case" {
@@ -95,7 +89,8 @@ test "a bad row says what's wrong with it" {
     ("Ames", `"Ames" Jo`, "This isn't CSV"),
     ("Ames", `"Ames`, "This isn't CSV"),
   )
-  said = complaints("{headings}\n{ames}\n{ames.replace(old_text, new_text)}\n{ames}")
+  bad = ames.replace(old_text, new_text)
+  said = complaints("{headings}\n{ames}\n{bad}\n{ames.replace("A1", "A2")}")
   expect said.size == 1 and said[0].starts_with("Line 3: {reason}")
 }
 
@@ -125,7 +120,6 @@ test "a split amount is refused with spaces around its halves, and in a row of a
 
 // How a file was typed: the seed for its columns' order, how many of them are blank notes, and
 // whether its row leaves off the blanks at its end.
-type Few = Int where 0 <= it <= 3
 data Typing { order: Int, notes: Few, leaves_off_blanks: Bool }
 
 // Writes a file of one row. It's Ames's, but for the changes, which are headings and their values.

@@ -1,12 +1,13 @@
 // The owner's cases for commas that aren't in quotes, as the page shows them.
 import test_tabs { css }
+import ../files { headings }
 import ./visit { heading, refusal_of, tab_with, text_of }
 
 with test_tabs
 
 fn boyd_raised_to(ending: Str) -> Text {
   """
-    unit,size,tenant,moved_in,moved_out,rent,review,new_rent,notes
+    {headings},notes
     A1,10x20,Ames,2023-03-01,,995,2024-03,1050
     A2,10x20,Boyd,2023-03-01,,995,2024-03,995
     A2,10x20,Boyd,2023-03-01,,995,2024-09,{ending}
