@@ -1,3 +1,4 @@
+// Which month the four charts read, as the mouse, the keys and fingers choose it.
 import random
 import test_tabs { BrowserTab, css, open_tab }
 import ./fingers { point_in, swipe }
@@ -9,6 +10,10 @@ const sample: [u8] = embed "../sample.csv"
 
 fn x_in(tab: BrowserTab, chart: Str, month: Int) -> F64 {
   point_in(tab, "{chart} .area", F64(month) / 12.0).0
+}
+
+fn point(tab: BrowserTab, chart: Str, month: Int) {
+  tab.point_at(css("{chart} .area"), x_in(tab, chart, month), 20.0)
 }
 
 fn touch(tab: BrowserTab, chart: Str, month: Int, finger: Int = 1) {
@@ -31,14 +36,38 @@ fn expect_month(tab: BrowserTab, chosen: Int?) {
   month = chosen else 12
   readings = tab.texts(css(".measures hgroup p, .running"))
   expect readings.count(reading => "{reading},".contains("by month {month},")) == 4
+  expect tab.is_visible("Tenants gone by month {month}")
   expect tab.count(css(".cursor")) == if chosen is none { 0 } else { 4 }
+}
+
+test "pointing at one chart reads that month in the others, until the pointer leaves" {
+  tab = open_tab("/")
+  point(tab, ".income", 3)
+  expect tab.is_visible("Tenants gone by month 3")
+  tab.hover(css("h1"))
+  expect tab.is_visible("Tenants gone by month 12")
+}
+
+test "the cursor stays inside the months that are followed" {
+  tab = open_tab("/?months=6")
+  tab.press_in("Income: month to read", "right")
+  expect tab.is_visible("Tenants gone by month 6")
+  for _ in 0..7 { tab.press("left") }
+  expect tab.is_visible("Tenants gone by month 1")
+}
+
+test "clicking one chart and then another still reads the month under the pointer" {
+  tab = open_tab("/")
+  tab.click(css(".income .area"))
+  expect tab.is_visible("Tenants gone by month 6")
+  tab.click(css(".move_outs .area"))
+  expect tab.is_visible("Tenants gone by month 6")
 }
 
 test "a tap keeps its month, and the arrow keys go on from it" {
   tab = open_on_phone()
   tap(tab, ".payback", 4)
   expect tab.texts(css(".running")) == ["−$19 by month 4, give or take $10"]
-  expect tab.is_visible("Tenants gone by month 4")
   expect tab.attribute(css(".income .cursor"), "style") == "left: 33.33%;"
   expect_month(tab, 4)
   tab.press("right")
@@ -115,19 +144,36 @@ test "of two fingers, the last to lift is kept, and one that's canceled changes 
   expect_month(tab, if lifts { 3 } else { 9 })
 }
 
-type Move = tap | slide | canceled_touch | tap_outside | point | leave | left_key | focus_elsewhere
+type Move =
+  | tap
+  | slide
+  | canceled_touch
+  | tap_outside
+  | point
+  | click
+  | leave
+  | left_key
+  | focus_elsewhere
+
 type Chooser = finger | mouse | keys
+
+// A mix is its moves, its charts and its length. A finger ends every other month, so the second has
+// none, and the mouse and the keys meet more often.
+const mixes: List<(List<Move>, List<Text>, Int)> = [
+  (Move.all, [".income", ".payback"], 180),
+  ([:point, :click, :leave, :left_key], [".move_outs", ".empty_weeks", ".income"], 150),
+]
 
 test "fingers, the mouse and the keys can be mixed, and the latest choice is read" {
   set_time_limit(240s)
+  (moves, charts, steps) = each(mixes)
   tab = open_tab("/")
   tab.resize(1280, 1100)
   var rng = random.new(1), choices = List<(Chooser, Int)>(), focused = ""
-  for _ in 0..160 {
-    move = Move.all[rng.below(Move.all.size)]
-    chart = [".income", ".payback"][rng.below(2)]
-    (area, month) = (css("{chart} .area"), 1 + rng.below(11))
-    reading = choices.last()?.1 else 12
+  for _ in 0..steps {
+    move = moves[rng.below(moves.size)]
+    chart = charts[rng.below(charts.size)][..]
+    month = 1 + rng.below(11)
 
     // The keys' month lasts only while their chart has the focus.
     if move is not :canceled_touch | :point | :leave {
@@ -155,8 +201,13 @@ test "fingers, the mouse and the keys can be mixed, and the latest choice is rea
         tab.tap(css(".answer h2"))
         choices.retain(choice => choice.0 == :mouse)
       }
-      :point => {
-        tab.point_at(area, x_in(tab, chart, month), 20.0)
+      :point | :click => {
+        point(tab, chart, month)
+        if move == :click {
+          tab.pointer_down()
+          tab.pointer_up()
+        }
+
         choices = choices.filter(choice => choice.0 == :keys) + [(Chooser.mouse, month)]
       }
       :leave => {
@@ -164,8 +215,8 @@ test "fingers, the mouse and the keys can be mixed, and the latest choice is rea
         choices.retain(choice => choice.0 != :mouse)
       }
       :left_key => {
-        tab.press_in(area, "left")
-        choices = [(:keys, max(1, reading - 1))]
+        tab.press_in(css("{chart} .area"), "left")
+        choices = [(:keys, max(1, (choices.last()?.1 else 12) - 1))]
       }
       :focus_elsewhere => tab.focus("Invent another facility")
     }
@@ -196,10 +247,10 @@ test "a month that the keys chose ends when a selection with no pairs hides the 
   expect tab.texts(css(".running")) == ["+$42 by month 12, give or take $23"]
 }
 
-test "so does the month that the mouse was resting on" {
+test "a month that the mouse is resting on ends when a selection with no pairs hides the charts" {
   tab = open_sample()
   tab.focus("Smallest increase")
-  tab.point_at(css(".income .area"), x_in(tab, ".income", 3), 20.0)
+  point(tab, ".income", 3)
   expect_month(tab, 3)
   tab.press("end")
   expect tab.is_visible("Nothing to compare.")
@@ -246,7 +297,7 @@ test "only a lifted finger's month outlasts the charts, however it was chosen an
   for chart in [".income", ".payback"] {
     area = css("{chart} .area")
     match reading {
-      :by_mouse => tab.point_at(area, x_in(tab, chart, 11), 20.0)
+      :by_mouse => point(tab, chart, 11)
       :by_keys => tab.press_in(area, "left")
       :finger_held => {
         // It slides, so that lifting it isn't a tap on whatever has taken the chart's place.

@@ -1,5 +1,4 @@
-import random
-import test_tabs { BrowserTab, css, open_tab }
+import test_tabs { css, open_tab }
 import ../audit { audit, money }
 import ../invent { invent }
 import ../study { Study }
@@ -46,23 +45,6 @@ test "each line is drawn from its own group's figures" {
   }
 }
 
-test "pointing at one chart reads that month in the others, until the pointer leaves" {
-  tab = open_tab("/")
-  box = tab.bounding_box(css(".income .area"))
-  tab.point_at(css(".income .area"), box.width / 4.0, 20.0)
-  expect tab.is_visible("Tenants gone by month 3")
-  tab.hover(css("h1"))
-  expect tab.is_visible("Tenants gone by month 12")
-}
-
-test "the cursor stays inside the months that are followed" {
-  tab = open_tab("/?months=6")
-  tab.press_in("Income: month to read", "right")
-  expect tab.is_visible("Tenants gone by month 6")
-  for _ in 0..7 { tab.press("left") }
-  expect tab.is_visible("Tenants gone by month 1")
-}
-
 test "the income lines start from the rent before the review" {
   tab = open_tab("/?low=20")
   pairs =
@@ -80,59 +62,4 @@ test "each dot is on its own line, at the month that's being read" {
     .is_near(expected.unchanged.empty_weeks, 0.01)
   expect value_marked(tab, ".payback", ".dot").is_near(expected.gain(), 0.05)
   expect tab.texts(css(".running strong")) == ["+{money(expected.gain())}"]
-}
-
-test "clicking one chart and then another still reads the month under the pointer" {
-  tab = open_tab("/")
-  tab.click(css(".income .area"))
-  expect tab.is_visible("Tenants gone by month 6")
-  tab.click(css(".move_outs .area"))
-  expect tab.is_visible("Tenants gone by month 6")
-}
-
-type Move = point(Measure) | click(Measure) | leave | left_key(Measure)
-
-fn random_moves(count: Size) -> List<Move> {
-  var rng = random.new(1)
-  List.filled_by(count, _ => {
-    measure = Measure.all[rng.below(3)]
-    [Move.point(measure), :click(measure), :leave, :left_key(measure)][rng.below(4)]
-  })
-}
-
-// Each chart is pointed at in a month of its own, which this returns.
-fn point_into(tab: BrowserTab, measure: Measure) -> Int {
-  (area, month) = (css(".{measure.name} .area"), 3 * (Int(measure) + 1))
-  tab.point_at(area, tab.bounding_box(area).width * F64(month) / 12.0, 20.0)
-  month
-}
-
-test "the pointer and the keys can be mixed, and neither clears the other's month" {
-  set_time_limit(120s)
-  tab = open_tab("/")
-  var under_pointer: Int? = none, by_keys = 12, focused: Measure? = none
-  for move in random_moves(150) {
-    if move is :click(measure) | :left_key(measure) and focused != measure {
-      (focused, by_keys) = (measure, 12)
-    }
-
-    match move {
-      :point(measure) => under_pointer = point_into(tab, measure)
-      :click(measure) => {
-        under_pointer = point_into(tab, measure)
-        tab.pointer_down()
-        tab.pointer_up()
-      }
-      :leave => {
-        tab.hover(css("h1"))
-        under_pointer = none
-      }
-      :left_key(measure) => {
-        tab.press_in("{measure.title}: month to read", "left")
-        (under_pointer, by_keys) = (none, max(1, (under_pointer else by_keys) - 1))
-      }
-    }
-
-    expect tab.is_visible("Tenants gone by month {under_pointer else by_keys}")
-  }
 }
