@@ -12,6 +12,7 @@ import ./selection { Band, Selection, count_by_size }
 import ./study { Study }
 import ./survey { survey }
 import ./units { UnitType, least_increase, most_increase }
+import ./views/answer { Answer }
 import ./views/choice { Choice }
 import ./views/doors { Doors }
 import ./views/histogram { Histogram }
@@ -22,7 +23,6 @@ import ./views/payback { Payback }
 import ./views/records { Records }
 import ./views/scales { Scales }
 import ./views/tally { Tally }
-import ./views/verdict { Answer }
 import ./views/where { Where }
 import ./weighing { weigh }
 

@@ -1,26 +1,8 @@
-import test_tabs { BrowserTab, css, open_tab, wait }
-import ./audit { Audit, audit, increases, money }
+import test_tabs { BrowserTab, css, open_tab }
+import ./audit { audit, increases }
+import ./views/expected { expect_answer }
 
 with test_tabs
-
-fn expect_answer(tab: BrowserTab, expected: Audit, months: Int) {
-  answer = tab.texts(css(".explanation"))[0]
-  gap = "{money(expected.gain())} {if expected.gain() > 0.0 { "more" } else { "less" }}"
-  expect answer.starts_with(
-    "Over {months} months, the average unit whose rent went up brought in {gap} "
-  )
-  expect answer.contains(", give or take {money(expected.margin)}. ")
-  extra = 100.0 * (expected.raised.moved_out - expected.unchanged.moved_out)
-  ending = match expected.clear_from {
-    none => ""
-    some(1) => " The gain was clear of its margin from the first month."
-    some(month) => " The gain was clear of its margin from month {month}."
-  }
-
-  expect answer.ends_with(
-    "For every 100 increases, {extra.to_fixed(0)} more tenants moved out.{ending}"
-  )
-}
 
 test "the page opens on an answer for all increases" {
   tab = open_tab("/")
@@ -64,21 +46,6 @@ test "Back returns to the facility that another has replaced" {
   expect tab.screen() == after
 }
 
-// Moves the pointer to the middle of one size's bar.
-fn point_at_size(tab: BrowserTab, percent: Int) {
-  width = tab.bounding_box(css(".bars")).width
-  tab.point_at(css(".bars"), width * (F64(percent) - 0.5) / 30.0, 40.0)
-}
-
-fn brush(tab: BrowserTab, from: Int, to: Int) {
-  point_at_size(tab, from)
-  tab.pointer_down()
-  point_at_size(tab, to)
-  tab.pointer_up()
-}
-
-fn band_shown(tab: BrowserTab) -> Text { tab.texts(css("output"))[0] }
-
 test "a door chooses its unit type, and a second click lets go of it" {
   tab = open_tab("/")
   tab.click("10×20 Garage")
@@ -88,39 +55,6 @@ test "a door chooses its unit type, and a second click lets go of it" {
   expect_answer(tab, audit(unit_type: :locker), 12)
   tab.click(each("5×5 Locker", "All types"))
   expect_answer(tab, audit(), 12)
-}
-
-test "brushing chooses a range, which can then be slid or cleared" {
-  tab = open_tab("/")
-  brush(tab, 14, 8)
-  expect_answer(tab, audit(low: 8, high: 14), 12)
-  expect tab.value("Smallest increase") == "8" and tab.value("Largest increase") == "14"
-  expect tab.count(css(".bar.chosen")) == 7
-
-  // The pointer is up, so this does nothing.
-  point_at_size(tab, 25)
-  expect band_shown(tab) == "8–14%"
-
-  brush(tab, 10, 35)
-  expect band_shown(tab) == "24–30%"
-  tab.click("All sizes")
-  expect band_shown(tab) == "1–30%"
-}
-
-test "a touch that's taken over for scrolling leaves the range as it was" {
-  tab = open_tab("/?low=20&high=25")
-  tab.finger_down(css(".bars"), 2.0, 40.0)
-  expect band_shown(tab) == "1%"
-  tab.cancel_touch()
-  expect band_shown(tab) == "20–25%"
-}
-
-test "the slider sets the range too" {
-  tab = open_tab("/")
-  tab.type("Smallest increase", "21")
-  tab.press_in("Largest increase", "left")
-  expect tab.is_visible("Increases of 21–29%, on every type of unit")
-  expect_answer(tab, audit(low: 21, high: 29), 12)
 }
 
 test "an address that was written by hand is made sense of" {
@@ -148,61 +82,6 @@ test "increases that are left out are counted" {
 test "the small print says that an increase's matches may all have been taken" {
   words = `"No suitable match" includes increases whose matches were all in other pairs.`
   expect open_tab("/").has_text(css(".method"), words)
-}
-
-test "each bar is as tall as its share of the unit type's increases" {
-  tab = open_tab("/?unit=room")
-  wait(1s)
-  heights = tab.bounding_boxes(css(".bar .paired")).map(box => box.height)
-  left_out = tab.bounding_boxes(css(".bar .left-out")).map(box => box.height)
-  pixels_each = heights[9] / F64(audit(unit_type: :room, low: 10, high: 10).pairs)
-  for percent in [5, 10, 25] {
-    height = heights[percent - 1] + left_out[percent - 1]
-    expect height.is_near(pixels_each * F64(increases(:room, percent, percent)), 0.5)
-  }
-}
-
-test "a second finger doesn't disturb a drag" {
-  tab = open_tab("/")
-  tab.finger_down(css(".bars"), 2.0, 40.0)
-  tab.finger_down(css(".bars"), 150.0, 40.0, finger: 2)
-  tab.finger_move(css(".bars"), 200.0, 40.0, finger: 2)
-  expect band_shown(tab) == "1%"
-}
-
-test "a palm that brushes the bars doesn't undo a drag" {
-  tab = open_tab("/")
-  point_at_size(tab, 5)
-  tab.pointer_down()
-  point_at_size(tab, 10)
-  tab.finger_down(css(".bars"), 200.0, 40.0)
-  tab.cancel_touch()
-  expect band_shown(tab) == "5–10%"
-}
-
-type Ending = held | lifted | canceled
-
-test "a drag comes out the same whatever another pointer does meanwhile" {
-  set_time_limit(120s)
-  tab = open_tab("/?low=20&high=25")
-  (from, halfway, finished) = each((5, "5–10%", "5–12%"), (21, "9–14%", "11–16%"))
-  point_at_size(tab, from)
-  tab.pointer_down()
-  point_at_size(tab, 10)
-
-  tab.finger_down(css(".bars"), 200.0, 40.0)
-  if each(false, true) { tab.finger_move(css(".bars"), 240.0, 40.0) }
-  match each(Ending.all) {
-    :held => {}
-    :lifted => tab.finger_up()
-    :canceled => tab.cancel_touch()
-  }
-
-  expect band_shown(tab) == halfway
-  point_at_size(tab, 12)
-  tab.pointer_up()
-  point_at_size(tab, 2)
-  expect band_shown(tab) == finished
 }
 
 test "a selection with no pairs says so, and draws no charts" {

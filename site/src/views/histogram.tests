@@ -1,4 +1,7 @@
-import test_tabs { BrowserTab, css }
+// Choosing sizes of increase, on the bars and on the slider.
+import test_tabs { BrowserTab, css, open_tab, wait }
+import ../audit { audit, increases }
+import ./expected { expect_answer }
 import ./fingers { point_in, swipe }
 import ./visit { open_on_phone }
 
@@ -10,8 +13,110 @@ fn chosen(tab: BrowserTab) -> Text {
   "{tab.texts(css("output"))[0]}, {thumbs}, {tab.address()}"
 }
 
+// Moves the pointer to the middle of one size's bar.
+fn point_at_size(tab: BrowserTab, percent: Int) {
+  tab.point_at(css(".bars"), point_in(tab, ".bars", (F64(percent) - 0.5) / 30.0).0, 40.0)
+}
+
+fn brush(tab: BrowserTab, from: Int, to: Int) {
+  point_at_size(tab, from)
+  tab.pointer_down()
+  point_at_size(tab, to)
+  tab.pointer_up()
+}
+
+fn band_shown(tab: BrowserTab) -> Text { tab.texts(css("output"))[0] }
+
 // With 10–20% selected, the left thumb is this far across the slider.
 const left_thumb = 0.31
+
+test "each bar is as tall as its share of the unit type's increases" {
+  tab = open_tab("/?unit=room")
+  wait(1s)
+  heights = tab.bounding_boxes(css(".bar .paired")).map(box => box.height)
+  left_out = tab.bounding_boxes(css(".bar .left-out")).map(box => box.height)
+  pixels_each = heights[9] / F64(audit(unit_type: :room, low: 10, high: 10).pairs)
+  for percent in [5, 10, 25] {
+    height = heights[percent - 1] + left_out[percent - 1]
+    expect height.is_near(pixels_each * F64(increases(:room, percent, percent)), 0.5)
+  }
+}
+
+test "brushing chooses a range, which can then be slid or cleared" {
+  tab = open_tab("/")
+  brush(tab, 14, 8)
+  expect_answer(tab, audit(low: 8, high: 14), 12)
+  expect tab.value("Smallest increase") == "8" and tab.value("Largest increase") == "14"
+  expect tab.count(css(".bar.chosen")) == 7
+
+  // The pointer is up, so this does nothing.
+  point_at_size(tab, 25)
+  expect band_shown(tab) == "8–14%"
+
+  brush(tab, 10, 35)
+  expect band_shown(tab) == "24–30%"
+  tab.click("All sizes")
+  expect band_shown(tab) == "1–30%"
+}
+
+test "the slider sets the range, by typing or by its keys" {
+  tab = open_tab("/")
+  tab.type("Smallest increase", "21")
+  tab.press_in("Largest increase", "left")
+  expect tab.is_visible("Increases of 21–29%, on every type of unit")
+  expect_answer(tab, audit(low: 21, high: 29), 12)
+}
+
+test "a second finger doesn't disturb a drag" {
+  tab = open_tab("/")
+  tab.finger_down(css(".bars"), 2.0, 40.0)
+  tab.finger_down(css(".bars"), 150.0, 40.0, finger: 2)
+  tab.finger_move(css(".bars"), 200.0, 40.0, finger: 2)
+  expect band_shown(tab) == "1%"
+}
+
+test "a palm that brushes the bars doesn't undo a drag" {
+  tab = open_tab("/")
+  point_at_size(tab, 5)
+  tab.pointer_down()
+  point_at_size(tab, 10)
+  tab.finger_down(css(".bars"), 200.0, 40.0)
+  tab.cancel_touch()
+  expect band_shown(tab) == "5–10%"
+}
+
+type Ending = held | lifted | canceled
+
+test "a drag comes out the same whatever another pointer does meanwhile" {
+  set_time_limit(120s)
+  tab = open_tab("/?low=20&high=25")
+  (from, halfway, finished) = each((5, "5–10%", "5–12%"), (21, "9–14%", "11–16%"))
+  point_at_size(tab, from)
+  tab.pointer_down()
+  point_at_size(tab, 10)
+
+  tab.finger_down(css(".bars"), 200.0, 40.0)
+  if each(false, true) { tab.finger_move(css(".bars"), 240.0, 40.0) }
+  match each(Ending.all) {
+    :held => {}
+    :lifted => tab.finger_up()
+    :canceled => tab.cancel_touch()
+  }
+
+  expect band_shown(tab) == halfway
+  point_at_size(tab, 12)
+  tab.pointer_up()
+  point_at_size(tab, 2)
+  expect band_shown(tab) == finished
+}
+
+test "a touch that's taken over for scrolling leaves the range as it was" {
+  tab = open_tab("/?low=20&high=25")
+  tab.finger_down(css(".bars"), 2.0, 40.0)
+  expect band_shown(tab) == "1%"
+  tab.cancel_touch()
+  expect band_shown(tab) == "20–25%"
+}
 
 test "a scroll that begins on the slider's track changes nothing" {
   tab = open_on_phone()

@@ -1,21 +1,13 @@
 // The owner's cases for tenancies on special terms, as the page shows them.
 import test_tabs { BrowserTab, css }
 import ../files { backward, headings, one_pair, short_stays, special_example }
+import ./expected { expect_ames_with_cruz }
 import ./visit { choose_file, clock_at, heading, refusal_of, tab_with, text_of }
 
 with test_tabs, Clock = clock_at("2026-06-15T12:00:00Z")
 
 const through_march = "mine.csv · 6 units · records through Mar 2025"
 const two_marked = "2 tenancies on special terms"
-
-fn expect_ames_with_cruz(tab: BrowserTab) {
-  expect text_of(tab, ".tenant span") == "Ames, 10×10 #A1 | Cruz, 10×10 #A3"
-  expect text_of(tab, ".earned") == "$1,188 | $736"
-  expect text_of(tab, ".running") == "+$452 by month 12"
-  expect text_of(tab, ".tally dd") == "2 | −1 | 0 | 0 | 1"
-  tab.click("Left out (1)")
-  expect text_of(tab, "tbody tr > *") == "Diaz, 5×5 #B1 | Mar 2024 | 12 | 10% | No suitable match"
-}
 
 const boyd_again = "A2,10x10,Boyd,2023-03-01,,90,2024-09,90,"
 
