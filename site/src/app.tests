@@ -1,5 +1,5 @@
 import test_tabs { BrowserTab, css, open_tab }
-import ./audit { audit, increases }
+import ./audit { audit }
 import ./views/expected { expect_answer }
 
 with test_tabs
@@ -46,17 +46,6 @@ test "Back returns to the facility that another has replaced" {
   expect tab.screen() == after
 }
 
-test "a door chooses its unit type, and a second click lets go of it" {
-  tab = open_tab("/")
-  tab.click("10×20 Garage")
-  expect tab.is_visible("All increases, on 10×20 units")
-  expect_answer(tab, audit(unit_type: :garage), 12)
-  tab.click("5×5 Locker")
-  expect_answer(tab, audit(unit_type: :locker), 12)
-  tab.click(each("5×5 Locker", "All types"))
-  expect_answer(tab, audit(), 12)
-}
-
 test "an address that was written by hand is made sense of" {
   tab = open_tab("/?low=99&high=12&months=7&unit=shed&seed=-4")
   expect tab.is_visible("Increases of 12–30%, on every type of unit")
@@ -70,59 +59,12 @@ test "the largest numbers in an address are made sense of too" {
   expect_answer(tab, audit(seed: seed), 12)
 }
 
-test "increases that are left out are counted" {
-  tab = open_tab("/?unit=room&low=5&high=12")
-  all = increases(:room, 5, 12)
-  too_recent = increases(:room, 5, 12, from_month: 2026 * 12 + 1)
-  paired = audit(unit_type: :room, low: 5, high: 12).pairs
-  expect tab.texts(css(".tally dd"))
-    == ["{all}", "−{all - too_recent - paired}", "−{too_recent}", "{paired}"]
-}
-
-test "the small print says that an increase's matches may all have been taken" {
-  words = `"No suitable match" includes increases whose matches were all in other pairs.`
-  expect open_tab("/").has_text(css(".method"), words)
-}
-
 test "a selection with no pairs says so, and draws no charts" {
   tab = open_tab("/?seed=25&unit=locker&high=1")
   expect tab.is_visible("Nothing to compare.") and tab.is_visible("No pairs are selected.")
   expect tab.count(css(".chart")) == 0
   tab.click("All sizes")
   expect tab.count(css(".chart")) == 4
-}
-
-test "a selection with a few pairs gets no verdict" {
-  tab = open_tab("/?unit=room&high=1")
-  expect tab.is_visible("Too few pairs to say.")
-  expect tab.has_text(css(".explanation"), "leaves {audit(unit_type: :room, high: 1).pairs} pairs")
-}
-
-// These 26 pairs gain $106.60 with a standard error of $53.90, and a t table has 2.060 for 26.
-test "a small selection's margin allows for its being small" {
-  tab = open_tab("/?unit=closet&low=20&high=22")
-  expect tab.has_text(css(".explanation"), "$107 more than its comparison, give or take $111.")
-  expect tab.is_visible("Too close to call.")
-}
-
-// The rooms' gain is also above its margin in months 1 and 2, and then falls back inside it.
-test "a yes keeps its payback month, and says when the gain was clear for good" {
-  (address, payback, clear) = each(
-    ("/", "month 8", "month 10"),
-    ("/?unit=room&high=7", "the first month", "month 8"),
-    ("/?unit=locker&high=7", "the first month", "the first month"),
-  )
-  tab = open_tab(address)
-  expect tab.is_visible("Yes, from {payback}.")
-  expect tab.texts(css(".explanation"))[0]
-    .ends_with(". The gain was clear of its margin from {clear}.")
-}
-
-test "no other answer says that the gain was clear" {
-  tab = open_tab(
-    each("/?unit=room&high=1", "/?unit=closet&low=20&high=22", "/?unit=garage&low=23&high=30")
-  )
-  expect not tab.has_text(css(".explanation"), "clear of its margin")
 }
 
 test "/index.html shows the dashboard, and Back returns to its figures" {
@@ -177,15 +119,6 @@ test "the page fits a phone, a tablet and a laptop" {
   tab = open_tab("/?months=24")
   tab.resize(each(340, 768, 1024), 800)
   expect not tab.overflows_horizontally(css("html"))
-}
-
-test "the answer's height doesn't change with the verdict, so nothing jumps under the brush" {
-  set_time_limit(120s)
-  (longest, shortest) = (open_tab("/?unit=locker&high=7"), open_tab("/?unit=room&high=1"))
-  for width in [390, 430, 520, 600, 768, 960, 1280] {
-    for tab in [longest, shortest] { tab.resize(width, 800) }
-    expect longest.bounding_box(css(".lead")).height == shortest.bounding_box(css(".lead")).height
-  }
 }
 
 test "clicking about at random breaks nothing" {

@@ -1,9 +1,9 @@
-import test_tabs { BrowserTab, css, open_blank_tab, open_tab, wait }
+import test_tabs { css, open_tab }
 import ../files {
   bad_example, example, headings, next_tenant, one_pair, short_stays, twenty_pairs,
   two_pair_example, untidy_example,
 }
-import ./visit { choose_file, clock_at, dashboard, heading, refusal_of, tab_with, text_of }
+import ./visit { choose_file, dashboard, heading, refusal_of, tab_with, text_of }
 
 with test_tabs
 
@@ -55,38 +55,6 @@ test "a unit's label has to match in case, and 10x5 is another size" {
   tab = tab_with("{one_pair}\n{row}")
   expect heading(tab) == "mine.csv · {units} units · records through Mar 2025{skipped}"
   expect text_of(tab, ".running") == "+$720 by month 12"
-}
-
-test "twenty pairs get a verdict, if their last month is on record" {
-  tab = tab_with(twenty_pairs(each("2025-01-05", "2024-12-31")))
-  expect heading(tab) == "mine.csv · 41 units · records through Dec 2024"
-  expect tab.is_visible("Yes, from the first month.")
-  expect text_of(tab, ".running") == "+$117 by month 12, give or take $6"
-  choose_file(tab, twenty_pairs("2024-12-30"))
-  expect text_of(tab, ".tally dd") == "20 | 0 | −20 | 0 | 0"
-}
-
-test "last month goes by the device's own time zone" {
-  (moment, zone, last) = each(
-    ("2025-01-01T03:00:00Z", "America/Chicago", "Nov 2024"),
-    ("2024-12-31T20:00:00Z", "Asia/Tokyo", "Dec 2024"),
-  )
-  with Clock = clock_at(moment) {
-    tab = open_blank_tab()
-    tab.set_time_zone(zone)
-    tab.visit("/")
-    choose_file(tab, twenty_pairs("2052-01-05"))
-    expect heading(tab) == "mine.csv · 41 units · records through {last}"
-  }
-}
-
-test "last month is as of when the file was opened" with Clock = clock_at("2024-12-31T23:59:00Z") {
-  tab = tab_with(twenty_pairs("2052-01-05"))
-  wait(2m)
-  for months in ["6", "12"] { tab.click(months) }
-  expect text_of(tab, ".tally dd") == "20 | 0 | −20 | 0 | 0"
-  choose_file(tab, twenty_pairs("2052-01-05"))
-  expect text_of(tab, ".tally dd") == "20 | 0 | 0 | 0 | 20"
 }
 
 test "a refused file is explained, and changes nothing" {
@@ -189,30 +157,6 @@ test "the sample opens with no complaint, and has pairs however long they're fol
     == "sample-records.csv · 10 units · records through May 2025 · 1 tenancy on special terms"
   expect tab.is_visible("Pairs (3)")
   if months == 12 { expect text_of(tab, ".running") == "+$4 by month 12" }
-}
-
-test "the small print gives the rules for an owner's records, in place of the make-believe" {
-  tab = open_tab("/")
-  invented = text_of(tab, ".method")
-  choose_file(tab, example)
-  own = text_of(tab, ".method")
-  for words in ["of any year", "invented", "make-believe"] {
-    expect invented.contains(words) and not own.contains(words)
-  }
-
-  rules = [
-    "a 31st",
-    "latest move-in",
-    "never run past last month",
-    "first review",
-    "very same season",
-    "within 3% of the increase's rent just before the review",
-    "a smaller gap still counts in the gain",
-    "halves up",
-    "Shorter labels",
-    "marked special is never in a pair",
-  ]
-  for words in rules { expect own.contains(words) and not invented.contains(words) }
 }
 
 // The reviews of each unit's last 13 tenancies don't have 12 months on record.

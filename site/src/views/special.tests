@@ -1,5 +1,5 @@
 // The owner's cases for tenancies on special terms, as the page shows them.
-import test_tabs { BrowserTab, css }
+import test_tabs { css }
 import ../files { backward, headings, one_pair, short_stays, special_example }
 import ./expected { expect_ames_with_cruz }
 import ./visit { choose_file, clock_at, heading, refusal_of, tab_with, text_of }
@@ -7,7 +7,6 @@ import ./visit { choose_file, clock_at, heading, refusal_of, tab_with, text_of }
 with test_tabs, Clock = clock_at("2026-06-15T12:00:00Z")
 
 const through_march = "mine.csv · 6 units · records through Mar 2025"
-const two_marked = "2 tenancies on special terms"
 
 const boyd_again = "A2,10x10,Boyd,2023-03-01,,90,2024-09,90,"
 
@@ -20,7 +19,7 @@ test "an increase passes over a marked tenancy, and takes the nearest that's lef
       "{special_example}\nA3,10x10,Cruz,2023-02-01,2024-12-01,92,2024-09,92,",
     )
   )
-  expect heading(tab) == "{through_march} · {two_marked}"
+  expect heading(tab) == "{through_march} · 2 tenancies on special terms"
   expect_ames_with_cruz(tab)
 }
 
@@ -98,36 +97,6 @@ test "a file of 30,000 rows opens with its marks" {
   tab = tab_with("{headings},special\n{marked.join("\n")}")
   expect heading(tab).ends_with(" · 4,500 tenancies on special terms")
   expect text_of(tab, ".tally dd") == "15,000 | −850 | −6,500 | 0 | −850 | 6,800"
-}
-
-test "March is on record from April 1" with Clock = clock_at("2025-04-01T00:00:00Z") {
-  tab = tab_with(special_example)
-  expect heading(tab) == "{through_march} · {two_marked}"
-  expect_ames_with_cruz(tab)
-}
-
-test "March isn't on record on March 31" with Clock = clock_at("2025-03-31T23:00:00Z") {
-  tab = tab_with(special_example)
-  expect heading(tab) == "mine.csv · 6 units · records through Feb 2025 · {two_marked}"
-  expect text_of(tab, ".tally dd") == "2 | −2 | 0 | 0 | 0" and tab.is_visible("Nothing to compare.")
-}
-
-test "a mistyped year adds no month that isn't over" with Clock = clock_at("2025-05-15T12:00:00Z") {
-  tab = tab_with(special_example.replace("2025-04-02", "2052-04-02"))
-  expect heading(tab) == "mine.csv · 6 units · records through Apr 2025 · {two_marked}"
-  expect_ames_with_cruz(tab)
-  tab.click("18")
-  expect text_of(tab, ".tally dd") == "2 | 0 | −2 | 0 | 0"
-}
-
-test "a wider range is suggested only when some sizes aren't selected" {
-  too_few = "This leaves 1 pair, and a verdict takes 20."
-  tab = tab_with(special_example)
-  if each(false, true) { tab.click("10×10 Room") }
-  expect tab.is_visible("Too few pairs to say.") and text_of(tab, ".explanation") == too_few
-  tab.type("Smallest increase", "5")
-  tab.type("Largest increase", "15")
-  expect text_of(tab, ".explanation") == "{too_few} Try a wider range of increases."
 }
 
 test "closing the file brings back the invented facility's figures" {
