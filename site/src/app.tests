@@ -52,7 +52,7 @@ test "an address that was written by hand is made sense of" {
   expect_answer(tab, audit(seed: -4, low: 12), 12)
 }
 
-test "the largest numbers in an address are made sense of too" {
+test "the largest numbers in an address are made sense of" {
   seed = each(9_007_199_254_740_991, -9_007_199_254_740_991, Int.max_value(), Int.min_value())
   tab = open_tab("/?seed={seed}&low={seed}&high={-1 - seed}")
   expect tab.is_visible("All increases, on every type of unit")

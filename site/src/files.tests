@@ -77,6 +77,20 @@ pub fn twenty_pairs(last_day: Str) -> Text {
   "{headings}\n{rows.join("\n")}\nC21,5x10,Cy,{last_day},,100,,"
 }
 
+// Twenty rooms that are reviewed in March 2024, and that nobody leaves.
+pub fn rooms(letter: Str, rent: Str, new_rent: Str, let_on: Str = "2023-03-01") -> Text {
+  rows = List.filled_by(20, i => {
+    Text("{letter}{i + 1},10x10,{letter},{let_on},,{rent},2024-03,{new_rent}")
+  })
+
+  rows.join("\n")
+}
+
+// Fox's move-in puts the rooms' twelve months on record.
+pub fn file_of_rooms(groups: [Text]) -> Text {
+  "{headings}\n{groups.join("\n")}\nB3,5x5,Fox,2025-04-02,,45,,"
+}
+
 // Each row is a tenancy of 20 days, and every other one is raised as they go. All are paired but
 // those that are too recent. They begin long ago, so that 15,000 in one unit are over by today.
 pub fn short_stays(rows: Size, units: Size) -> Text {

@@ -59,6 +59,6 @@ test "where tenants don't mind increases, the study finds that they don't" {
   expect (found.sum() / 4.0).abs() < 1.5
 }
 
-test "where tenants do mind, the study finds that too" {
+test "where tenants mind increases, the study finds extra move-outs" {
   expect extra_move_outs(Study(invent(1, :steady), 12)) > 10.0
 }

@@ -20,12 +20,12 @@ test "a stay may differ by two months, and no more" {
   expect partner_among([Case { ..twin, stay: each(9, 15) }]) is none
 }
 
-test "the season has to be the same, though the year needn't be" {
+test "in invented records, a pair's season has to be the same, though its year needn't be" {
   expect partner_among([Case { ..twin, start: each(17, 19, 30) }]) == 0
   expect partner_among([Case { ..twin, start: each(16, 20) }]) is none
 }
 
-test "in an owner's own records, it has to be the very same season" {
+test "in an owner's own records, a pair's reviews have to be in the very same season" {
   expect partner_among([Case { ..twin, start: each(17, 19) }], origin: :own) == 0
   expect partner_among([Case { ..twin, start: each(6, 16, 20, 30) }], origin: :own) is none
 }

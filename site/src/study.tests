@@ -59,7 +59,9 @@ test "an invented facility is paired as README.md says" {
   expect expected.pairs.size > 0 and expected.no_match.size > 0 and expected.too_recent.size > 0
 }
 
-test "so is a small one, where ties and near misses are common" (sketch: Sketch) {
+test "a small facility, with many ties and near misses, is paired as README.md says" (
+  sketch: Sketch,
+) {
   facility = sketched_facility(sketch)
   months = each(1, 6, 24)
   expect pairing_of(Study(facility, months)) == pair_plainly(facility, months)

@@ -15,7 +15,7 @@ test "the raised side's totals count empty months and next tenants" {
 }
 
 // Bea, Eli and Hal pay 260 a month between them, until Eli goes.
-test "the unchanged side's do too" {
+test "the unchanged side's totals count its empty months" {
   totals = sample_totals(:unchanged)
   expect totals.map(month => month.income / 100) == [260, 520, 780, 930]
   expect totals[3] == Totals {

@@ -1,6 +1,6 @@
 import test_tabs { css, open_tab }
 import ../audit { audit }
-import ../files { special_example }
+import ../files { file_of_rooms, rooms, special_example }
 import ./visit { tab_with, text_of }
 
 with test_tabs
@@ -18,6 +18,17 @@ test "a small selection's margin allows for its being small" {
   expect tab.is_visible("Too close to call.")
 }
 
+test "one move-out in twenty pairs can make them too close to call" {
+  raised =
+    rooms("R", "100", "110").replace("R1,10x10,R,2023-03-01,", "R1,10x10,R,2023-03-01,2024-03-01")
+  tab = tab_with(file_of_rooms([raised, rooms("C", "100", "100")]))
+  expect tab.is_visible("Too close to call.")
+  expect text_of(tab, ".running") == "+$54 by month 12, give or take $138"
+  expect text_of(tab, ".explanation")
+    .ends_with("For every 100 increases, 5 more tenants moved out.")
+  expect text_of(tab, ".scales dd") == "+$114 | −$60"
+}
+
 // The rooms' gain is also above its margin in months 1 and 2, and then falls back inside it.
 test "a yes keeps its payback month, and says when the gain was clear for good" {
   (address, payback, clear) = each(
@@ -31,7 +42,7 @@ test "a yes keeps its payback month, and says when the gain was clear for good" 
     .ends_with(". The gain was clear of its margin from {clear}.")
 }
 
-test "no other answer says that the gain was clear" {
+test "an answer that isn't a yes doesn't say that the gain was clear" {
   tab = open_tab(
     each("/?unit=room&high=1", "/?unit=closet&low=20&high=22", "/?unit=garage&low=23&high=30")
   )

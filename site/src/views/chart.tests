@@ -95,7 +95,7 @@ test "a slide keeps the month where the finger lifts, even past the chart's edge
   expect_month(tab, month + 1)
 }
 
-test "the page's margin and a disabled button are outside the charts too" {
+test "the page's margin and a disabled button count as outside the charts" {
   tab = open_on_phone()
   uses_keys = each(false, true)
 

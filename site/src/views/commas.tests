@@ -57,7 +57,7 @@ test "a name with a comma opens in quotes, and is refused without them" {
     == ["Line 3: It has 10×10 in another column, and not under size. {comma_advice}"]
 }
 
-test "another size is still skipped, and only a blank row may have more values than headings" {
+test "another size is skipped, and only a blank row may have more values than headings" {
   text = "{followed_by(cruz)}\nGray,P1,10x30,2020-05-01,,250\n{",".repeat(12)}"
   tab = tab_with(text)
   expect heading(tab)

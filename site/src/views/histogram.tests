@@ -124,7 +124,7 @@ test "a scroll that begins on the slider's track changes nothing" {
   expect chosen(tab) == "1–30%, 1 to 30, /" and tab.is_visible("Yes, from month 8.")
 }
 
-test "nor does one that begins on a thumb, even if it drifts" {
+test "a scroll that begins on a thumb changes nothing, even if it drifts" {
   tab = open_on_phone("/?low=10&high=20")
   swipe(tab, ".thumbs", left_thumb, each(12.0, 200.0), -200.0)
   expect chosen(tab) == "10–20%, 10 to 20, /?low=10&high=20"
@@ -181,7 +181,7 @@ test "scrolling never changes the selection, wherever among the controls it begi
   }
 }
 
-test "nor does a second finger that lands on the slider while the page is scrolling" {
+test "a second finger that lands on the slider while the page is scrolling changes nothing" {
   tab = open_on_phone("/?low=10&high=20")
   before = chosen(tab)
   first = each(".thumbs", ".bars", ".tally")

@@ -45,7 +45,7 @@ test "no point of an invented facility's small print is alone on its row" {
   for width in [768, 1024, 1279] { expect points_by_row(tab, width) == [2, 2] }
 }
 
-test "nor is a file's, on a wide screen" {
+test "no point of a file's small print is alone on its row, on a wide screen" {
   tab = tab_with(example)
   for width in [1280, 1920] { expect points_by_row(tab, width) == [3, 3, 3] }
 }

@@ -1,22 +1,9 @@
 // Who is paired with whom in an owner's records, as the page shows it.
 import test_tabs { BrowserTab, css }
-import ../files { headings, one_pair }
+import ../files { file_of_rooms, one_pair, rooms }
 import ./visit { tab_with, text_of }
 
 with test_tabs
-
-// Twenty rooms that are reviewed in March 2024, and that nobody leaves.
-fn rooms(letter: Str, rent: Str, new_rent: Str, let_on: Str = "2023-03-01") -> Text {
-  rows = List.filled_by(20, i => {
-    Text("{letter}{i + 1},10x10,{letter},{let_on},,{rent},2024-03,{new_rent}")
-  })
-
-  rows.join("\n")
-}
-
-fn tab_with_rooms(groups: [Text]) -> BrowserTab {
-  tab_with("{headings}\n{groups.join("\n")}\nB3,5x5,Fox,2025-04-02,,45,,")
-}
 
 fn expect_no_matches(tab: BrowserTab) {
   expect text_of(tab, ".tally dd") == "20 | −20 | 0 | 0 | 0"
@@ -25,15 +12,15 @@ fn expect_no_matches(tab: BrowserTab) {
 
 test "the lowest rents aren't compared with higher ones, nor the highest with lower ones" {
   raised = each(rooms("R", "80", "88"), rooms("R", "110", "111"))
-  expect_no_matches(tab_with_rooms([raised, rooms("C", "100", "100")]))
+  expect_no_matches(tab_with(file_of_rooms([raised, rooms("C", "100", "100")])))
 }
 
 test "an increase passes over a nearer stay for a rent that suits" {
-  tab = tab_with_rooms([
+  tab = tab_with(file_of_rooms([
     rooms("R", "80", "88"),
     rooms("C", "100", "100"),
     rooms("D", "80", "80", let_on: "2023-01-01"),
-  ])
+  ]))
   expect tab.is_visible("Pairs (20)") and tab.is_visible("Yes, from the first month.")
   expect tab.texts(css(".tenant.unchanged span")).count(who => who.contains("#D")) == 10
   expect text_of(tab, ".running") == "+$96 by month 12, give or take $0"
@@ -41,14 +28,14 @@ test "an increase passes over a nearer stay for a rent that suits" {
 
 test "a rent that's exactly 3% away suits, and the gap counts in the gain" {
   (rent, gain) = each(("97", "+$156"), ("103", "+$84"))
-  tab = tab_with_rooms([rooms("R", "100", "110"), rooms("C", rent, rent)])
+  tab = tab_with(file_of_rooms([rooms("R", "100", "110"), rooms("C", rent, rent)]))
   expect tab.is_visible("Pairs (20)")
   expect text_of(tab, ".running") == "{gain} by month 12, give or take $0"
 }
 
-test "a rent that's a cent further doesn't" {
+test "a rent that's a cent more than 3% away doesn't suit" {
   rent = each("96.99", "103.01")
-  expect_no_matches(tab_with_rooms([rooms("R", "100", "110"), rooms("C", rent, rent)]))
+  expect_no_matches(tab_with(file_of_rooms([rooms("R", "100", "110"), rooms("C", rent, rent)])))
 }
 
 test "of two increases with one match, the unit with the shorter label gets it" {
@@ -71,15 +58,4 @@ test "a rent that's cut is no comparison, and putting it back is a later increas
   expect text_of(tab, "tbody tr > *")
     == "Ames, 10×10 #A9 | Mar 2024 | 12 | 10% | No suitable match | "
       + "Boyd, 10×10 #C1 | Jun 2024 | 15 | 11% | Not the first review"
-}
-
-test "one move-out in twenty pairs can make them too close to call" {
-  raised =
-    rooms("R", "100", "110").replace("R1,10x10,R,2023-03-01,", "R1,10x10,R,2023-03-01,2024-03-01")
-  tab = tab_with_rooms([raised, rooms("C", "100", "100")])
-  expect tab.is_visible("Too close to call.")
-  expect text_of(tab, ".running") == "+$54 by month 12, give or take $138"
-  expect text_of(tab, ".explanation")
-    .ends_with("For every 100 increases, 5 more tenants moved out.")
-  expect text_of(tab, ".scales dd") == "+$114 | −$60"
 }
