@@ -2,7 +2,7 @@
 import ./facility { Facility }
 import ./matching { Case }
 import ./origin { Origin }
-import ./study { LeftOut, Pair, Study, are_separate, times_listed }
+import ./study { LeftOut, Pair, Reason, Study, are_separate, times_listed }
 import ./units { Percent, UnitType, least_increase, most_increase }
 
 // A range of increases, including both ends.
@@ -69,19 +69,21 @@ pub fn Selection.left_out(self, study: Study) -> List<LeftOut> {
   study.left_out.filter(left => @has(left.case))
 }
 
-pub data Count { paired: Int, no_match: Int, too_recent: Int, not_first: Int = 0, special: Int = 0 }
+// `by_reason` has how many were left out for each Reason, in order.
+pub type Count { pub readonly paired: Int, by_reason: List<Int> }
+  claim @by_reason.size == Reason.all.size
 
-pub fn Count.left_out(self) -> Int { @no_match + @too_recent + @not_first + @special }
+pub fn Count.left_out_for(self, reason: Reason) -> Int { @by_reason[Int(reason)] }
+
+pub fn Count.left_out(self) -> Int { @by_reason.sum() }
 
 pub fn Count.all(self) -> Int { @paired + @left_out() }
 
 spec fn Selection.is_counted_by(self, count: Count, study: Study) -> Bool {
   left_out = study.left_out.filter(left => @covers(left.case))
-  count.paired == study.pairs.count(pair => @covers(pair.raised.case))
-    and count.no_match == left_out.count(left => left.reason == :no_match)
-    and count.too_recent == left_out.count(left => left.reason == :too_recent)
-    and count.not_first == left_out.count(left => left.reason == :not_first)
-    and count.special == left_out.count(left => left.reason == :special)
+  count.paired == study.pairs.count(pair => @covers(pair.raised.case)) and every reason: Reason {
+    count.left_out_for(reason) == left_out.count(left => left.reason == reason)
+  }
 }
 
 pub fn Selection.count(self, study: Study) -> Count {
@@ -89,17 +91,16 @@ pub fn Selection.count(self, study: Study) -> Count {
 
   // The tally agrees with the lists beside it.
   claim result.paired == @pairs(study).size
-  claim result.no_match + result.too_recent + result.not_first + result.special
-    == @left_out(study).size
   claim result.all() == @pairs(study).size + @left_out(study).size
 
-  Count {
-    paired: study.pairs.count(pair => @has(pair.raised.case)),
-    no_match: study.left_out.count(left => @has(left.case) and left.reason == :no_match),
-    too_recent: study.left_out.count(left => @has(left.case) and left.reason == :too_recent),
-    not_first: study.left_out.count(left => @has(left.case) and left.reason == :not_first),
-    special: study.left_out.count(left => @has(left.case) and left.reason == :special),
+  var by_reason = List.filled(Reason.all.size, 0)
+  for at, left in study.left_out {
+    invariant by_reason.sum() == study.left_out[..at].count(done => @covers(done.case))
+
+    if @has(left.case) { by_reason[Int(left.reason)] += 1 }
   }
+
+  Count { paired: study.pairs.count(pair => @has(pair.raised.case)), by_reason }
 }
 
 // Counts the increases of each size, from the least to the most.

@@ -12,11 +12,12 @@ pub data Outcome { income: Cents, empty_days: Int, has_left: Bool }
 pub data Side { case: Case, months: List<Outcome> }
 pub data Pair { raised: Side, unchanged: Side }
 
+// An increase is left out for the first of these that applies.
 pub table Reason | label: Str {
-  no_match       | "No suitable match"
-  too_recent     | "Too recent to follow"
   not_first      | "Not the first review"
+  too_recent     | "Too recent to follow"
   special        | "On special terms"
+  no_match       | "No suitable match"
 }
 
 pub data LeftOut { case: Case, reason: Reason }

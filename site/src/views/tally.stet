@@ -7,16 +7,19 @@ import ../study { Reason }
 pub view Tally(count: Count, origin: Origin, has_special: Bool) {
   <dl class="tally">
     <Line label="Increases selected" number={count.all()}/>
-    <Line label={Reason.no_match.label} number={count.no_match} sign="−"/>
-    <Line label={Reason.too_recent.label} number={count.too_recent} sign="−"/>
-    if origin == :own {
-      <Line label={Reason.not_first.label} number={count.not_first} sign="−"/>
-    }
-    if has_special {
-      <Line label={Reason.special.label} number={count.special} sign="−"/>
+    for reason in reasons_shown(origin, has_special) {
+      <Line label={reason.label} number={count.left_out_for(reason)} sign="−"/>
     }
     <Line label="Pairs compared" number={count.paired}/>
   </dl>
+}
+
+// The reasons that any facility can have come first, so their lines stay put when a file is opened.
+fn reasons_shown(origin: Origin, has_special: Bool) -> List<Reason> {
+  var reasons: List<Reason> = [:no_match, :too_recent]
+  if origin == :own { reasons.push(:not_first) }
+  if has_special { reasons.push(:special) }
+  reasons
 }
 
 view Line(label: Str, number: Int, sign: Str = "") {
