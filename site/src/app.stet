@@ -11,7 +11,7 @@ import ./payoff { Payoff }
 import ./selection { Band, Selection, count_by_size }
 import ./study { Study }
 import ./survey { survey }
-import ./units { UnitType, least_increase, most_increase }
+import ./units { UnitType, least_increase, top_of_scale }
 import ./views/answer { Answer }
 import ./views/choice { Choice }
 import ./views/doors { Doors }
@@ -38,7 +38,7 @@ view Page(
   edit months: Months = 12,
   edit unit: UnitType? = none,
   edit low: Int = least_increase,
-  edit high: Int = most_increase,
+  edit high: Int = top_of_scale,
 ) at "/" {
   var desk = Desk()
 

@@ -1,14 +1,14 @@
 // What a drag across the sizes of increase does to the band that's selected.
 import ./press { Pointer, Press }
 import ./selection { Band, every_increase }
-import ./units { least_increase, most_increase }
+import ./units { least_increase, top_of_scale }
 
 // `from` is the size that was pressed on, and `before` is the band as it was then.
 pub data Drag { press: Press, from: Int, before: Band }
 
 // Returns the size of increase that's drawn at this fraction of the way across.
 pub fn percent_at(fraction: F64) -> Int {
-  sizes = most_increase - least_increase + 1
+  sizes = top_of_scale - least_increase + 1
   least_increase + (fraction * F64(sizes)).floor().to_int_clamped(0, sizes - 1)
 }
 
@@ -21,7 +21,7 @@ pub fn Drag.band_at(self, percent: Int) -> Band {
   claim if @is_sliding() { result.high - result.low == @before.high - @before.low }
 
   if not @is_sliding() { return Band.between(@from, percent) }
-  shift = (percent - @from).clamp(least_increase - @before.low, most_increase - @before.high)
+  shift = (percent - @from).clamp(least_increase - @before.low, top_of_scale - @before.high)
   Band { low: @before.low + shift, high: @before.high + shift }
 }
 

@@ -4,7 +4,7 @@ import random { Rng }
 import ./calendar { Day, Month, days_in_month, season_of }
 import ./facility { Facility }
 import ./names
-import ./units { Percent, Review, Tenancy, Unit, UnitType, least_increase, most_increase }
+import ./units { Percent, Review, Tenancy, Unit, UnitType, least_increase, top_of_scale }
 
 pub const opening_year = 2012
 pub const years_on_record = 15
@@ -33,7 +33,7 @@ const usual_wings: List<Wing> = [
 data Decision { month: Month, increase: Percent? }
 
 // Most increases are near 8%, and the owner is fond of round numbers.
-const increase_weights = List.filled_by(most_increase - least_increase + 1, i => {
+const increase_weights = List.filled_by(top_of_scale - least_increase + 1, i => {
   percent = least_increase + i
   hump = (-((F64(percent) - 8.0) / 5.0).powi(2)).exp()
   floor = if percent < 4 { 0.1 } else { 0.6 }

@@ -69,7 +69,7 @@ fn season_key(month: Month, origin: Origin) -> Int {
 
 // Two tenancies of one unit would share its empty months, so they're never compared. One on special
 // terms is like no other.
-fn are_similar(raised: Case, other: Case, origin: Origin) -> Bool {
+fn is_suitable(other: Case, raised: Case, origin: Origin) -> Bool {
   claim result == suits(other, raised, origin)
 
   raised.unit_type == other.unit_type
@@ -82,7 +82,7 @@ fn are_similar(raised: Case, other: Case, origin: Origin) -> Bool {
     and not other.is_special
 }
 
-// Among similar tenancies, the nearest has the closest stay, then rent, then date.
+// Among suitable tenancies, the nearest has the closest stay, then rent, then date.
 fn distance(a: Case, b: Case) -> (Int, Int, Int) {
   ((a.stay - b.stay).abs(), (a.rent - b.rent).abs(), (a.start - b.start).abs())
 }
@@ -103,7 +103,7 @@ fn nearest_free(raised: Case, comparisons: [Case], is_taken: [Bool], origin: Ori
 
   var nearest: Size? = none
   for at, other in comparisons {
-    if is_taken[at] or not are_similar(raised, other, origin) { continue }
+    if is_taken[at] or not is_suitable(other, raised, origin) { continue }
     if nearest is some(best) and distance(raised, comparisons[best]) <= distance(raised, other) {
       continue
     }

@@ -3,10 +3,18 @@ import ./figures { dollars, whole }
 import ./payoff { Payoff }
 import ./totals { Totals }
 
-pub table Measure | title: Str    | detail: Str             | least_step: F64 {
-  move_outs       | "Move-outs"   | "Tenants gone"          | 1.0
-  empty_weeks     | "Empty weeks" | "Weeks empty per unit," | 1.0
-  income          | "Income"      | "Rent per unit,"        | 100.0
+pub table Measure | title: Str    | least_step: F64 {
+  move_outs       | "Move-outs"   | 1.0
+  empty_weeks     | "Empty weeks" | 1.0
+  income          | "Income"      | 100.0
+}
+
+pub fn Measure.caption(self, month: Int) -> Text {
+  match self {
+    :move_outs => "Tenants gone by month {month}"
+    :empty_weeks => "Weeks empty per unit, by month {month}"
+    :income => "Rent per unit, by month {month}"
+  }
 }
 
 // A month is counted from 1 here, and month 0 is the review.

@@ -28,7 +28,7 @@ pub fn headline(payoff: Payoff) -> Text {
   }
 }
 
-pub fn explanation(payoff: Payoff, band: Band = every_increase) -> Text {
+pub fn explanation(payoff: Payoff, band: Band) -> Text {
   margin = payoff.margin() else {
     found = payoff.pairs.with_noun("pair")
     advice = if band == every_increase { "" } else { " Try a wider range of increases." }

@@ -14,7 +14,7 @@ test "the headline gives the verdict, and how soon" {
 }
 
 test "a loss is explained as one" {
-  expect explanation(payoff_of(20, [100, -300]))
+  expect explanation(payoff_of(20, [100, -300]), every_increase)
     == "Over 2 months, the average unit whose rent went up brought in $2 less than its comparison, "
       + "give or take $0. As many tenants moved out on one side as on the other."
 }
@@ -22,37 +22,36 @@ test "a loss is explained as one" {
 const clear_at_once = "The gain was clear of its margin from the first month."
 
 test "a yes, and no other answer, ends by saying when the gain was clear" {
-  expect explanation(payoff_of(20, [100, 100])).ends_with(". {clear_at_once}")
-  expect explanation(payoff_of(20, [-300, 200, 200]))
+  expect explanation(payoff_of(20, [100, 100]), every_increase).ends_with(". {clear_at_once}")
+  expect explanation(payoff_of(20, [-300, 200, 200]), every_increase)
     .ends_with(". The gain was clear of its margin from month 3.")
   for payoff in [payoff_of(20, [100, -300]), payoff_of(20, [100, -100]), payoff_of(19, [100])] {
-    expect not explanation(payoff).contains("clear of its margin")
+    expect not explanation(payoff, every_increase).contains("clear of its margin")
   }
 }
 
 test "move-outs can go either way" {
   var pairs = List.filled(100, pair_gaining([100]))
   pairs[0].unchanged.months[0].has_left = true
-  expect explanation(Payoff(pairs, 1))
+  expect explanation(Payoff(pairs, 1), every_increase)
     .ends_with("For every 100 increases, 1 fewer tenant moved out. {clear_at_once}")
   for i in 0..3 { pairs[i].raised.months[0].has_left = true }
-  expect explanation(Payoff(pairs, 1))
+  expect explanation(Payoff(pairs, 1), every_increase)
     .ends_with("For every 100 increases, 2 more tenants moved out. {clear_at_once}")
 }
 
 test "a gap in move-outs that rounds to nothing isn't called a tie" {
   var pairs = List.filled(201, pair_gaining([100]))
   pairs[0].raised.months[0].has_left = true
-  expect explanation(Payoff(pairs, 1))
+  expect explanation(Payoff(pairs, 1), every_increase)
     .ends_with(". About as many tenants moved out on one side as on the other. {clear_at_once}")
 }
 
 test "a wider range is only suggested when there is one" {
   too_few = "This leaves 1 pair, and a verdict takes 20."
-  expect explanation(payoff_of(1, [100])) == too_few
+  expect explanation(payoff_of(1, [100]), every_increase) == too_few
   for band in [Band.between(2, 30), Band.between(1, 29)] {
-    expect explanation(payoff_of(1, [100]), band: band)
-      == "{too_few} Try a wider range of increases."
+    expect explanation(payoff_of(1, [100]), band) == "{too_few} Try a wider range of increases."
   }
 }
 

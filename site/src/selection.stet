@@ -3,12 +3,12 @@ import ./facility { Facility }
 import ./matching { Case }
 import ./origin { Origin }
 import ./study { LeftOut, Pair, Reason, Study, are_separate, times_listed }
-import ./units { Percent, UnitType, least_increase, most_increase }
+import ./units { Percent, UnitType, least_increase, top_of_scale }
 
 // A range of increases, including both ends.
 pub data Band { low: Percent, high: Percent } where low <= high
 
-pub const every_increase = Band { low: least_increase, high: most_increase }
+pub const every_increase = Band { low: least_increase, high: top_of_scale }
 
 // The two ends may come in either order, and from anywhere, as they do in a drag.
 pub fn Band.between(one: Int, other: Int) -> Band {
@@ -19,15 +19,15 @@ pub fn Band.between(one: Int, other: Int) -> Band {
   claim result.low >= min(min(one, other), 30) and result.high <= max(max(one, other), 1)
 
   Band {
-    low: min(one, other).clamp(least_increase, most_increase),
-    high: max(one, other).clamp(least_increase, most_increase),
+    low: min(one, other).clamp(least_increase, top_of_scale),
+    high: max(one, other).clamp(least_increase, top_of_scale),
   }
 }
 
 pub fn Band.has(self, percent: Int) -> Bool { @low <= percent <= @high }
 
 pub fn size_label(percent: Int, origin: Origin) -> Text {
-  if percent == most_increase and origin == :own { "{percent}%+" } else { "{percent}%" }
+  if percent == top_of_scale and origin == :own { "{percent}%+" } else { "{percent}%" }
 }
 
 pub fn Band.label(self, origin: Origin) -> Text {
@@ -50,7 +50,7 @@ pub fn Selection.has(self, case: Case) -> Bool {
   claim result == @covers(case)
 
   percent = case.increase else return false
-  @band.has(min(percent, most_increase)) and (@unit_type is none or @unit_type == case.unit_type)
+  @band.has(min(percent, top_of_scale)) and (@unit_type is none or @unit_type == case.unit_type)
 }
 
 // A pair is chosen by its increase, so the two sides are always in or out together.
@@ -110,7 +110,7 @@ pub fn count_by_size(study: Study, unit_type: UnitType?) -> List<Count> {
     Selection { unit_type, band: Band { low: i + 1, high: i + 1 } }.is_counted_by(count, study)
   }
 
-  List.filled_by(most_increase - least_increase + 1, i => {
+  List.filled_by(top_of_scale - least_increase + 1, i => {
     percent = least_increase + i
     Selection { unit_type, band: Band.between(percent, percent) }.count(study)
   })

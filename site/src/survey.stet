@@ -4,19 +4,17 @@ import ./origin { Origin }
 import ./payoff { Payoff, Verdict }
 import ./selection { Band, Selection }
 import ./study { Study }
-import ./units { UnitType, least_increase, most_increase }
+import ./units { UnitType, least_increase, top_of_scale }
 
 pub const bands: List<Band> = [
   Band { low: least_increase, high: 7 },
   Band { low: 8, high: 14 },
   Band { low: 15, high: 22 },
-  Band { low: 23, high: most_increase },
+  Band { low: 23, high: top_of_scale },
 ]
 
 // Every increase is in just one column.
-claim every percent in least_increase..=most_increase {
-  bands.count(band => band.has(percent)) == 1
-}
+claim every percent in least_increase..=top_of_scale { bands.count(band => band.has(percent)) == 1 }
 
 pub data Finding { unit_type: UnitType, band: Band, payoff: Payoff }
 

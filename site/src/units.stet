@@ -2,14 +2,17 @@
 import ./calendar { Day, Month, days_in_month }
 
 pub const least_increase = 1
-pub const most_increase = 30
+
+// The largest size that can be selected. An owner's increases can go beyond it, and invented ones
+// don't.
+pub const top_of_scale = 30
 
 pub type Cents = Int where it >= 0
 pub type Rent = Int where it > 0
 
 // An increase can be of any size, but it's selected as a Percent.
 pub type Increase = Int where it >= least_increase
-pub type Percent = Int where least_increase <= it <= most_increase
+pub type Percent = Int where least_increase <= it <= top_of_scale
 
 pub table UnitType | label: Str | nickname: Str {
   locker           | "5×5"      | "Locker"

@@ -8,6 +8,6 @@ pub view Answer(selection: Selection, origin: Origin, payoff: Payoff) {
   <div class="answer verdict-{payoff.verdict().name}">
     <p class="subject">{report.subject(selection, origin)}</p>
     <h2 aria-live="polite">{report.headline(payoff)}</h2>
-    <p class="explanation">{report.explanation(payoff, band: selection.band)}</p>
+    <p class="explanation">{report.explanation(payoff, selection.band)}</p>
   </div>
 }

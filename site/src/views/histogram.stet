@@ -6,7 +6,7 @@ import ../grip { Grip, Signal }
 import ../origin { Origin }
 import ../press { Pointer, Press }
 import ../selection { Band, Count, every_increase, size_label }
-import ../units { least_increase, most_increase }
+import ../units { least_increase, top_of_scale }
 
 pub view Histogram(counts: [Count], origin: Origin, band: Band, on.choose: Band) {
   <div class="picker" role="group" aria-label="Size of increase">
@@ -19,7 +19,7 @@ pub view Histogram(counts: [Count], origin: Origin, band: Band, on.choose: Band)
     <div class="plot">
       <Bars counts={counts} band={band} on.choose={on.choose(value)}/>
       <div class="ticks" aria-hidden="true">
-        for percent in 5..=most_increase by 5 {
+        for percent in 5..=top_of_scale by 5 {
           <span style.grid-column="{percent - least_increase + 1}">
             {size_label(percent, origin)}
           </span>
@@ -129,7 +129,7 @@ view Thumbs(band: Band, on.choose: Band) {
     low_label="Smallest increase"
     high_label="Largest increase"
     min={least_increase}
-    max={most_increase}
+    max={top_of_scale}
     value={edit @range}
     on.input={hear(:input)}
     on.pointerdown={hear(:down(Pointer.of(event)))}

@@ -12,7 +12,7 @@ pub view MeasurePanel(measure: Measure, payoff: Payoff) {
   live month = month_to_read(payoff.months())
 
   <section class="panel figure {measure.name}">
-    <hgroup><h2>{measure.title}</h2><p>"{measure.detail} by month {@month}"</p></hgroup>
+    <hgroup><h2>{measure.title}</h2><p>{measure.caption(@month)}</p></hgroup>
     <dl>
       <Figure group={:raised} reading={measure.reading(payoff, payoff.raised, @month)}/>
       <Figure group={:unchanged} reading={measure.reading(payoff, payoff.unchanged, @month)}/>

@@ -14,7 +14,11 @@ test "each measure is read off for both groups, at the month that the keys choos
   expected = audit(months: 18, unit_type: :studio, low: 15, through: month)
   sides = [expected.raised, expected.unchanged]
 
-  expect tab.is_visible("Tenants gone by month {month}")
+  expect tab.texts(css(".measures hgroup p")) == [
+    "Tenants gone by month {month}",
+    "Weeks empty per unit, by month {month}",
+    "Rent per unit, by month {month}",
+  ]
   expect tab.texts(css(".move_outs .reading"))
     == sides.map(side => "{(100.0 * side.moved_out).to_fixed(0)}%")
   expect tab.texts(css(".empty_weeks .reading")) == sides.map(side => side.empty_weeks.to_fixed(1))
