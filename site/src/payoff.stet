@@ -5,7 +5,15 @@ import ./totals { Totals, add_up, income_in, running_totals }
 // With fewer pairs than this, even the margin of error can't be trusted.
 pub const fewest_pairs = 20
 
-pub type Verdict = paid | lost | unclear | too_few
+// Increases that paid have a payback month, which counts from 1.
+pub type Verdict = paid(payback: Int) | lost | unclear | too_few
+
+pub table Verdict.name(self) -> Literal {
+  :paid(_) => "paid"
+  :lost    => "lost"
+  :unclear => "unclear"
+  :too_few => "too_few"
+}
 
 // Each list has an item for the end of each month. `gains` is how far the raised side's income is
 // ahead, over all the pairs, and `margins` is how far that could be out for the average pair.
@@ -104,7 +112,7 @@ pub fn Payoff.gain(self) -> F64 { @per_pair(@gains[@last()]) }
 pub fn Payoff.margin(self) -> F64? { @margins.map(margins => margins[@last()]) }
 
 // Returns the month, counting from 1, since which the raised side has been ahead without a break.
-pub fn Payoff.ahead_from(self) -> Int? {
+fn Payoff.ahead_from(self) -> Int? {
   claim (result is none) == (@gains[@last()] <= 0)
   claim if result is some(month) {
     1 <= month <= @months()
@@ -118,7 +126,7 @@ pub fn Payoff.ahead_from(self) -> Int? {
 
 pub fn Payoff.verdict(self) -> Verdict {
   // Nobody is told that increases paid when they brought in less, or the other way round.
-  claim if result == :paid { @raised[@last()].income > @unchanged[@last()].income }
+  claim if result is :paid(_) { @raised[@last()].income > @unchanged[@last()].income }
   claim if result == :lost { @raised[@last()].income < @unchanged[@last()].income }
 
   // With 20 pairs, there's a verdict just when the average gain is outside its margin.
@@ -126,14 +134,14 @@ pub fn Payoff.verdict(self) -> Verdict {
   spec is_clear =
     @margins is some(margins) and (F64(ahead_by) / F64(@pairs)).abs() > margins[@gains.size - 1]
   claim (result == :too_few) == (@pairs < 20)
-  claim (result == :paid) == (is_clear and ahead_by > 0)
+  claim (result is :paid(_)) == (is_clear and ahead_by > 0)
   claim (result == :lost) == (is_clear and ahead_by < 0)
+  claim if result is :paid(payback) { @ahead_from() == payback }
 
   margin = @margin() else return :too_few
-  total = @gains[@last()]
   is_outside_margin = @gain().abs() > margin
-  if total == 0 or not is_outside_margin { return :unclear }
-  if total > 0 { :paid } else { :lost }
+  if @gains[@last()] == 0 or not is_outside_margin { return :unclear }
+  if @ahead_from() is some(month) { :paid(month) } else { :lost }
 }
 
 // The month counts from 1, and neither figure is rounded.
@@ -144,7 +152,7 @@ spec fn Payoff.is_above_margin(self, month: Int) -> Bool {
 // Returns the month, counting from 1, since which the gain has been above its margin without a
 // break.
 pub fn Payoff.clear_from(self) -> Int? {
-  claim (result is not none) == (@verdict() == :paid)
+  claim (result is not none) == (@verdict() is :paid(_))
   claim if result is some(month) {
     1 <= month <= @months()
       and (month == 1 or not @is_above_margin(month - 1))

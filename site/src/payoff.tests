@@ -65,7 +65,7 @@ test "breaking even isn't being ahead" {
 
 // Twenty pairs that are 100 either side of their mean have a margin of 48.02.
 test "a verdict needs a gain that's larger than its margin" {
-  expect verdict_on(20, 149, -51) == :paid
+  expect verdict_on(20, 149, -51) == :paid(1)
   expect verdict_on(20, 148, -52) == :unclear
   expect verdict_on(20, -148, 52) == :unclear
   expect verdict_on(20, -149, 51) == :lost

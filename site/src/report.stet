@@ -18,10 +18,7 @@ pub fn subject(selection: Selection, origin: Origin) -> Text {
 
 pub fn headline(payoff: Payoff) -> Text {
   match payoff.verdict() {
-    :paid => {
-      month = payoff.ahead_from() else panic("increases that paid end up ahead")
-      "Yes, from {month_phrase(month)}."
-    }
+    :paid(payback) => "Yes, from {month_phrase(payback)}."
     :lost => "No, not within {payoff.months()} months."
     :unclear => "Too close to call."
     :too_few => if payoff.pairs == 0 { "Nothing to compare." } else { "Too few pairs to say." }

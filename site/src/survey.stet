@@ -52,7 +52,7 @@ pub fn Finding.name(self, origin: Origin) -> Text {
 
 pub fn Finding.outcome(self) -> Text {
   match @payoff.verdict() {
-    :paid => "month {@payoff.ahead_from() else panic("increases that paid end up ahead")}"
+    :paid(payback) => "month {payback}"
     :lost => "lost"
     :unclear => "too close"
     :too_few => "too few"
@@ -61,13 +61,13 @@ pub fn Finding.outcome(self) -> Text {
 
 // Names the best and the worst, but only among those that are clear of their margins.
 pub fn summary(findings: [Finding], origin: Origin) -> Text {
-  best = match clearest(findings, :paid) {
+  best = match clearest(findings, verdict => verdict is :paid(_)) {
     some(found) =>
       "The best clear result was {found.name(origin)}, at {dollars(found.payoff.gain())} more each."
     none => "None clearly paid."
   }
 
-  worst = match clearest(findings, :lost) {
+  worst = match clearest(findings, verdict => verdict == :lost) {
     some(found) => "The worst clear result was {found.name(origin)}, at {dollars(-found.payoff.gain())} less each."
     none => "None clearly lost."
   }
@@ -75,7 +75,7 @@ pub fn summary(findings: [Finding], origin: Origin) -> Text {
   "{best} {worst}"
 }
 
-fn clearest(findings: [Finding], verdict: Verdict) -> Finding? {
-  judged = findings.filter(finding => finding.payoff.verdict() == verdict)
+fn clearest(findings: [Finding], is_wanted: fn(Verdict) -> Bool) -> Finding? {
+  judged = findings.filter(finding => is_wanted(finding.payoff.verdict()))
   judged.max_by(finding => whole(finding.payoff.gain().abs()))
 }

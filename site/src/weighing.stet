@@ -11,20 +11,20 @@ pub fn weigh(payoff: Payoff) -> Weighing {
 
   // The scales never tip without a verdict, and never against one.
   claim match payoff.verdict() {
-    :paid => result.lean() >= 0.0
+    :paid(_) => result.lean() >= 0.0
     :lost => result.lean() <= 0.0
     :unclear | :too_few => result.lean() == 0.0
   }
 
   // With a verdict they do tip, unless the two amounts are the same to the dollar.
-  claim if payoff.verdict() is :paid | :lost and result.extra_rent != result.extra_vacancy {
+  claim if payoff.verdict() is :paid(_) | :lost and result.extra_rent != result.extra_vacancy {
     result.lean() != 0.0
   }
 
   last = payoff.last()
   extra_cost = payoff.raised[last].empty_cost - payoff.unchanged[last].empty_cost
   extra_vacancy = whole_dollars(payoff.per_pair(extra_cost))
-  has_verdict = payoff.verdict() is :paid | :lost
+  has_verdict = payoff.verdict() is :paid(_) | :lost
   Weighing { extra_rent: whole_dollars(payoff.gain()) + extra_vacancy, extra_vacancy, has_verdict }
 }
 

@@ -5,7 +5,7 @@ import ../report
 import ../selection { Selection }
 
 pub view Answer(selection: Selection, origin: Origin, payoff: Payoff) {
-  <div class="answer verdict-{payoff.verdict().name}">
+  <div class="answer verdict-{payoff.verdict().name()}">
     <p class="subject">{report.subject(selection, origin)}</p>
     <h2 aria-live="polite">{report.headline(payoff)}</h2>
     <p class="explanation">{report.explanation(payoff, selection.band)}</p>

@@ -26,7 +26,7 @@ pub view Payback(payoff: Payoff) {
     <Chart label="Running gain" axis={@axis} months={@months}>
       view tick_label(value) { {signed_dollars(value)} }
       view marks() {
-        if payoff.verdict() == :paid and payoff.ahead_from() is some(ahead) {
+        if payoff.verdict() is :paid(ahead) {
           <div class="flag" class.late={2 * ahead > @months} style.left="{x_of(ahead, @months)}%">
             <span>"Ahead from month {ahead}"</span>
           </div>

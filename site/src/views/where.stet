@@ -37,7 +37,7 @@ view Cell(finding: Finding, origin: Origin, is_chosen: Bool, on.press) {
   gain = if verdict == :too_few { "–" } else { signed_dollars(finding.payoff.gain()) }
 
   <button
-    class="plain cell verdict-{verdict.name}"
+    class="plain cell verdict-{verdict.name()}"
     aria-label="{finding.name(origin)}: {gain}, {finding.outcome()}"
     aria-pressed={is_chosen}
     on.click={on.press()}
